@@ -1,0 +1,95 @@
+// Runs one bidding round. It knows nothing of dates, names or qualifications: each worker comes
+// with a ranked list of just the jobs that they may hold.
+
+// A position on the seniority list, so a smaller number is more senior.
+pub type Worker = Size
+
+// A position in the depot's list of assignments.
+pub type Job = Size
+
+// Where one worker stands, before, during or after a round.
+pub data Standing {
+  choices: List<Job>,  // The best comes first.
+  place: Size,  // The position in `choices` of the job held. Past the last one is the spare board.
+  is_displaced: Bool,  // They've lost a job, and so may take a junior's.
+} where place <= choices.size
+
+// Returns the job held, or none for the spare board.
+pub fn Standing.job(self) -> Job? { @choices.get(@place) }
+
+// One line of a worker's choices, filed under its job.
+data Bidder { worker: Worker, place: Size }
+
+type Board { standings: List<Standing>, holders: List<Worker?> }
+
+// Returns where everyone stands after the round. Both lists of standings are in seniority order,
+// and `is_posted` says for each job whether it's up for bid even if somebody holds it.
+pub fn settle(before: [Standing], is_posted: [Bool]) -> List<Standing> {
+  bidders = bidders_by_job(before, is_posted.size)
+  var board = Board { standings: copy before, holders: holders_by_job(before, is_posted.size) }
+  for turn in 0..before.size {
+    // A job that's given up goes back to those who have had their turn, and whoever takes it gives
+    // up another. Nobody who has had a turn ever moves down their list, so each chain ends.
+    var vacancy = board.take_turn(turn, is_posted)
+    while vacancy is some(job) { vacancy = board.offer(bidders[job], turn) }
+  }
+
+  board.standings
+}
+
+fn holders_by_job(standings: [Standing], job_count: Size) -> List<Worker?> {
+  var holders: List<Worker?> = List.filled(job_count, none)
+  for worker, standing in standings {
+    job = standing.job() else continue
+    if holders[job] is not none { panic("a round starts with one holder for each job") }
+    holders[job] = worker
+  }
+
+  holders
+}
+
+// Lists each job's bidders, the most senior first.
+fn bidders_by_job(standings: [Standing], job_count: Size) -> List<List<Bidder>> {
+  var bidders = List.filled(job_count, List<Bidder>())
+  for worker, standing in standings {
+    for place, job in standing.choices { bidders[job].push(Bidder { worker, place }) }
+  }
+
+  bidders
+}
+
+fn Board.may_take(self, worker: Worker, job: Job, is_posted: [Bool]) -> Bool {
+  holder = @holders[job] else return true
+  worker < holder and (is_posted[job] or @standings[worker].is_displaced)
+}
+
+// Moves a worker to the best job that they may take, if it beats their own, and returns the one
+// that they gave up.
+fn Board.take_turn(edit self, worker: Worker, is_posted: [Bool]) -> Job? {
+  standing = @standings[worker]
+  better = standing.choices[..standing.place]
+  place = try better.find_where(job => @may_take(worker, job, is_posted))
+  if @holders[better[place]] is some(junior) {
+    @standings[junior].place = @standings[junior].choices.size
+    @standings[junior].is_displaced = true
+  }
+
+  @move(worker, place)
+}
+
+// Gives a vacant job to the most senior worker who has had a turn and prefers it to their own, and
+// returns the one that they gave up.
+fn Board.offer(edit self, bidders: [Bidder], turn: Worker) -> Job? {
+  taker = try bidders.first_where(bidder => bidder.place < @standings[bidder.worker].place)
+  if taker.worker > turn { return none }
+  @move(taker.worker, taker.place)
+}
+
+// Returns the job that the worker gave up.
+fn Board.move(edit self, worker: Worker, place: Size) -> Job? {
+  given_up = @standings[worker].job()
+  if given_up is some(job) { @holders[job] = none }
+  @standings[worker].place = place
+  @holders[@standings[worker].choices[place]] = worker
+  given_up
+}

@@ -1,0 +1,62 @@
+// In these tests, a worker who holds a job lists it last.
+fn holding(take choices: List<Job>) -> Standing {
+  Standing { place: choices.size - 1, choices, is_displaced: false }
+}
+
+fn spare(take choices: List<Job>) -> Standing {
+  Standing { place: choices.size, choices, is_displaced: false }
+}
+
+fn displaced(take choices: List<Job>) -> Standing {
+  Standing { ..spare(choices), is_displaced: true }
+}
+
+// Runs a round over jobs 0 to 3, and shows each worker's job, with a dash for the spare board.
+fn outcome(before: [Standing], posted: [Job] = []) -> Text {
+  after = settle(before, List.filled_by(4, job => posted.has(job)))
+  after.map(standing => if standing.job() is some(job) { "{job}" } else { "-" }).join(" ")
+}
+
+test "vacant jobs go by seniority" {
+  expect outcome([spare([1, 0]), spare([1, 0]), spare([1, 0])]) == "1 0 -"
+}
+
+test "a round with no workers or no choices changes nothing" {
+  expect outcome([]) == ""
+  expect outcome([spare([]), displaced([])]) == "- -"
+}
+
+test "a senior who isn't displaced can take a junior's job only if it's posted" {
+  expect outcome([holding([1, 0]), holding([1])]) == "0 1"
+  expect outcome([holding([1, 0]), holding([1])], posted: [1]) == "1 -"
+}
+
+test "each displaced worker may take a junior's job in turn" {
+  expect outcome([displaced([0]), holding([1, 0]), holding([2, 1]), holding([2])]) == "0 1 2 -"
+}
+
+test "a displaced worker can't take a senior's job, even a posted one" {
+  expect outcome([holding([0]), displaced([0, 1]), holding([1])], posted: [0]) == "0 1 -"
+}
+
+test "losing a posted job gives the right to take a junior's" {
+  expect outcome([spare([0]), holding([1, 0]), holding([1])], posted: [0]) == "0 1 -"
+}
+
+test "a job that a junior gives up goes to a senior who has had a turn" {
+  // Worker 2 leaves job 2, which sets off two moves above them, and worker 3 gets what's left.
+  expect outcome([holding([2, 0]), holding([0, 1]), holding([3, 2]), spare([2, 0, 1])]) == "2 0 3 1"
+}
+
+test "a job that's given up waits for a senior who hasn't had a turn" {
+  expect outcome([holding([1, 0]), spare([0]), spare([0])]) == "1 0 -"
+}
+
+test "a bumped worker gets their job back if the senior moves on" {
+  // Worker 1 takes job 2, until worker 3's move lets worker 0 give up job 0.
+  expect outcome([holding([1, 0]), displaced([0, 2]), holding([2]), holding([3, 1])]) == "1 0 2 3"
+}
+
+test "a job that's listed twice counts where it first appears" {
+  expect outcome([holding([0, 1, 0]), spare([2, 2, 1])]) == "0 2"
+}
