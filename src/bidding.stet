@@ -1,6 +1,8 @@
 // Runs one bidding round. It knows nothing of dates, names or qualifications: each worker comes
 // with a ranked list of just the jobs that they may hold.
 
+part proofs/bidding
+
 // A position on the seniority list, so a smaller number is more senior.
 pub type Worker = Size
 
@@ -17,6 +19,22 @@ pub data Standing {
 // Returns the job held, or none for the spare board.
 pub fn Standing.job(self) -> Job? { @choices.get(@place) }
 
+// Says whether the junior's hold on a job stands against a senior who wants it. The senior has no
+// right to bump, and the job was never open: the junior held it already, or bumped its holder.
+pub spec fn is_closed_to(
+  senior: Int,
+  junior: Int,
+  job: Int,
+  before: [Standing],
+  after: [Standing],
+  is_posted: [Bool],
+) -> Bool {
+  not after[senior].is_displaced and not is_posted[job] and any incumbent in junior..before.size {
+    before[incumbent].job() == job
+      and (incumbent == junior or (after[junior].is_displaced and after[incumbent].is_displaced))
+  }
+}
+
 // One line of a worker's choices, filed under its job.
 data Bidder { worker: Worker, place: Size }
 
@@ -25,21 +43,78 @@ type Board { standings: List<Standing>, holders: List<Worker?> }
 // Returns where everyone stands after the round. Both lists of standings are in seniority order,
 // and `is_posted` says for each job whether it's up for bid even if somebody holds it.
 pub fn settle(before: [Standing], is_posted: [Bool]) -> List<Standing> {
+  claim result.size == before.size
+  claim every worker in 0..before.size { result[worker].choices == before[worker].choices }
+
+  // No job has two holders.
+  claim every a in 0..result.size, b in 0..result.size {
+    if result[a].job() is some(job) and result[b].job() == job { a == b }
+  }
+
+  // A job that someone prefers to their own is never left vacant, and a junior has it only if it
+  // was closed to them.
+  claim every worker in 0..result.size, place in 0..result[worker].place {
+    spec job = result[worker].choices[place]
+    any holder in 0..result.size {
+      result[holder].job() == job
+        and (holder <= worker or is_closed_to(worker, holder, job, before, result, is_posted))
+    }
+  }
+
+  // Nobody loses the right to bump, and nobody ends up worse off without getting it.
+  claim every worker in 0..result.size {
+    if before[worker].is_displaced or result[worker].place > before[worker].place {
+      result[worker].is_displaced
+    }
+  }
+
+  // Only a senior can displace someone, and only if the job was posted or they were displaced too.
+  claim every worker in 0..result.size {
+    if result[worker].is_displaced and not before[worker].is_displaced {
+      before[worker].job() is some(job) and any senior in 0..worker {
+        result[senior].choices.has(job) and (is_posted[job] or result[senior].is_displaced)
+      }
+    }
+  }
+
+  claim terminates
+
   bidders = bidders_by_job(before, is_posted.size)
   var board = Board { standings: copy before, holders: holders_by_job(before, is_posted.size) }
+  spec incumbents = board.holders
   for turn in 0..before.size {
+    invariant are_holders(board.holders, board.standings)
+    invariant board.follows_from(before, is_posted, turn)
+    invariant board.is_fair(incumbents, is_posted, turn, none)
+
     // A job that's given up goes back to those who have had their turn, and whoever takes it gives
     // up another. Nobody who has had a turn ever moves down their list, so each chain ends.
     var vacancy = board.take_turn(turn, is_posted)
-    while vacancy is some(job) { vacancy = board.offer(bidders[job], turn) }
+    while vacancy is some(job) {
+      invariant are_holders(board.holders, board.standings)
+      invariant board.follows_from(before, is_posted, turn + 1)
+      invariant board.is_fair(incumbents, is_posted, turn + 1, vacancy)
+      invariant if vacancy is some(vacant) {
+        vacant < board.holders.size and board.holders[vacant] is none
+      }
+
+      decreases board.standings.sum(standing => standing.place)
+        + if vacancy is none { 0 } else { 1 }
+
+      vacancy = board.offer(bidders[job], turn)
+    }
   }
 
   board.standings
 }
 
 fn holders_by_job(standings: [Standing], job_count: Size) -> List<Worker?> {
+  claim result.size == job_count and are_holders(result, standings)
+
   var holders: List<Worker?> = List.filled(job_count, none)
   for worker, standing in standings {
+    invariant holders.size == job_count and are_holders(holders, standings[..worker])
+
     job = standing.job() else continue
     if holders[job] is not none { panic("a round starts with one holder for each job") }
     holders[job] = worker
@@ -50,6 +125,10 @@ fn holders_by_job(standings: [Standing], job_count: Size) -> List<Worker?> {
 
 // Lists each job's bidders, the most senior first.
 fn bidders_by_job(standings: [Standing], job_count: Size) -> List<List<Bidder>> {
+  claim result.size == job_count
+  claim every job in 0..job_count { are_bidders(result[job], job, standings) }
+  claim every standing in standings, job in standing.choices { job < job_count }
+
   var bidders = List.filled(job_count, List<Bidder>())
   for worker, standing in standings {
     for place, job in standing.choices { bidders[job].push(Bidder { worker, place }) }

@@ -1,0 +1,79 @@
+// What stays true while a round is being settled.
+
+part of bidding
+
+// Each job names its holder, and each holder their job.
+spec fn are_holders(holders: [Worker?], standings: [Standing]) -> Bool {
+  (every worker in 0..standings.size {
+    if standings[worker].job() is some(job) { job < holders.size and holders[job] == worker }
+  })
+    and every job in 0..holders.size {
+      if holders[job] is some(worker) { worker < standings.size and standings[worker].job() == job }
+    }
+}
+
+// These are all the bidders for the job, the most senior first.
+spec fn are_bidders(bidders: [Bidder], job: Int, standings: [Standing]) -> Bool {
+  (every bidder in bidders {
+    bidder.worker < standings.size and standings[bidder.worker].choices.get(bidder.place) == job
+  })
+    and (every a in 0..bidders.size, b in a..bidders.size {
+      bidders[a].worker <= bidders[b].worker
+    })
+    and every worker in 0..standings.size, place in 0..standings[worker].choices.size {
+      if standings[worker].choices[place] == job {
+        any bidder in bidders { bidder.worker == worker and bidder.place == place }
+      }
+    }
+}
+
+// Everyone who has lost a job is displaced, and was displaced by a senior with the right to do it.
+// Those who are still waiting for a turn have gained nothing yet.
+spec fn Board.follows_from(self, before: [Standing], is_posted: [Bool], turns: Int) -> Bool {
+  @standings.size == before.size
+    and @holders.size == is_posted.size
+    and every worker in 0..before.size {
+      spec now = @standings[worker]
+      spec was = before[worker]
+      now.choices == was.choices
+        and (if was.is_displaced or now.place > was.place { now.is_displaced })
+        and (if worker >= turns { now.place == was.place or now.place == now.choices.size })
+        and if now.is_displaced and not was.is_displaced {
+          was.job() is some(job) and job < is_posted.size and any senior in 0..worker {
+            @standings[senior].choices.has(job)
+              and (is_posted[job] or @standings[senior].is_displaced)
+          }
+        }
+    }
+}
+
+// Whoever has had a turn can do no better, except by taking the vacancy that is on offer.
+spec fn Board.is_fair(
+  self,
+  incumbents: [Worker?],
+  is_posted: [Bool],
+  turns: Int,
+  vacancy: Job?,
+) -> Bool {
+  turns <= @standings.size and every worker in 0..turns, place in 0..@standings[worker].place {
+    spec job = @standings[worker].choices[place]
+    vacancy == job or @is_out_of_reach(worker, job, incumbents, is_posted)
+  }
+}
+
+spec fn Board.is_out_of_reach(
+  self,
+  worker: Int,
+  job: Int,
+  incumbents: [Worker?],
+  is_posted: [Bool],
+) -> Bool {
+  if not 0 <= worker < @standings.size { return false }
+  holder = (@holders.get(job) else none) else return false
+  if holder <= worker { return true }
+  if @standings[worker].is_displaced or is_posted.get(job) != false { return false }
+  incumbent = (incumbents.get(job) else none) else return false
+  holder <= incumbent < @standings.size
+    and (holder == incumbent
+      or (@standings[holder].is_displaced and @standings[incumbent].is_displaced))
+}
