@@ -1,0 +1,137 @@
+// Runs of days, and what was true on each. Nothing here visits days one at a time, so a date far in
+// the future costs no more than any other.
+
+import time
+
+pub type Day = time.DayNumber
+
+// The first and last days that a date can name, which stand for "always has" and "hasn't ended".
+pub const earliest: Day = -719_528
+pub const latest: Day = 2_932_896
+
+// Includes both of its ends.
+pub data Span { first: Day, last: Day } where first <= last
+
+// Returns the span, or none if it would have no days.
+pub fn Span.of(first: Int, last: Int) -> Span? {
+  if first <= last { Span { first, last } } else { none }
+}
+
+pub fn Span.has(self, day: Int) -> Bool { @first <= day <= @last }
+
+pub fn Span.size(self) -> Int { @last - @first + 1 }
+
+pub fn Span.overlap(self, other: Span) -> Span? {
+  Span.of(max(@first, other.first), min(@last, other.last))
+}
+
+// Some days, given as spans that may touch or overlap.
+pub type Coverage { pub readonly spans: List<Span> }
+  claim every a in 0..@spans.size, b in a..@spans.size { @spans[a].first <= @spans[b].first }
+
+pub fn Coverage.new(spans: [Span]) -> Coverage {
+  claim is_permutation(result.spans, spans)
+
+  Coverage { spans: spans.sorted_by(span => span.first) }
+}
+
+pub spec fn Coverage.has(self, day: Int) -> Bool {
+  any span in @spans { span.first <= day <= span.last }
+}
+
+// Returns the last day of the unbroken run that includes `day`, or none if that day isn't covered.
+pub fn Coverage.through(self, day: Day) -> Day? {
+  claim (result is not none) == @has(day)
+  claim if result is some(last) {
+    day <= last and not @has(last + 1) and every each_day in day..=last { @has(each_day) }
+  }
+
+  var last = day - 1
+  for at, span in @spans {
+    invariant day - 1 <= last <= latest and every each_day in day..=last { @has(each_day) }
+    invariant every earlier in @spans[..at] { earlier.last <= last }
+
+    if span.first > last + 1 { break }
+    last = max(last, span.last)
+  }
+
+  if last >= day { last } else { none }
+}
+
+pub data Entry<T: Plain> { span: Span, value: T }
+
+// Has at most one value for each day.
+pub type Timeline<T: Plain> { pub readonly entries: List<Entry<T>> }
+  claim every a in 0..@entries.size, b in a + 1..@entries.size {
+    @entries[a].span.last < @entries[b].span.first
+  }
+
+// The first day that two entries have in common.
+pub data Clash { day: Day }
+
+pub fn Timeline.new() -> Timeline<T> { Timeline { entries: [] } }
+
+// Takes entries in any order.
+pub fn Timeline.of(entries: [Entry<T>]) -> Timeline<T> fails Clash {
+  var timeline = Timeline<T>.new()
+  for entry in entries.sorted_by(entry => entry.span.first) {
+    if not timeline.ends_before(entry.span.first) { fail Clash { day: entry.span.first } }
+    timeline.entries.push(entry)
+  }
+
+  timeline
+}
+
+pub fn Timeline.ends_before(self, day: Int) -> Bool {
+  claim result == every entry in @entries { entry.span.last < day }
+
+  previous = @entries.last() else return true
+  previous.span.last < day
+}
+
+// Adds days at the end. They join the last entry if they carry straight on from it.
+pub fn Timeline.extend<T: Plain + Equal>(edit self, span: Span, value: T) {
+  require @ends_before(span.first)
+
+  if @entries.last() is some(previous)
+      and previous.value == value
+      and previous.span.last + 1 == span.first {
+    @entries[@entries.size - 1].span.last = span.last
+  } else {
+    @entries.push(Entry { span, value })
+  }
+}
+
+// Returns the entries that have a day in the span.
+pub fn Timeline.during(self, span: Span) -> [Entry<T>] {
+  rest = @entries[@entries.partition_point(entry => entry.span.last < span.first)..]
+  rest[..rest.partition_point(entry => entry.span.first <= span.last)]
+}
+
+pub fn Timeline.at(self, day: Int) -> T? {
+  entry = try @entries.get(@entries.partition_point(entry => entry.span.last < day))
+  if entry.span.has(day) { entry.value } else { none }
+}
+
+// Cuts the whole span into pieces, in order: one for each entry, and one with none for each gap.
+pub fn Timeline.pieces(self, span: Span) -> List<Entry<T?>> {
+  var pieces = List<Entry<T?>>(), next: Int = span.first
+  for entry in @during(span) {
+    shared = entry.span.overlap(span) else panic("the entry has a day in the span")
+    if Span.of(next, shared.first - 1) is some(gap) {
+      pieces.push(Entry { span: gap, value: none })
+    }
+
+    pieces.push(Entry { span: shared, value: entry.value })
+    next = shared.last + 1
+  }
+
+  if Span.of(next, span.last) is some(gap) { pieces.push(Entry { span: gap, value: none }) }
+  pieces
+}
+
+// Returns the first day in the span that has no value.
+pub fn Timeline.first_gap(self, span: Span) -> Day? {
+  gap = try @pieces(span).first_where(piece => piece.value is none)
+  gap.span.first
+}
