@@ -67,7 +67,7 @@ pub type Timeline<T: Plain> { pub readonly entries: List<Entry<T>> }
   }
 
 // The first day that two entries have in common.
-pub data Clash { day: Day }
+pub data Clash { date: time.Date }
 
 pub fn Timeline.new() -> Timeline<T> { Timeline { entries: [] } }
 
@@ -75,7 +75,10 @@ pub fn Timeline.new() -> Timeline<T> { Timeline { entries: [] } }
 pub fn Timeline.of(entries: [Entry<T>]) -> Timeline<T> fails Clash {
   var timeline = Timeline<T>.new()
   for entry in entries.sorted_by(entry => entry.span.first) {
-    if not timeline.ends_before(entry.span.first) { fail Clash { day: entry.span.first } }
+    if not timeline.ends_before(entry.span.first) {
+      fail Clash { date: time.Date.from_day_number(entry.span.first) }
+    }
+
     timeline.entries.push(entry)
   }
 

@@ -21,7 +21,7 @@ test "coverage runs on through spans that touch or overlap, and stops at a gap" 
 
 test "a timeline refuses two values for one day" {
   entries = [Entry { span: span(5, 9), value: 1 }, Entry { span: span(1, 5), value: 2 }]
-  expect Timeline<Int>.of(entries) fails Clash { day: 5 }
+  expect Timeline<Int>.of(entries) fails Clash { date: time.Date.from_day_number(5) }
 }
 
 test "extending a timeline joins only the same value on the next day" {

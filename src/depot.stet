@@ -1,0 +1,180 @@
+// Checks a depot's records, and puts them in the form that the replay uses: workers in seniority
+// order, rounds in date order, positions in place of ids, and day numbers in place of dates.
+
+import time { Date }
+import ./bidding { Job, Worker }
+import ./days { Coverage, Day, Entry, Span, Timeline }
+import ./problem { Fault, Problem, Subject }
+import ./records { Amount, Records }
+
+pub data Depot {
+  replayed: Span,  // From the first round to today.
+  paid_through: Day,
+  crew: List<Member>,             // A Worker is a position here.
+  assignments: List<Assignment>,  // A Job is a position here.
+  spare_board_earnings: Timeline<Amount>,
+  rounds: List<Round>,
+}
+
+pub data Member {
+  id: Text,
+  employed: Span,
+  starts_displaced: Bool,
+  qualified: Map<Text, Coverage>,  // The key is a route.
+  held: Timeline<Job>,
+  pay: Timeline<Amount>,
+}
+
+pub data Assignment { id: Text, routes: List<Text>, running: Span, earnings: Timeline<Amount> }
+
+pub data Round { day: Day, is_posted: List<Bool>, bids: Map<Worker, List<Job>> }
+
+pub fn Depot.new(given: Records) -> Depot fails Problem {
+  if given.paid_through > given.today { refuse(:records, :paid_through_after_today) }
+
+  assignments = given.assignments.map(assignment => read_assignment(assignment))
+  jobs = positions(assignments.map(assignment => assignment.id), id => :assignment(id))
+
+  // The sort is stable, so a tie keeps the order of the corrected list.
+  by_seniority = given.workers.sorted_by(worker => worker.seniority_date)
+  workers = positions(by_seniority.map(worker => worker.id), id => :worker(id))
+  crew = by_seniority.map(worker => read_member(worker, assignments, jobs, given.paid_through))
+  check_single_holders(crew, assignments)
+
+  var rounds = List<Round>()
+  for round in given.rounds.sorted_by(round => round.date) {
+    if round.date > given.today { refuse(:round(round.date), :after_today) }
+    if rounds.last()?.day == round.date.day_number() { refuse(:round(round.date), :listed_twice) }
+    rounds.push(read_round(round, workers, jobs))
+  }
+
+  first_round = rounds.first() else refuse(:records, :no_rounds)
+  Depot {
+    replayed: Span { first: first_round.day, last: given.today.day_number() },
+    paid_through: given.paid_through.day_number(),
+    crew,
+    assignments,
+    spare_board_earnings: read_amounts(given.spare_board_earnings, :spare_board),
+    rounds,
+  }
+}
+
+fn refuse(take subject: Subject, take fault: Fault) -> never { fail Problem { subject, fault } }
+
+fn positions(ids: [Text], subject: fn(Text) -> Subject) -> Map<Text, Size> {
+  var found = Map<Text, Size>()
+  for position, id in ids {
+    if found.has(id) { refuse(subject(id), :listed_twice) }
+    found[id] = position
+  }
+
+  found
+}
+
+fn find_job(id: Str, jobs: Map<Text, Job>, subject: Subject) -> Job {
+  jobs.get(id) else refuse(subject, :unknown_assignment(id))
+}
+
+fn read_span(first_day: Date?, last_day: Date?, subject: Subject) -> Span {
+  first = first_day else Date.from_day_number(days.earliest)
+  last = last_day else Date.from_day_number(days.latest)
+  Span.of(first.day_number(), last.day_number()) else refuse(subject, :backward_dates(first, last))
+}
+
+fn read_amounts(periods: [records.Period], subject: Subject) -> Timeline<Amount> {
+  entries = periods.map(period => Entry {
+    span: read_span(period.first_day, period.last_day, subject),
+    value: period.amount,
+  })
+
+  Timeline<Amount>.of(entries) catch clash { refuse(subject, :two_amounts(clash.date)) }
+}
+
+fn read_assignment(given: records.Assignment) -> Assignment {
+  subject = Subject.assignment(given.id)
+  Assignment {
+    id: given.id,
+    routes: given.routes,
+    running: read_span(given.first_day, given.last_day, subject),
+    earnings: read_amounts(given.earnings, subject),
+  }
+}
+
+fn read_member(
+  given: records.Worker,
+  assignments: [Assignment],
+  jobs: Map<Text, Job>,
+  paid_through: Date,
+) -> Member {
+  subject = Subject.worker(given.id)
+  if given.pay.first_where(period => period.last_day > paid_through) is some(period) {
+    refuse(subject, :unclosed_pay_period(period.last_day))
+  }
+
+  employed = read_span(given.first_day, given.last_day, subject)
+  holdings = given.held.map(holding => {
+    job = find_job(holding.assignment, jobs, subject)
+    Entry {
+      span: read_holding(holding, employed.overlap(assignments[job].running), subject),
+      value: job,
+    }
+  })
+
+  Member {
+    id: given.id,
+    employed,
+    starts_displaced: given.starts_displaced,
+    qualified: read_qualifications(given.qualifications, subject),
+    held: Timeline<Job>.of(holdings) catch clash { refuse(subject, :two_assignments(clash.date)) },
+    pay: read_amounts(given.pay, subject),
+  }
+}
+
+// `in_service` is when the worker was at the depot and the assignment was running. A holding with
+// no last day lasts as long as that does.
+fn read_holding(given: records.Holding, in_service: Span?, subject: Subject) -> Span {
+  stated = read_span(given.first_day, given.last_day, subject)
+  if in_service is some(possible) and possible.has(stated.first) {
+    if given.last_day is none { return Span { first: stated.first, last: possible.last } }
+    if possible.has(stated.last) { return stated }
+  }
+
+  refuse(subject, :held_out_of_service(given.assignment))
+}
+
+fn read_qualifications(given: [records.Qualification], subject: Subject) -> Map<Text, Coverage> {
+  var spans = Map<Text, List<Span>>()
+  for qualification in given {
+    span = read_span(qualification.first_day, qualification.last_day, subject)
+    spans.get_or_insert(qualification.route, []).push(span)
+  }
+
+  Map.of_pairs(spans.map((route, on_route) => (route, Coverage(on_route))))
+}
+
+fn check_single_holders(crew: [Member], assignments: [Assignment]) {
+  var holders = List.filled(assignments.size, List<Entry<Worker>>())
+  for worker, member in crew {
+    for holding in member.held.entries {
+      holders[holding.value].push(Entry { span: holding.span, value: worker })
+    }
+  }
+
+  for job, assignment in assignments {
+    _ = Timeline<Worker>.of(holders[job]) catch clash {
+      refuse(:assignment(assignment.id), :two_holders(clash.date))
+    }
+  }
+}
+
+fn read_round(given: records.Round, workers: Map<Text, Worker>, jobs: Map<Text, Job>) -> Round {
+  subject = Subject.round(given.date)
+  var is_posted = List.filled(jobs.size, given.is_general), bids = Map<Worker, List<Job>>()
+  for id in given.posted { is_posted[find_job(id, jobs, subject)] = true }
+  for bidder, choices in given.bids {
+    worker = workers.get(bidder) else refuse(subject, :unknown_worker(bidder))
+    bids[worker] = choices.map(id => find_job(id, jobs, subject))
+  }
+
+  Round { day: given.date.day_number(), is_posted, bids }
+}

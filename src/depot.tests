@@ -1,0 +1,78 @@
+import ./samples { held, jan, period, qualified, round, sample, worker }
+
+// Returns the message for a sound depot's records after they've been changed.
+fn refusal(change: fn(edit Records)) -> Text {
+  var given = sample([worker("ann", "A"), worker("bo", "B")], [round(1, ["ann C"])])
+  change(edit given)
+  _ = Depot(given) catch e { return "{e}" }
+  "accepted"
+}
+
+test "workers are put in seniority order, and a tie keeps the list's order" {
+  early = records.Worker { ..worker("cy"), seniority_date: jan(-2000) }
+  depot = Depot(sample([worker("bo"), worker("ann"), early], [round(1)]))
+  expect depot.crew.map(member => member.id) == ["cy", "bo", "ann"]
+}
+
+test "rounds are put in date order" {
+  depot = Depot(sample([], [round(9), round(30), round(2)]))
+  expect depot.rounds.map(each_round => Date.from_day_number(each_round.day))
+    == [jan(2), jan(9), jan(30)]
+  expect depot.replayed == Span { first: jan(2).day_number(), last: jan(30).day_number() }
+}
+
+test "an id has to name exactly one thing" {
+  expect refusal(r => r.workers.push(worker("bo"))) == "worker bo: it's listed twice"
+  expect refusal(r => r.assignments[2].id = "A") == "assignment A: it's listed twice"
+  expect refusal(r => r.workers.push(worker("cy", "Z"))) == "worker cy: there's no assignment Z"
+  expect refusal(r => r.rounds = [round(1, ["cy A"])])
+    == "the round of 2026-01-01: there's no worker cy"
+  expect refusal(r => r.rounds = [round(1, ["bo Z"])])
+    == "the round of 2026-01-01: there's no assignment Z"
+  expect refusal(r => r.rounds[0].posted = ["Z"])
+    == "the round of 2026-01-01: there's no assignment Z"
+}
+
+test "there has to be a round, and each has its own day in the past" {
+  expect refusal(r => r.rounds = []) == "the records: there's no round to replay"
+  expect refusal(r => r.rounds.push(round(1))) == "the round of 2026-01-01: it's listed twice"
+  expect refusal(r => r.rounds.push(round(31))) == "the round of 2026-01-31: it's after today"
+}
+
+test "dates have to run forward" {
+  expect refusal(r => r.workers[0].qualifications.push(qualified("main", 5, 4)))
+    == "worker ann: the dates 2026-01-05 to 2026-01-04 run backward"
+}
+
+test "the real holdings have to be possible" {
+  expect refusal(r => r.workers[0].held.push(held("C", 5)))
+    == "worker ann: held two assignments on 2026-01-05"
+  expect refusal(r => r.workers[1].held = [held("A", 7)])
+    == "assignment A: had two holders on 2026-01-07"
+
+  out_of_service = "worker ann: held A while it wasn't running, or they weren't at the depot"
+  expect refusal(r => r.assignments[0].first_day = jan(1)) == out_of_service
+  expect refusal(r => {
+    r.workers[0].last_day = jan(5)
+    r.workers[0].held = [held("A", 1, 6)]
+  }) == out_of_service
+}
+
+test "a holding with no last day ends when the worker leaves" {
+  expect refusal(r => {
+    r.workers[0].last_day = jan(6)
+    r.workers[1].held = [held("A", 7)]
+  }) == "accepted"
+}
+
+test "periods can't overlap, and pay has to be for closed ones" {
+  twice = [period(-5, 0, 10), period(0, 0, 10)]
+  expect refusal(r => r.workers[0].pay = twice) == "worker ann: two periods include 2025-12-31"
+  expect refusal(r => r.assignments[0].earnings = twice)
+    == "assignment A: two periods include 2025-12-31"
+  expect refusal(r => r.spare_board_earnings = twice)
+    == "the spare board: two periods include 2025-12-31"
+  expect refusal(r => r.workers[0].pay = [period(0, 1, 10)])
+    == "worker ann: a pay period ends on 2026-01-01, which is after paid_through"
+  expect refusal(r => r.paid_through = jan(31)) == "the records: paid_through is after today"
+}

@@ -1,0 +1,52 @@
+// Why a depot's records were refused.
+
+import time { Date }
+
+pub data Problem { subject: Subject, fault: Fault }
+
+pub type Subject = records | worker(Text) | assignment(Text) | spare_board | round(Date)
+
+pub type Fault =
+  | no_rounds
+  | listed_twice
+  | after_today
+  | paid_through_after_today
+  | unknown_worker(id: Text)
+  | unknown_assignment(id: Text)
+  | backward_dates(first: Date, last: Date)
+  | held_out_of_service(assignment: Text)
+  | two_assignments(Date)
+  | two_holders(Date)
+  | two_amounts(Date)
+  | unclosed_pay_period(last: Date)
+
+pub Problem is Shown {
+  fn text(self) -> Text {
+    subject = match @subject {
+      :records => "the records"
+      :worker(id) => "worker {id}"
+      :assignment(id) => "assignment {id}"
+      :spare_board => "the spare board"
+      :round(date) => "the round of {date}"
+    }
+
+    "{subject}: {describe(@fault)}"
+  }
+}
+
+fn describe(fault: Fault) -> Text {
+  match fault {
+    :no_rounds => "there's no round to replay"
+    :listed_twice => "it's listed twice"
+    :after_today => "it's after today"
+    :paid_through_after_today => "paid_through is after today"
+    :unknown_worker(id) => "there's no worker {id}"
+    :unknown_assignment(id) => "there's no assignment {id}"
+    :backward_dates(first, last) => "the dates {first} to {last} run backward"
+    :held_out_of_service(id) => "held {id} while it wasn't running, or they weren't at the depot"
+    :two_assignments(date) => "held two assignments on {date}"
+    :two_holders(date) => "had two holders on {date}"
+    :two_amounts(date) => "two periods include {date}"
+    :unclosed_pay_period(last) => "a pay period ends on {last}, which is after paid_through"
+  }
+}
