@@ -92,9 +92,18 @@ pub fn Timeline.ends_before(self, day: Int) -> Bool {
   previous.span.last < day
 }
 
+pub spec fn Timeline.has<T: Plain + Equal>(self, day: Int, value: T) -> Bool {
+  any entry in @entries {
+    entry.span.first <= day <= entry.span.last and entry.value == value
+  }
+}
+
 // Adds days at the end. They join the last entry if they carry straight on from it.
 pub fn Timeline.extend<T: Plain + Equal>(edit self, span: Span, value: T) {
   require @ends_before(span.first)
+  claim every day: Int, other: T {
+    @has(day, other) == ((old self).has(day, other) or (span.has(day) and other == value))
+  }
 
   if @entries.last() is some(previous)
       and previous.value == value

@@ -1,8 +1,8 @@
 // Reruns every round with the corrected seniority, to find who should have held what on each day.
 
-import ./bidding { Job, Standing }
+import ./bidding { Job, Standing, Worker }
 import ./days { Day, Span, Timeline }
-import ./depot { Assignment, Depot, Member, Round }
+import ./depot { Depot, Round }
 
 // What a worker brings to a round.
 type Seat =
@@ -10,13 +10,46 @@ type Seat =
   | holding(Job)
   | displaced(lost: Job?)  // The job is unknown if it was lost before the replay begins.
 
+// On this day the worker is at the depot and qualified on every route, and the assignment is
+// running.
+pub spec fn may_hold(depot: Depot, worker: Int, job: Int, day: Int) -> Bool {
+  member = depot.crew.get(worker) else return false
+  assignment = depot.assignments.get(job) else return false
+  member.employed.first <= day <= member.employed.last
+    and assignment.running.first <= day <= assignment.running.last
+    and every route in assignment.routes {
+      member.qualified.get(route) is some(qualified) and qualified.has(day)
+    }
+}
+
+// Nobody has a job on a day when they may not hold it.
+pub spec fn are_qualified(depot: Depot, careers: [Timeline<Job>]) -> Bool {
+  careers.size == depot.crew.size and every worker in 0..careers.size, day: Int, job: Job {
+    if careers[worker].has(day, job) { may_hold(depot, worker, job, day) }
+  }
+}
+
+// No job has two holders on one day.
+pub spec fn are_exclusive(careers: [Timeline<Job>]) -> Bool {
+  every a in 0..careers.size, b in 0..careers.size, day: Int, job: Job {
+    if careers[a].has(day, job) and careers[b].has(day, job) { a == b }
+  }
+}
+
 // Returns what each worker should have held, from the first round to today.
 pub fn replay(depot: Depot) -> List<Timeline<Job>> {
+  claim are_qualified(depot, result)
+  claim are_exclusive(result)
+
   var careers = List.filled(depot.crew.size, Timeline<Job>.new())
-  var seats =
-    depot.crew.map(member => opening_seat(member, depot.assignments, depot.replayed.first))
+  var seats = List.filled_by(depot.crew.size, worker => opening_seat(depot, worker))
   var latest_bids = List.filled(depot.crew.size, List<Job>())
   for at, round in depot.rounds {
+    invariant are_qualified(depot, careers) and are_exclusive(careers)
+    invariant at >= depot.rounds.size or every career in careers, day: Int, job: Job {
+      if career.has(day, job) { day < depot.rounds[at].day }
+    }
+
     last = if depot.rounds.get(at + 1) is some(next) { next.day - 1 } else { depot.replayed.last }
     standings = run_round(depot, round, seats, latest_bids)
     seats = serve_term(depot, standings, Span { first: round.day, last }, edit careers)
@@ -28,7 +61,16 @@ pub fn replay(depot: Depot) -> List<Timeline<Job>> {
 
 // Returns the last day of the unbroken run from `day` on which the worker may hold the assignment,
 // or none if they may not on that day.
-fn may_hold_through(member: Member, assignment: Assignment, day: Day) -> Day? {
+fn may_hold_through(depot: Depot, worker: Worker, job: Job, day: Day) -> Day? {
+  claim (result is not none) == may_hold(depot, worker, job, day)
+  claim if result is some(last) {
+    day <= last
+      and not may_hold(depot, worker, job, last + 1)
+      and every each_day in day..=last { may_hold(depot, worker, job, each_day) }
+  }
+
+  member = depot.crew[worker]
+  assignment = depot.assignments[job]
   if not member.employed.has(day) or not assignment.running.has(day) { return none }
   var last = min(member.employed.last, assignment.running.last)
   for route in assignment.routes {
@@ -40,16 +82,14 @@ fn may_hold_through(member: Member, assignment: Assignment, day: Day) -> Day? {
 }
 
 // The replay starts from what was really held on the day before the first round.
-fn opening_seat(member: Member, assignments: [Assignment], day: Day) -> Seat {
+fn opening_seat(depot: Depot, worker: Worker) -> Seat {
+  member = depot.crew[worker]
+  day = depot.replayed.first
   job = member.held.at(day - 1) else {
     return if member.starts_displaced { :displaced(none) } else { :spare }
   }
 
-  if may_hold_through(member, assignments[job], day) is none {
-    :displaced(job)
-  } else {
-    :holding(job)
-  }
+  if may_hold_through(depot, worker, job, day) is none { :displaced(job) } else { :holding(job) }
 }
 
 fn run_round(
@@ -58,15 +98,97 @@ fn run_round(
   seats: [Seat],
   latest_bids: [List<Job>],
 ) -> List<Standing> {
-  var before = List<Standing>()
-  for worker, member in depot.crew {
-    wanted = preferences(seats[worker], round.bids.get(worker), latest_bids[worker])
-    choices =
-      wanted.filter(job => may_hold_through(member, depot.assignments[job], round.day) is not none)
-    before.push(standing(seats[worker], choices))
+  claim result.size == depot.crew.size
+  claim every a in 0..result.size, b in 0..result.size {
+    if result[a].job() is some(job) and result[b].job() == job { a == b }
   }
 
+  // Only jobs that a worker may hold are awarded to them.
+  claim every worker in 0..result.size, job in result[worker].choices {
+    may_hold(depot, worker, job, round.day)
+  }
+
+  // Whoever came with a job and ends with none, or came without one because they'd lost it, is
+  // displaced.
+  claim every worker in 0..result.size {
+    if seats[worker] is :displaced(_)
+        or (seats[worker] is :holding(_) and result[worker].job() is none) {
+      result[worker].is_displaced
+    }
+  }
+
+  // A bidder gets each job that they may hold, or one that they ranked above it, unless it goes to
+  // a senior, or it was held and not posted and they had no right to bump.
+  claim every worker in 0..result.size {
+    if round.bids.get(worker) is some(bid) {
+      every rank, job in bid {
+        if may_hold(depot, worker, job, round.day) {
+          (any better in 0..=rank { result[worker].job() == bid[better] })
+            or any holder in 0..result.size {
+              result[holder].job() == job
+                and (holder < worker
+                  or (seats.has(:holding(job))
+                    and not round.is_posted[job]
+                    and not result[worker].is_displaced))
+            }
+        }
+      }
+    }
+  }
+
+  before = List.filled_by(
+    depot.crew.size,
+    worker => enter_round(depot, round, worker, seats[worker], latest_bids[worker]),
+  )
   bidding.settle(before, round.is_posted)
+}
+
+fn enter_round(
+  depot: Depot,
+  round: Round,
+  worker: Worker,
+  seat: Seat,
+  earlier_bid: [Job],
+) -> Standing {
+  claim every job in result.choices { may_hold(depot, worker, job, round.day) }
+  claim result.is_displaced == (seat is :displaced(_))
+  claim if seat is :holding(job) { result.job() == job } else { result.job() is none }
+  claim if round.bids.get(worker) is some(bid) {
+    every rank, job in bid {
+      if may_hold(depot, worker, job, round.day) { keeps_rank(result.choices, bid, rank) }
+    }
+  }
+
+  wanted = preferences(seat, round.bids.get(worker), earlier_bid)
+  var choices = List<Job>()
+  for at, job in wanted {
+    invariant every chosen in choices {
+      may_hold(depot, worker, chosen, round.day) and wanted[..at].has(chosen)
+    }
+
+    invariant every rank in 0..at {
+      if may_hold(depot, worker, wanted[rank], round.day) { keeps_rank(choices, wanted, rank) }
+    }
+
+    if may_hold_through(depot, worker, job, round.day) is not none { choices.push(job) }
+  }
+
+  place = match seat {
+    :holding(job) => choices.find(job) else panic("a job is kept only by someone who may hold it")
+    :spare | :displaced(_) => choices.size
+  }
+
+  Standing { choices, place, is_displaced: seat is :displaced(_) }
+}
+
+// The job at this rank of the bid is among the choices, behind only jobs that the bid ranks above
+// it.
+spec fn keeps_rank(choices: [Job], bid: [Job], rank: Int) -> Bool {
+  0 <= rank < bid.size and any place in 0..choices.size {
+    choices[place] == bid[rank] and every ahead in 0..place {
+      any better in 0..rank { choices[ahead] == bid[better] }
+    }
+  }
 }
 
 // Ranks the jobs that a worker wants in a round, whether or not they may hold them.
@@ -83,15 +205,6 @@ fn preferences(seat: Seat, bid: read List<Job>?, earlier_bid: [Job]) -> List<Job
   if seat is :spare { [] } else { own + earlier_bid }
 }
 
-fn standing(seat: Seat, take choices: List<Job>) -> Standing {
-  place = match seat {
-    :holding(job) => choices.find(job) else panic("a job is kept only by someone who may hold it")
-    :spare | :displaced(_) => choices.size
-  }
-
-  Standing { choices, place, is_displaced: seat is :displaced(_) }
-}
-
 // Records a round's awards for the days until the next round, and returns what each worker brings
 // to that one. A job ends early if it's abolished, or its holder leaves or loses a qualification.
 fn serve_term(
@@ -100,10 +213,19 @@ fn serve_term(
   term: Span,
   edit careers: List<Timeline<Job>>,
 ) -> List<Seat> {
+  require standings.size == depot.crew.size and careers.size == depot.crew.size
+  claim careers.size == old careers.size
+  claim every worker in 0..depot.crew.size, day: Int, job: Job {
+    if careers[worker].has(day, job) {
+      (old careers)[worker].has(day, job)
+        or (term.has(day) and standings[worker].job() == job and may_hold(depot, worker, job, day))
+    }
+  }
+
   var seats = List.filled(depot.crew.size, Seat.spare)
-  for worker, member in depot.crew {
-    job = standings[worker].job() else continue
-    last = may_hold_through(member, depot.assignments[job], term.first)
+  for worker, standing in standings {
+    job = standing.job() else continue
+    last = may_hold_through(depot, worker, job, term.first)
       else panic("a worker's choices are jobs that they may hold")
     careers[worker].extend(Span { first: term.first, last: min(last, term.last) }, job)
     seats[worker] = if last > term.last { :holding(job) } else { :displaced(job) }

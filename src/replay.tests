@@ -1,4 +1,4 @@
-import ./records { Records, Worker }
+import ./records { Records }
 import ./samples { jan, qualified, round, sample, worker }
 
 // Shows each worker's jobs with their days in January, as in "ann A1-9 B10-30, bo".
@@ -69,7 +69,7 @@ test "someone who really held a job without its qualification loses it in the fi
 }
 
 test "a leaver's job is vacant in the next round, and their bids don't count" {
-  leaver = Worker { ..worker("ann", "A"), last_day: jan(4) }
+  leaver = records.Worker { ..worker("ann", "A"), last_day: jan(4) }
   given = sample([leaver, worker("bo")], [round(1), round(10, ["ann A", "bo A"])])
   expect history(given) == "ann A1-4, bo A10-30"
 }
@@ -89,7 +89,7 @@ test "an earlier bid is used only by someone who is displaced and files none" {
 }
 
 test "the right to bump lasts for one round" {
-  ann = Worker { ..worker("ann"), starts_displaced: true }
+  ann = records.Worker { ..worker("ann"), starts_displaced: true }
   crew = [ann, worker("bo", "A")]
   expect history(sample(copy crew, [round(1, ["ann A"])])) == "ann A1-30, bo"
   expect history(sample(copy crew, [round(1), round(10, ["ann A"])])) == "ann, bo A1-30"
