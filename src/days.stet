@@ -120,7 +120,9 @@ pub fn Timeline.during(self, span: Span) -> [Entry<T>] {
   rest[..rest.partition_point(entry => entry.span.first <= span.last)]
 }
 
-pub fn Timeline.at(self, day: Int) -> T? {
+pub fn Timeline.at<T: Plain + Equal>(self, day: Int) -> T? {
+  claim every value: T { (result == value) == @has(day, value) }
+
   entry = try @entries.get(@entries.partition_point(entry => entry.span.last < day))
   if entry.span.has(day) { entry.value } else { none }
 }

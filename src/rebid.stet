@@ -1,0 +1,42 @@
+// The library's entry point. Give `correct` a depot's Records, and it returns a Report or fails
+// with a Problem. It reads no file and no clock.
+
+import time { Date }
+import ./bidding { Job }
+import ./days { Timeline }
+import ./depot { Depot, Member }
+import ./placement
+import ./problem { Problem }
+import ./records { Records }
+import ./replay
+import ./report { Finding, Move, Report, Stretch }
+
+// Replays the bidding with the corrected seniority, and reports what has to be put right.
+pub fn correct(given: Records) -> Report fails Problem {
+  checked = Depot(given)
+  careers = replay.replay(checked)
+  var workers = List<Finding>()
+  for worker, member in checked.crew { workers.push(finding(checked, member, careers[worker])) }
+
+  moves = placement.moves_today(checked, careers).map(move => Move {
+    worker: checked.crew[move.worker].id,
+    from: assignment_id(checked, move.from),
+    to: assignment_id(checked, move.to),
+  })
+
+  Report { today: given.today, workers, moves }
+}
+
+fn finding(checked: Depot, member: Member, career: Timeline<Job>) -> Finding {
+  placements = placement.compare(member, career, checked.replayed)
+  history = placements.entries.map(entry => Stretch {
+    first_day: Date.from_day_number(entry.span.first),
+    last_day: Date.from_day_number(entry.span.last),
+    should_have_held: assignment_id(checked, entry.value.rightful),
+    held: assignment_id(checked, entry.value.actual),
+  })
+
+  Finding { worker: member.id, history }
+}
+
+fn assignment_id(checked: Depot, job: Job?) -> Text? { checked.assignments[try job].id }
