@@ -19,6 +19,9 @@ pub type Fault =
   | two_holders(Date)
   | two_amounts(Date)
   | unclosed_pay_period(last: Date)
+  | no_pay(Date)
+  | no_earnings(Date)
+  | too_much_money
 
 pub Problem is Shown {
   fn text(self) -> Text {
@@ -48,5 +51,8 @@ fn describe(fault: Fault) -> Text {
     :two_holders(date) => "had two holders on {date}"
     :two_amounts(date) => "two periods include {date}"
     :unclosed_pay_period(last) => "a pay period ends on {last}, which is after paid_through"
+    :no_pay(date) => "was misplaced on {date}, but no pay period includes that day"
+    :no_earnings(date) => "back pay depends on its earnings for {date}, which aren't given"
+    :too_much_money => "the amounts are too large to add up"
   }
 }

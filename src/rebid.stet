@@ -2,6 +2,7 @@
 // with a Problem. It reads no file and no clock.
 
 import time { Date }
+import ./back_pay
 import ./bidding { Job }
 import ./days { Timeline }
 import ./depot { Depot, Member }
@@ -9,7 +10,7 @@ import ./placement
 import ./problem { Problem }
 import ./records { Records }
 import ./replay
-import ./report { Finding, Move, Report, Stretch }
+import ./report { Finding, Move, PayPeriod, Report, Stretch }
 
 // Replays the bidding with the corrected seniority, and reports what has to be put right.
 pub fn correct(given: Records) -> Report fails Problem {
@@ -24,7 +25,8 @@ pub fn correct(given: Records) -> Report fails Problem {
     to: assignment_id(checked, move.to),
   })
 
-  Report { today: given.today, workers, moves }
+  total_back_pay = back_pay.total(workers.map(worker => worker.back_pay))
+  Report { today: given.today, paid_through: given.paid_through, total_back_pay, workers, moves }
 }
 
 fn finding(checked: Depot, member: Member, career: Timeline<Job>) -> Finding {
@@ -36,7 +38,16 @@ fn finding(checked: Depot, member: Member, career: Timeline<Job>) -> Finding {
     held: assignment_id(checked, entry.value.actual),
   })
 
-  Finding { worker: member.id, history }
+  pay_periods = back_pay.settle(checked, member, career, placements).map(settled => PayPeriod {
+    first_day: Date.from_day_number(settled.period.first),
+    last_day: Date.from_day_number(settled.period.last),
+    due: settled.due,
+    paid: settled.paid,
+    owed: settled.owed(),
+  })
+
+  owed = back_pay.total(pay_periods.map(period => period.owed))
+  Finding { worker: member.id, back_pay: owed, history, pay_periods }
 }
 
 fn assignment_id(checked: Depot, job: Job?) -> Text? { checked.assignments[try job].id }

@@ -25,8 +25,10 @@ pub data Worker is Json {
   // They had lost a job, and came to the first round with the right to bump.
   starts_displaced: Bool = false,
   qualifications: List<Qualification> = [],
-  held: List<Holding> = [],  // What they really held, from the day before the first round to today.
-  pay: List<Period> = [],    // What they were really paid, by pay period.
+  // What they really held, from the day before the first round or the start of its pay period,
+  // whichever is earlier. On any other day they were on the spare board.
+  held: List<Holding> = [],
+  pay: List<Period> = [],  // What they were really paid, by pay period.
 }
 
 pub data Qualification is Json { route: Text, first_day: Date, last_day: Date? = none }

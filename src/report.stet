@@ -2,23 +2,31 @@
 
 import json { Json }
 import time { Date }
+import ./records { Amount }
 
 pub data Report {
   today: Date,
+  paid_through: Date,
+  total_back_pay: Amount,
   workers: List<Finding>,  // Everyone, in seniority order.
   moves: List<Move>,       // These are to be made together.
 }
 
 pub data Finding {
   worker: Text,
+  back_pay: Amount,
   history: List<Stretch>,  // Each day from the first round to today that they were at the depot.
+  pay_periods: List<PayPeriod>,  // Just those in which they were misplaced.
 }
 
 pub data Stretch { first_day: Date, last_day: Date, should_have_held: Text?, held: Text? }
+
+pub data PayPeriod { first_day: Date, last_day: Date, due: Amount, paid: Amount, owed: Amount }
 
 pub data Move { worker: Text, from: Text?, to: Text? }
 
 pub Report is Json
 pub Finding is Json
+pub PayPeriod is Json
 pub Stretch is Json { writes_null = true }
 pub Move is Json { writes_null = true }

@@ -1,0 +1,101 @@
+// Works out the pay that each worker lost. Each pay period is settled alone, so what someone gained
+// in one is never taken out of what they lost in another.
+
+import time { Date }
+import ./bidding { Job }
+import ./days { Entry, Span, Timeline }
+import ./depot { Depot, Member }
+import ./placement { Placement }
+import ./problem { Problem, Subject }
+import ./records { Amount, Money }
+
+// A pay period in which the worker was misplaced for at least a day.
+pub data Settlement { period: Span, due: Amount, paid: Amount }
+
+pub fn Settlement.owed(self) -> Amount {
+  // A shortfall is made up exactly, and an excess is kept.
+  claim result >= 0 and @paid + result == max(@due, @paid)
+
+  if @due > @paid { @due - @paid } else { 0 }
+}
+
+// Returns the worker's settlements in date order.
+pub fn settle(
+  depot: Depot,
+  member: Member,
+  career: Timeline<Job>,
+  placements: Timeline<Placement>,
+) -> List<Settlement> fails Problem {
+  check_pay_is_known(depot, member, placements)
+  member.pay.entries
+    .filter(pay => placements.during(pay.span).any(entry => entry.value.is_wrong()))
+    .map(pay => Settlement {
+      period: pay.span,
+      due: due(depot, member, career, pay.span),
+      paid: pay.value,
+    })
+}
+
+// Without this, a pay period that was left out of the records would be a loss that's never paid.
+fn check_pay_is_known(depot: Depot, member: Member, placements: Timeline<Placement>) {
+  for entry in placements.entries {
+    if not entry.value.is_wrong() { continue }
+    closed = Span.of(entry.span.first, min(entry.span.last, depot.paid_through)) else break
+    if member.pay.first_gap(closed) is some(day) {
+      fail Problem { subject: :worker(member.id), fault: :no_pay(Date.from_day_number(day)) }
+    }
+  }
+}
+
+// Returns what the worker should have earned in a pay period.
+fn due(depot: Depot, member: Member, career: Timeline<Job>, period: Span) -> Amount {
+  present = period.overlap(member.employed) else panic("they were misplaced in this period")
+  var places = List<Entry<Job?>>()
+
+  // The period may begin before the first round, and until then what they held was right.
+  if Span.of(present.first, depot.replayed.first - 1) is some(earlier) {
+    places.append(member.held.pieces(earlier))
+  }
+
+  if present.overlap(depot.replayed) is some(replayed) { places.append(career.pieces(replayed)) }
+
+  amounts = places.map(place => match place.value {
+    some(job) =>
+      earned(depot.assignments[job].earnings, place.span, :assignment(depot.assignments[job].id))
+    none => earned(depot.spare_board_earnings, place.span, :spare_board)
+  })
+
+  total(amounts)
+}
+
+fn earned(earnings: Timeline<Amount>, worked: Span, subject: Subject) -> Amount {
+  if earnings.first_gap(worked) is some(day) {
+    fail Problem { subject, fault: :no_earnings(Date.from_day_number(day)) }
+  }
+
+  total(earnings.during(worked).map(period => share(period, worked)))
+}
+
+// Returns the part of a period's amount that falls on the days worked. It's a difference of running
+// totals, so the shares of people who split a period add up to the cent.
+fn share(period: Entry<Amount>, worked: Span) -> Amount {
+  shared = period.span.overlap(worked) else return 0
+  accrued(period, shared.last) - accrued(period, shared.first - 1)
+}
+
+// Returns what a period has earned by the end of a day, rounded down.
+fn accrued(period: Entry<Amount>, day: Int) -> Money {
+  period.value.mul_div(day - period.span.first + 1, period.span.size(), :down)
+    else panic("a part is no more than the whole")
+}
+
+pub fn total(amounts: [Amount]) -> Amount fails Problem {
+  claim if succeeds { result == amounts.sum() }
+
+  var sum: Money = 0
+  for amount in amounts {
+    sum = sum.checked_add(amount) else fail Problem { subject: :records, fault: :too_much_money }
+  }
+
+  sum
+}
