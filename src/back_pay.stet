@@ -19,6 +19,12 @@ pub fn Settlement.owed(self) -> Amount {
   if @due > @paid { @due - @paid } else { 0 }
 }
 
+pub spec fn is_misplaced(placements: Timeline<Placement>, day: Int) -> Bool {
+  any entry in placements.entries {
+    entry.span.first <= day <= entry.span.last and entry.value.rightful != entry.value.actual
+  }
+}
+
 // Returns the worker's settlements in date order.
 pub fn settle(
   depot: Depot,
@@ -26,6 +32,22 @@ pub fn settle(
   career: Timeline<Job>,
   placements: Timeline<Placement>,
 ) -> List<Settlement> fails Problem {
+  // No misplaced day is left out, unless its pay period is still open.
+  claim if succeeds {
+    every day: Int {
+      if day <= depot.paid_through and is_misplaced(placements, day) {
+        any settled in result { settled.period.has(day) }
+      }
+    }
+  }
+
+  // Each is one of the worker's pay periods, with what they were paid for it.
+  claim if succeeds {
+    every settled in result {
+      member.pay.entries.has(Entry { span: settled.period, value: settled.paid })
+    }
+  }
+
   check_pay_is_known(depot, member, placements)
   member.pay.entries
     .filter(pay => placements.during(pay.span).any(entry => entry.value.is_wrong()))
@@ -38,6 +60,14 @@ pub fn settle(
 
 // Without this, a pay period that was left out of the records would be a loss that's never paid.
 fn check_pay_is_known(depot: Depot, member: Member, placements: Timeline<Placement>) {
+  claim if succeeds {
+    every day: Int {
+      if day <= depot.paid_through and is_misplaced(placements, day) {
+        any pay in member.pay.entries { pay.span.has(day) }
+      }
+    }
+  }
+
   for entry in placements.entries {
     if not entry.value.is_wrong() { continue }
     closed = Span.of(entry.span.first, min(entry.span.last, depot.paid_through)) else break

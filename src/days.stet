@@ -116,6 +116,18 @@ pub fn Timeline.extend<T: Plain + Equal>(edit self, span: Span, value: T) {
 
 // Returns the entries that have a day in the span.
 pub fn Timeline.during(self, span: Span) -> [Entry<T>] {
+  claim every entry in result {
+    entry.span.first <= span.last
+      and span.first <= entry.span.last
+      and any own in @entries { identical(own, entry) }
+  }
+
+  claim every own in @entries {
+    if own.span.first <= span.last and span.first <= own.span.last {
+      any entry in result { identical(own, entry) }
+    }
+  }
+
   rest = @entries[@entries.partition_point(entry => entry.span.last < span.first)..]
   rest[..rest.partition_point(entry => entry.span.first <= span.last)]
 }
@@ -146,6 +158,21 @@ pub fn Timeline.pieces(self, span: Span) -> List<Entry<T?>> {
 
 // Returns the first day in the span that has no value.
 pub fn Timeline.first_gap(self, span: Span) -> Day? {
-  gap = try @pieces(span).first_where(piece => piece.value is none)
-  gap.span.first
+  claim if result is none {
+    every day in span.first..=span.last {
+      any entry in @entries { entry.span.has(day) }
+    }
+  }
+
+  var next: Int = span.first
+  for entry in @during(span) {
+    invariant next >= span.first and every day in span.first..next {
+      any own in @entries { own.span.has(day) }
+    }
+
+    if entry.span.first > next { break }
+    next = entry.span.last + 1
+  }
+
+  if next <= span.last { next } else { none }
 }

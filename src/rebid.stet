@@ -12,8 +12,27 @@ import ./records { Records }
 import ./replay
 import ./report { Finding, Move, PayPeriod, Report, Stretch }
 
+// Each shortfall is made up exactly, and nothing is taken back for an excess, either in its own
+// period or out of the worker's total.
+pub spec fn is_made_whole(found: Finding) -> Bool {
+  found.back_pay == found.pay_periods.sum(period => period.owed)
+    and every period in found.pay_periods {
+      period.owed >= 0
+        and period.paid + period.owed == max(period.due, period.paid)
+        and found.back_pay >= period.due - period.paid
+    }
+}
+
 // Replays the bidding with the corrected seniority, and reports what has to be put right.
 pub fn correct(given: Records) -> Report fails Problem {
+  claim if succeeds {
+    every found in result.workers { is_made_whole(found) }
+  }
+
+  claim if succeeds {
+    result.total_back_pay == result.workers.sum(found => found.back_pay)
+  }
+
   checked = Depot(given)
   careers = replay.replay(checked)
   var workers = List<Finding>()
@@ -30,6 +49,8 @@ pub fn correct(given: Records) -> Report fails Problem {
 }
 
 fn finding(checked: Depot, member: Member, career: Timeline<Job>) -> Finding {
+  claim if succeeds { is_made_whole(result) }
+
   placements = placement.compare(member, career, checked.replayed)
   history = placements.entries.map(entry => Stretch {
     first_day: Date.from_day_number(entry.span.first),
