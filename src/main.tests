@@ -1,0 +1,96 @@
+import server/scenarios { CommandResult, run_command }
+import ./report { Report }
+
+const example: Str = embed "../examples/depot.json"
+const example_report: Str = embed "../examples/depot.txt"
+
+fn with_tool(scene: fn()) {
+  scenarios.run(main, autostart: false, files: [("depot.json", example)], scene)
+}
+
+test "the example is read from a file or from standard input" with scenarios {
+  with_tool(() => {
+    expect run_command("depot.json") == CommandResult { stdout: example_report }
+    expect run_command("", input: example) == CommandResult { stdout: example_report }
+  })
+}
+
+test "with the date that the depot went by, the replay is what really happened" with scenarios {
+  with_tool(() => {
+    uncorrected = example.replace("2009-03-02", "2019-03-02")
+    expect run_command("", input: uncorrected).stdout == """
+      Who should have held what
+      Nobody was misplaced.
+
+      Pay periods with a misplacement
+      There are none.
+
+      Back pay through 2026-02-01
+      None is owed.
+
+      Moves to make together on 2026-02-04
+      None is needed.
+
+      """
+  })
+}
+
+test "--all adds the days in the right job" with scenarios {
+  with_tool(() => {
+    line = "Dee     2026-01-05  2026-01-18  Yard              Yard\n"
+    expect not example_report.contains(line)
+    expect run_command("depot.json --all").stdout.contains(line)
+  })
+}
+
+test "--json prints the library's report" with scenarios {
+  with_tool(() => {
+    printed = run_command("depot.json --json").stdout
+    expect json.decode<Report>(printed) == rebid.correct(json.decode<Records>(example))
+    expect printed.contains(`"should_have_held": null`)
+  })
+}
+
+test "an id can't forge a line of the report" with scenarios {
+  with_tool(() => {
+    printed = run_command("", input: example.replace("Dee", `Dee\n\u001b[2J`)).stdout
+    expect printed.lines().size == example_report.lines().size and not printed.has(0x1b)
+  })
+}
+
+test "refused records exit with 1, say why and print no report" with scenarios {
+  (from, to, message) = each(
+    (`"Ben": [`, `"Bem": [`, "the round of 2026-01-05: there's no worker Bem"),
+    (`"Ben": [`, `"Ada": [`, "appears twice"),
+    (`"posted"`, `"post"`, "Did you mean posted?"),
+    ("2800.00", "-1", "can't be negative"),
+    ("2800.00", "1.005", "at most 2 digits"),
+    ("2026-02-04", "2026-02-30", "must be a date"),
+  )
+
+  with_tool(() => {
+    ran = run_command("", input: example.replace(from, to))
+    expect ran.exit_code == 1 and ran.stdout == "" and ran.stderr.contains(message)
+  })
+}
+
+test "a missing file or a wrong option exits with 2" with scenarios {
+  with_tool(() => {
+    expect run_command("x")
+      == CommandResult { exit_code: 2, stderr: "rebid: \"x\": no such file or folder\n" }
+    expect run_command("--nope").exit_code == 2
+  })
+}
+
+// Changing digits keeps the JSON whole, so the damage gets as far as the replay.
+test "records with wrong digits are refused or reported, with no panic" (changes: List<(u16, u8)>) {
+  var input = copy example.bytes
+  digits = List.filled_by(input.size, at => at).filter(at => input[at].is_digit())
+  for (position, digit) in changes.first_items(3) {
+    input[digits[position % digits.size]] = '0' + digit % 10
+  }
+
+  given = json.decode_strict<Records>(input) catch _ { return }
+  found = rebid.correct(given) catch _ { return }
+  expect found.workers.size == 4 and tables.render(found).contains("Moves")
+}
