@@ -16,3 +16,17 @@ SPEC.md is a brief, and a depot's agreement may settle these differently. Each g
 5. Nobody is charged for earning more through the error, even by a deduction from their back pay.
 6. Whoever was misplaced gets all the pay that they lost. A missing figure is refused, and never taken as zero.
 7. After today's moves, everyone holds what they should.
+
+## Other rules
+- Of two workers with the same seniority date, the one listed first is senior. The date only sets the order, and doesn't say when someone joined the depot.
+- The replay starts from what was really held on the day before the first round. Anyone who may not hold that job on the round's day starts out displaced.
+- Jobs are awarded only in rounds, so a bump between two bulletins has to be entered as a round of its own. Two rounds can't share a date, and none can be after today.
+- Someone who loses a job between rounds is on the spare board until the next one, even if they requalify first. Qualifications that touch or overlap count as one.
+- The right to bump lasts for one round. Someone who gets nothing goes to the spare board, and needs a new bid to leave it.
+- A worker's own job ranks just below their bid, unless the bid lists it. An earlier bid that's used for a displaced worker ranks below their own job.
+- A choice that the bidder may not hold on the round's day is passed over, and one that's listed twice counts where it first appears.
+- A bump stands even if the senior moves on later in the round. The job is then offered by seniority, and its old holder has no special claim to it.
+- A period's earnings are spread evenly over its calendar days. The running total is rounded down, so the shares add up to the cent. For exact figures on a job with rest days, give shorter periods.
+- Someone who has left the depot is still owed their back pay. Days before they joined or after they left earn nothing.
+- A real holding with no last day ends when the worker leaves or the job is abolished. Real holdings that overlap, or fall outside those dates, are refused.
+- An unknown id or JSON field, a repeated id, a negative amount, overlapping periods and a pay period that ends after `paid_through` are all refused.
