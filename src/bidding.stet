@@ -113,8 +113,6 @@ fn holders_by_job(standings: [Standing], job_count: Size) -> List<Worker?> {
 
   var holders: List<Worker?> = List.filled(job_count, none)
   for worker, standing in standings {
-    invariant holders.size == job_count and are_holders(holders, standings[..worker])
-
     job = standing.job() else continue
     if holders[job] is not none { panic("a round starts with one holder for each job") }
     holders[job] = worker

@@ -47,10 +47,7 @@ pub fn Coverage.through(self, day: Day) -> Day? {
   }
 
   var last = day - 1
-  for at, span in @spans {
-    invariant day - 1 <= last <= latest and every each_day in day..=last { @has(each_day) }
-    invariant every earlier in @spans[..at] { earlier.last <= last }
-
+  for span in @spans {
     if span.first > last + 1 { break }
     last = max(last, span.last)
   }

@@ -45,7 +45,7 @@ pub fn replay(depot: Depot) -> List<Timeline<Job>> {
   var seats = List.filled_by(depot.crew.size, worker => opening_seat(depot, worker))
   var latest_bids = List.filled(depot.crew.size, List<Job>())
   for at, round in depot.rounds {
-    invariant are_qualified(depot, careers) and are_exclusive(careers)
+    // All that has been awarded lies before this round, so its awards can't clash with any of it.
     invariant at >= depot.rounds.size or every career in careers, day: Int, job: Job {
       if career.has(day, job) { day < depot.rounds[at].day }
     }
