@@ -2,7 +2,9 @@
 // goes through the raw records a day at a time, and calls none of the library's code.
 
 import time { Date }
+import ./problem { Problem }
 import ./records { Assignment, Money, Period, Records, Round, Worker }
+import ./report { PayPeriod }
 
 // For each day, the assignment of each worker who has one.
 pub type Diary = Map<Date, Map<Text, Text>>
@@ -26,9 +28,12 @@ pub fn can_work(given: Records, worker: Worker, id: Str, day: Date) -> Bool {
     )
 }
 
-pub fn really_held(worker: Worker, day: Date) -> Text? {
+// A holding with no last day ends when the worker leaves or the job is abolished.
+pub fn really_held(given: Records, worker: Worker, day: Date) -> Text? {
   worker.held.first_where(
     holding => is_within(day, holding.first_day, holding.last_day)
+      and is_within(day, none, worker.last_day)
+      and is_within(day, none, assignment_named(given, holding.assignment).last_day)
   )?.assignment
 }
 
@@ -36,7 +41,8 @@ pub fn really_held(worker: Worker, day: Date) -> Text? {
 pub fn replay(given: Records, crew: [Worker], start: Date) -> Diary {
   var diary = Diary(), jobs = Map<Text, Text>(), lost = Map<Text, List<Text>>()
   for worker in crew {
-    if really_held(worker, start.plus_days(-1) else panic("it's a recent date")) is some(job) {
+    if really_held(given, worker, start.plus_days(-1) else panic("it's a recent date"))
+        is some(job) {
       jobs[worker.id] = job
     } else if worker.starts_displaced {
       lost[worker.id] = []
@@ -106,33 +112,83 @@ fn run_round(
   }
 }
 
-pub fn cents_earned(given: Records, job: Text?, day: Date) -> Int {
+fn period_on(periods: [Period], day: Date) -> Period? {
+  periods.first_where(period => period.first_day <= day <= period.last_day)
+}
+
+// Returns none if the records don't say.
+fn cents_earned(given: Records, job: Text?, day: Date) -> Int? {
   periods = if job is some(id) {
     assignment_named(given, id).earnings
   } else {
     given.spare_board_earnings
   }
 
-  period =
-    periods.first_where(p => p.first_day <= day <= p.last_day) else panic("every day is given")
+  period = try period_on(periods, day)
   length = time.days_between(period.first_day, period.last_day) + 1
   earlier = time.days_between(period.first_day, day)
   period.amount.units * (earlier + 1) / length - period.amount.units * earlier / length
 }
 
-pub fn should_hold(diary: Diary, worker: Worker, day: Date) -> Text? {
-  jobs = diary.get(day) else return really_held(worker, day)
+pub fn should_hold(given: Records, diary: Diary, worker: Worker, day: Date) -> Text? {
+  jobs = diary.get(day) else return really_held(given, worker, day)
   jobs.get(worker.id)
 }
 
-pub fn back_pay(given: Records, diary: Diary, worker: Worker) -> Money {
-  Money.units(worker.pay.sum(pay => {
-    days = pay.first_day.through(pay.last_day)
-      .filter(day => is_within(day, worker.first_day, worker.last_day))
-    if days.all(day => should_hold(diary, worker, day) == really_held(worker, day)) { return 0 }
-    max(
-      days.sum(day => cents_earned(given, should_hold(diary, worker, day), day)) - pay.amount.units,
-      0,
-    )
-  }))
+fn is_misplaced(given: Records, diary: Diary, worker: Worker, day: Date) -> Bool {
+  should_hold(given, diary, worker, day) != really_held(given, worker, day)
+}
+
+fn days_at_depot(worker: Worker, pay: Period) -> List<Date> {
+  pay.first_day.through(pay.last_day)
+    .filter(day => is_within(day, worker.first_day, worker.last_day))
+}
+
+fn misplaced_periods(given: Records, diary: Diary, worker: Worker) -> List<Period> {
+  worker.pay
+    .filter(pay => days_at_depot(worker, pay).any(day => is_misplaced(given, diary, worker, day)))
+    .sorted_by(pay => pay.first_day)
+}
+
+// Lists every figure that the worker's back pay needs, and that the records don't give.
+pub fn missing_figures(given: Records, diary: Diary, worker: Worker) -> List<Problem> {
+  var missing = List<Problem>()
+  for day, _ in diary {
+    if day <= given.paid_through
+        and is_misplaced(given, diary, worker, day)
+        and period_on(worker.pay, day) is none {
+      missing.push(Problem { subject: :worker(worker.id), fault: :no_pay(day) })
+    }
+  }
+
+  for pay in misplaced_periods(given, diary, worker) {
+    for day in days_at_depot(worker, pay) {
+      job = should_hold(given, diary, worker, day)
+      if cents_earned(given, job, day) is none {
+        missing.push(Problem {
+          subject: if job is some(id) { :assignment(id) } else { :spare_board },
+          fault: :no_earnings(day),
+        })
+      }
+    }
+  }
+
+  missing
+}
+
+pub fn pay_periods(given: Records, diary: Diary, worker: Worker) -> List<PayPeriod> {
+  misplaced_periods(given, diary, worker).map(pay => {
+    due = days_at_depot(worker, pay).sum(day => {
+      cents_earned(given, should_hold(given, diary, worker, day), day)
+        else panic("no figure is missing")
+    })
+
+    PayPeriod {
+      first_day: pay.first_day,
+      last_day: pay.last_day,
+      due: Money.units(due),
+      paid: pay.amount,
+      owed: Money.units(max(due - pay.amount.units, 0)),
+    }
+  })
 }

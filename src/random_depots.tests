@@ -1,4 +1,4 @@
-// Checks the library on small, crowded depots whose past was really run in the wrong order.
+// Checks the library on small, crowded depots, whose past was run in the wrong order or by no rule.
 
 import random { Rng }
 import ./model
@@ -100,39 +100,100 @@ fn random_depot(seed: u32) -> Records {
   past = model.replay(given, given.workers, jan(start))
   for edit worker in given.workers {
     for day in start..=today {
-      if model.should_hold(past, worker, jan(day)) is some(job) {
-        worker.held.push(held(job, day, day))
-      }
+      if past[jan(day)].get(worker.id) is some(job) { worker.held.push(held(job, day, day)) }
     }
   }
 
   given
 }
 
-test "the report agrees with the model" (seed: u32) {
-  given = random_depot(seed)
-  found = rebid.correct(given)
+// Hands each assignment to anyone who is free, qualified or not, on days that needn't have a round.
+fn scramble_holdings(edit rng: Rng, edit given: Records) {
+  for edit worker in given.workers { worker.held.clear() }
+  for assignment in copy given.assignments {
+    for first in -2..=today + 2 {
+      is_held =
+        given.workers.any(other => model.really_held(given, other, jan(first)) == assignment.id)
+      if is_held { continue }
+
+      last = if one_in(edit rng, 4) { none } else { some(first + rng.below(10)) }
+      chosen = rng.below(given.workers.size)
+      worker = given.workers[chosen]
+      is_in_service = [first, last else first].all(
+        day => model.is_within(jan(day), worker.first_day, worker.last_day)
+          and model.is_within(jan(day), assignment.first_day, assignment.last_day)
+      )
+      is_free = jan(first)
+        .through(jan(last else today + 2))
+        .all(day => model.really_held(given, worker, day) is none)
+      if is_in_service and is_free {
+        given.workers[chosen].held.push(held(assignment.id, first, last))
+      }
+    }
+  }
+}
+
+// Now and then, this leaves out a period or just its first day.
+fn lose_figures(edit rng: Rng, edit figures: List<Period>) {
+  rng.shuffle(edit figures)
+  if not one_in(edit rng, 6) { return }
+  lost = figures.pop() else return
+  second_day = lost.first_day.plus_days(1) else panic("it's a recent date")
+  if one_in(edit rng, 2) and second_day <= lost.last_day {
+    figures.push(Period { ..lost, first_day: second_day })
+  }
+}
+
+type Flaw = wrong_order | any_holdings | missing_figures | both
+
+fn flawed_depot(seed: u32, flaw: Flaw) -> Records {
+  var given = random_depot(seed), rng = random.new(~seed)
+  if flaw is :any_holdings | :both { scramble_holdings(edit rng, edit given) }
+  if flaw is :missing_figures | :both {
+    // Pay periods may then end before `paid_through`, which leaves days with no pay.
+    if one_in(edit rng, 6) { given.paid_through = jan(21 + rng.below(today - 20)) }
+    lose_figures(edit rng, edit given.spare_board_earnings)
+    for edit assignment in given.assignments { lose_figures(edit rng, edit assignment.earnings) }
+    for edit worker in given.workers { lose_figures(edit rng, edit worker.pay) }
+  }
+
+  given
+}
+
+test "the report agrees with the model, and only a missing figure is refused" (seed: u32) {
+  given = flawed_depot(seed, each(Flaw.all))
   crew = given.workers.sorted_by(worker => worker.seniority_date)
   diary = model.replay(given, crew, jan(start))
+  missing = crew.flat_map(worker => model.missing_figures(given, diary, worker))
+  found = rebid.correct(given) catch problem {
+    expect missing.has(problem)
+    return
+  }
+
+  expect missing == []
+  expect found.today == given.today and found.paid_through == given.paid_through
+  expect found.total_back_pay == found.workers.sum(finding => finding.back_pay)
   expect found.workers.map(finding => finding.worker) == crew.map(worker => worker.id)
 
   var moves = List<Move>()
   for rank, worker in crew {
     finding = found.workers[rank]
-    expect finding.back_pay == model.back_pay(given, diary, worker)
+    pay_periods = model.pay_periods(given, diary, worker)
+    expect finding.pay_periods == pay_periods
+    expect finding.back_pay == pay_periods.sum(settled => settled.owed)
     expect finding.history.flat_map(stretch => stretch.first_day.through(stretch.last_day))
       == jan(start)
         .through(jan(today))
         .filter(day => model.is_within(day, worker.first_day, worker.last_day))
     for stretch in finding.history {
       for day in stretch.first_day.through(stretch.last_day) {
-        expect stretch.should_have_held == model.should_hold(diary, worker, day)
-        expect stretch.held == model.really_held(worker, day)
+        expect stretch.should_have_held == model.should_hold(given, diary, worker, day)
+        expect stretch.held == model.really_held(given, worker, day)
       }
     }
 
-    from = model.really_held(worker, jan(today))
-    to = model.should_hold(diary, worker, jan(today))
+    from = model.really_held(given, worker, jan(today))
+    to = model.should_hold(given, diary, worker, jan(today))
     if from != to { moves.push(Move { worker: worker.id, from, to }) }
   }
 
@@ -140,11 +201,11 @@ test "the report agrees with the model" (seed: u32) {
 }
 
 test "after the moves, everyone is qualified and no job has two holders" (seed: u32) {
-  given = random_depot(seed)
+  given = flawed_depot(seed, each(Flaw.wrong_order, Flaw.any_holdings))
   moves = rebid.correct(given).moves
   var taken = Set<Text>()
   for worker in given.workers {
-    var holds = model.really_held(worker, given.today)
+    var holds = model.really_held(given, worker, given.today)
     if moves.first_where(move => move.worker == worker.id) is some(move) { holds = move.to }
     job = holds else continue
     expect model.can_work(given, worker, job, given.today) and not taken.has(job)
@@ -160,7 +221,7 @@ test "if the order was right all along, nobody moves or is paid" (seed: u32) {
 }
 
 test "paying the back pay leaves nothing owed" (seed: u32) {
-  var given = random_depot(seed)
+  var given = flawed_depot(seed, each(Flaw.wrong_order, Flaw.any_holdings))
   for finding in rebid.correct(given).workers {
     edit worker = given.workers.first_where(other => other.id == finding.worker)
       else panic("it's in the records")
@@ -178,4 +239,21 @@ test "the random depots often have something to put right" {
   reports = List.filled_by(100, seed => rebid.correct(random_depot(u32(seed))))
   expect reports.count(found => found.total_back_pay > 0) >= 30
   expect reports.count(found => found.moves.size >= 2) >= 30
+}
+
+test "the depots with missing figures often lack each kind, and often need none of them" {
+  outcomes = List.filled_by(200, seed => {
+    _ = rebid.correct(flawed_depot(u32(seed), :missing_figures)) catch problem {
+      return match problem.subject {
+        :worker(_) => "pay"
+        :assignment(_) => "earnings"
+        else => "spare board"
+      }
+    }
+
+    "accepted"
+  })
+
+  outcome = each("pay", "earnings", "spare board", "accepted")
+  expect outcomes.count(found => found == outcome) >= 5
 }
