@@ -35,6 +35,14 @@ pub spec fn is_closed_to(
   }
 }
 
+// Says whether a senior had the right to take a junior's job. They were displaced, or it was posted
+// and they ranked it above their own. And they wanted it, since they ended with it or a better one.
+pub spec fn had_right_to(job: Int, before: Standing, after: Standing, is_posted: Bool) -> Bool {
+  any place in after.place..after.choices.size {
+    after.choices[place] == job and (after.is_displaced or (is_posted and place < before.place))
+  }
+}
+
 // One line of a worker's choices, filed under its job.
 data Bidder { worker: Worker, place: Size }
 
@@ -68,11 +76,11 @@ pub fn settle(before: [Standing], is_posted: [Bool]) -> List<Standing> {
     }
   }
 
-  // Only a senior can displace someone, and only if the job was posted or they were displaced too.
+  // Only a senior with the right to take someone's job can displace them.
   claim every worker in 0..result.size {
     if result[worker].is_displaced and not before[worker].is_displaced {
       before[worker].job() is some(job) and any senior in 0..worker {
-        result[senior].choices.has(job) and (is_posted[job] or result[senior].is_displaced)
+        had_right_to(job, before[senior], result[senior], is_posted[job])
       }
     }
   }

@@ -31,6 +31,11 @@ test "a senior who isn't displaced can take a junior's job only if it's posted" 
   expect outcome([holding([1, 0]), holding([1])], posted: [1]) == "1 -"
 }
 
+test "a senior doesn't take a posted job that they rank below their own" {
+  senior = Standing { choices: [0, 1], place: 0, is_displaced: false }
+  expect outcome([senior, holding([1])], posted: [1]) == "0 1"
+}
+
 test "each displaced worker may take a junior's job in turn" {
   expect outcome([displaced([0]), holding([1, 0]), holding([2, 1]), holding([2])]) == "0 1 2 -"
 }

@@ -40,8 +40,7 @@ spec fn Board.follows_from(self, before: [Standing], is_posted: [Bool], turns: I
         and (if worker >= turns { now.place == was.place or now.place == now.choices.size })
         and if now.is_displaced and not was.is_displaced {
           was.job() is some(job) and job < is_posted.size and any senior in 0..worker {
-            @standings[senior].choices.has(job)
-              and (is_posted[job] or @standings[senior].is_displaced)
+            senior < turns and had_right_to(job, before[senior], @standings[senior], is_posted[job])
           }
         }
     }
