@@ -125,6 +125,10 @@ pub fn Timeline.during(self, span: Span) -> [Entry<T>] {
     }
   }
 
+  claim every a in 0..result.size, b in a + 1..result.size {
+    result[a].span.last < result[b].span.first
+  }
+
   rest = @entries[@entries.partition_point(entry => entry.span.last < span.first)..]
   rest[..rest.partition_point(entry => entry.span.first <= span.last)]
 }
@@ -136,10 +140,31 @@ pub fn Timeline.at<T: Plain + Equal>(self, day: Int) -> T? {
   if entry.span.has(day) { entry.value } else { none }
 }
 
+// The pieces are in order, and have each day from `first` up to but not including `end` just once.
+pub spec fn are_tiles<T: Plain>(pieces: [Entry<T>], first: Int, end: Int) -> Bool {
+  if pieces.size == 0 { return first == end }
+  pieces[0].span.first == first
+    and pieces[pieces.size - 1].span.last + 1 == end
+    and every at in 1..pieces.size { pieces[at].span.first == pieces[at - 1].span.last + 1 }
+}
+
 // Cuts the whole span into pieces, in order: one for each entry, and one with none for each gap.
-pub fn Timeline.pieces(self, span: Span) -> List<Entry<T?>> {
+pub fn Timeline.pieces<T: Plain + Equal>(self, span: Span) -> List<Entry<T?>> {
+  claim are_tiles(result, span.first, span.last + 1)
+  claim every piece in result, day in piece.span.first..=piece.span.last {
+    span.has(day) and @at(day) == piece.value
+  }
+
   var pieces = List<Entry<T?>>(), next: Int = span.first
-  for entry in @during(span) {
+  entries = @during(span)
+  for at, entry in entries {
+    invariant next
+      == if at == 0 { span.first } else { min(entries[at - 1].span.last, span.last) + 1 }
+    invariant are_tiles(pieces, span.first, next)
+    invariant every piece in pieces, day in piece.span.first..=piece.span.last {
+      span.has(day) and @at(day) == piece.value
+    }
+
     shared = entry.span.overlap(span) else panic("the entry has a day in the span")
     if Span.of(next, shared.first - 1) is some(gap) {
       pieces.push(Entry { span: gap, value: none })
@@ -161,8 +186,14 @@ pub fn Timeline.first_gap(self, span: Span) -> Day? {
     }
   }
 
+  claim if result is some(day) {
+    span.has(day) and every entry in @entries { not entry.span.has(day) }
+  }
+
   var next: Int = span.first
-  for entry in @during(span) {
+  entries = @during(span)
+  for at, entry in entries {
+    invariant next == if at == 0 { span.first } else { entries[at - 1].span.last + 1 }
     invariant next >= span.first and every day in span.first..next {
       any own in @entries { own.span.has(day) }
     }

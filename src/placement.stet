@@ -9,12 +9,44 @@ pub data Placement { rightful: Job?, actual: Job? }
 
 pub fn Placement.is_wrong(self) -> Bool { @rightful != @actual }
 
+// The placements cover just the days from `first` up to but not including `end` on which the worker
+// was at the depot, and say what the career and the real holdings have on each.
+pub spec fn are_compared(
+  placements: Timeline<Placement>,
+  member: Member,
+  career: Timeline<Job>,
+  first: Int,
+  end: Int,
+) -> Bool {
+  every day: Int, placed: Placement {
+    placements.has(day, placed)
+      == (first <= day < end
+        and member.employed.has(day)
+        and placed.rightful == career.at(day)
+        and placed.actual == member.held.at(day))
+  }
+}
+
 // Covers each day of the replay on which the worker was at the depot.
 pub fn compare(member: Member, career: Timeline<Job>, replayed: Span) -> Timeline<Placement> {
+  claim are_compared(result, member, career, replayed.first, replayed.last + 1)
+
   var placements = Timeline<Placement>.new()
   present = replayed.overlap(member.employed) else return placements
-  for rightful in career.pieces(present) {
-    for actual in member.held.pieces(rightful.span) {
+  spec var next: Int = present.first
+  rightful_pieces = career.pieces(present)
+  for outer, rightful in rightful_pieces {
+    invariant next
+      == if outer == 0 { present.first } else { rightful_pieces[outer - 1].span.last + 1 }
+    invariant are_compared(placements, member, career, replayed.first, next)
+
+    actual_pieces = member.held.pieces(rightful.span)
+    for inner, actual in actual_pieces {
+      invariant next
+        == if inner == 0 { rightful.span.first } else { actual_pieces[inner - 1].span.last + 1 }
+      invariant are_compared(placements, member, career, replayed.first, next)
+
+      spec next = actual.span.last + 1
       placements.extend(actual.span, Placement { rightful: rightful.value, actual: actual.value })
     }
   }
