@@ -48,14 +48,37 @@ pub fn settle(
     }
   }
 
+  // No period is settled twice, and none is settled without a misplaced day.
+  claim if succeeds {
+    every a in 0..result.size, b in a + 1..result.size {
+      result[a].period.last < result[b].period.first
+    }
+  }
+
+  claim if succeeds {
+    every settled in result {
+      any day in settled.period.first..=settled.period.last { is_misplaced(placements, day) }
+    }
+  }
+
   check_pay_is_known(depot, member, placements)
-  member.pay.entries
-    .filter(pay => placements.during(pay.span).any(entry => entry.value.is_wrong()))
-    .map(pay => Settlement {
-      period: pay.span,
-      due: due(depot, member, career, pay.span),
-      paid: pay.value,
-    })
+  member.pay.entries.filter(pay => has_misplaced_day(placements, pay.span)).map(pay => Settlement {
+    period: pay.span,
+    due: due(depot, member, career, pay.span),
+    paid: pay.value,
+  })
+}
+
+fn has_misplaced_day(placements: Timeline<Placement>, period: Span) -> Bool {
+  claim result == any day in period.first..=period.last { is_misplaced(placements, day) }
+
+  prove every entry in placements.during(period) {
+    if entry.value.is_wrong() {
+      is_misplaced(placements, max(entry.span.first, period.first))
+    }
+  }
+
+  placements.during(period).any(entry => entry.value.is_wrong())
 }
 
 // Without this, a pay period that was left out of the records would be a loss that's never paid.
