@@ -1,9 +1,11 @@
 // Works out the pay that each worker lost. Each pay period is settled alone, so what someone gained
 // in one is never taken out of what they lost in another.
 
+part proofs/back_pay
+
 import time { Date }
 import ./bidding { Job }
-import ./days { Entry, Span, Timeline }
+import ./days { Day, Entry, Span, Timeline }
 import ./depot { Depot, Member }
 import ./placement { Placement }
 import ./problem { Problem, Subject }
@@ -23,6 +25,50 @@ pub spec fn is_misplaced(placements: Timeline<Placement>, day: Int) -> Bool {
   any entry in placements.entries {
     entry.span.first <= day <= entry.span.last and entry.value.rightful != entry.value.actual
   }
+}
+
+// What a period has earned by the end of a day, in cents. It's spread evenly, and rounded down.
+pub spec fn cents_by(period: Entry<Amount>, day: Int) -> Int {
+  period.value.units * (day - period.span.first + 1) / (period.span.last - period.span.first + 1)
+}
+
+// What some periods earned on one day, in cents, or none if they don't include it.
+pub spec fn cents_on(earnings: Timeline<Amount>, day: Int) -> Int? {
+  opaque
+  period = try earnings.entries.first_where(entry => entry.span.first <= day <= entry.span.last)
+  cents_by(period, day) - cents_by(period, day - 1)
+}
+
+// The same for a job, or for the spare board if there's none.
+pub spec fn cents_in(depot: Depot, place: Job?, day: Int) -> Int? {
+  job = place else return cents_on(depot.spare_board_earnings, day)
+  cents_on((try depot.assignments.get(job)).earnings, day)
+}
+
+// Until the first round, what someone really held was right.
+pub spec fn rightful_job(depot: Depot, member: Member, career: Timeline<Job>, day: Day) -> Job? {
+  if day < depot.replayed.first { member.held.at(day) } else { career.at(day) }
+}
+
+// What the worker should have earned on one day, in cents, or none if the records don't say.
+pub spec fn cents_due_on(depot: Depot, member: Member, career: Timeline<Job>, day: Int) -> Int? {
+  opaque
+  if not member.employed.first <= day <= member.employed.last { return 0 }
+  cents_in(depot, rightful_job(depot, member, career, day), day)
+}
+
+// The amount is the sum of what the worker should have earned on each day from `first` to `last`,
+// and none of those figures is missing.
+pub spec fn is_due(
+  cents: Int,
+  depot: Depot,
+  member: Member,
+  career: Timeline<Job>,
+  first: Int,
+  last: Int,
+) -> Bool {
+  cents == range_list(first, last + 1).sum(day => cents_due_on(depot, member, career, day) else 0)
+    and every day in first..=last { cents_due_on(depot, member, career, day) is not none }
 }
 
 // Returns the worker's settlements in date order.
@@ -45,6 +91,15 @@ pub fn settle(
   claim if succeeds {
     every settled in result {
       member.pay.entries.has(Entry { span: settled.period, value: settled.paid })
+    }
+  }
+
+  // What was due is what the rightful jobs earned, day by day.
+  claim if succeeds {
+    every settled in result {
+      if settled.period.last <= depot.replayed.last {
+        is_due(settled.due.units, depot, member, career, settled.period.first, settled.period.last)
+      }
     }
   }
 
@@ -102,42 +157,76 @@ fn check_pay_is_known(depot: Depot, member: Member, placements: Timeline<Placeme
 
 // Returns what the worker should have earned in a pay period.
 fn due(depot: Depot, member: Member, career: Timeline<Job>, period: Span) -> Amount {
+  claim if succeeds and period.last <= depot.replayed.last {
+    is_due(result.units, depot, member, career, period.first, period.last)
+  }
+
   present = period.overlap(member.employed) else panic("they were misplaced in this period")
   var places = List<Entry<Job?>>()
 
   // The period may begin before the first round, and until then what they held was right.
-  if Span.of(present.first, depot.replayed.first - 1) is some(earlier) {
+  if Span.of(present.first, min(present.last, depot.replayed.first - 1)) is some(earlier) {
     places.append(member.held.pieces(earlier))
   }
 
   if present.overlap(depot.replayed) is some(replayed) { places.append(career.pieces(replayed)) }
 
-  amounts = places.map(place => match place.value {
-    some(job) =>
-      earned(depot.assignments[job].earnings, place.span, :assignment(depot.assignments[job].id))
-    none => earned(depot.spare_board_earnings, place.span, :spare_board)
-  })
+  amounts = places.map(place => earned_in(depot, place))
+  prove if period.last <= depot.replayed.last {
+    is_due(amounts.sum(amount => amount.units), depot, member, career, period.first, period.last)
+  } by {
+    places_add_up(depot, member, career, places, amounts, present.first, present.last + 1)
+    absence_adds_nothing(
+      depot,
+      member,
+      career,
+      period,
+      present,
+      amounts.sum(amount => amount.units),
+    )
+  }
 
   total(amounts)
 }
 
+fn earned_in(depot: Depot, place: Entry<Job?>) -> Amount {
+  claim if succeeds { is_earned_in(result, depot, place) }
+
+  job = place.value else return earned(depot.spare_board_earnings, place.span, :spare_board)
+  earned(depot.assignments[job].earnings, place.span, :assignment(depot.assignments[job].id))
+}
+
 fn earned(earnings: Timeline<Amount>, worked: Span, subject: Subject) -> Amount {
+  claim if succeeds {
+    result.units == cents_from(earnings, worked.first, worked.last)
+      and every day in worked.first..=worked.last { cents_on(earnings, day) is not none }
+  }
+
   if earnings.first_gap(worked) is some(day) {
     fail Problem { subject, fault: :no_earnings(Date.from_day_number(day)) }
   }
 
-  total(earnings.during(worked).map(period => share(period, worked)))
+  periods = earnings.during(worked)
+  shares = periods.map(period => share(period, worked))
+  proof shares_add_up(earnings, periods, shares, worked.first, worked.last)
+  total(shares)
 }
 
 // Returns the part of a period's amount that falls on the days worked. It's a difference of running
 // totals, so the shares of people who split a period add up to the cent.
 fn share(period: Entry<Amount>, worked: Span) -> Amount {
+  claim if period.span.overlap(worked) is some(shared) {
+    result.units == cents_by(period, shared.last) - cents_by(period, shared.first - 1)
+  }
+
   shared = period.span.overlap(worked) else return 0
   accrued(period, shared.last) - accrued(period, shared.first - 1)
 }
 
 // Returns what a period has earned by the end of a day, rounded down.
 fn accrued(period: Entry<Amount>, day: Int) -> Money {
+  claim if day >= period.span.first - 1 { result.units == cents_by(period, day) }
+
   period.value.mul_div(day - period.span.first + 1, period.span.size(), :down)
     else panic("a part is no more than the whole")
 }
