@@ -70,8 +70,13 @@ pub fn Timeline.new() -> Timeline<T> { Timeline { entries: [] } }
 
 // Takes entries in any order.
 pub fn Timeline.of(entries: [Entry<T>]) -> Timeline<T> fails Clash {
+  claim if succeeds { is_permutation(result.entries, entries) }
+
   var timeline = Timeline<T>.new()
-  for entry in entries.sorted_by(entry => entry.span.first) {
+  in_order = entries.sorted_by(entry => entry.span.first)
+  for at, entry in in_order {
+    invariant identical(timeline.entries, in_order[..at])
+
     if not timeline.ends_before(entry.span.first) {
       fail Clash { date: time.Date.from_day_number(entry.span.first) }
     }

@@ -1,20 +1,27 @@
 // Checks a depot's records, and puts them in the form that the replay uses: workers in seniority
 // order, rounds in date order, positions in place of ids, and day numbers in place of dates.
 
+part specs/depot
+
 import time { Date }
 import ./bidding { Job, Worker }
 import ./days { Coverage, Day, Entry, Span, Timeline }
 import ./problem { Fault, Problem, Subject }
 import ./records { Amount, Records }
 
-pub data Depot {
-  replayed: Span,  // From the first round to today.
-  paid_through: Day,
-  crew: List<Member>,             // A Worker is a position here.
-  assignments: List<Assignment>,  // A Job is a position here.
-  spare_board_earnings: Timeline<Amount>,
-  rounds: List<Round>,
+pub type Depot {
+  pub readonly replayed: Span,  // From the first round to today.
+  pub readonly paid_through: Day,
+  pub readonly crew: List<Member>,             // A Worker is a position here.
+  pub readonly assignments: List<Assignment>,  // A Job is a position here.
+  pub readonly spare_board_earnings: Timeline<Amount>,
+  pub readonly rounds: List<Round>,
 }
+  claim @rounds.size > 0 and @rounds[0].day == @replayed.first
+  claim every a in 0..@rounds.size, b in a + 1..@rounds.size { @rounds[a].day < @rounds[b].day }
+  claim every round in @rounds { round.day <= @replayed.last }
+  claim @paid_through <= @replayed.last
+  claim every member in @crew, pay in member.pay.entries { pay.span.last <= @paid_through }
 
 pub data Member {
   id: Text,
@@ -30,24 +37,22 @@ pub data Assignment { id: Text, routes: List<Text>, running: Span, earnings: Tim
 pub data Round { day: Day, is_posted: List<Bool>, bids: Map<Worker, List<Job>> }
 
 pub fn Depot.new(given: Records) -> Depot fails Problem {
+  claim if succeeds {
+    are_in_seniority_order(result.crew.map(member => member.id), given.workers)
+  }
+
   if given.paid_through > given.today { refuse(:records, :paid_through_after_today) }
 
   assignments = given.assignments.map(assignment => read_assignment(assignment))
   jobs = positions(assignments.map(assignment => assignment.id), id => :assignment(id))
 
-  // The sort is stable, so a tie keeps the order of the corrected list.
-  by_seniority = given.workers.sorted_by(worker => worker.seniority_date)
+  by_seniority = in_seniority_order(given.workers)
   workers = positions(by_seniority.map(worker => worker.id), id => :worker(id))
   crew = by_seniority.map(worker => read_member(worker, assignments, jobs, given.paid_through))
+  prove crew.map(member => member.id) == by_seniority.map(worker => worker.id)
   check_single_holders(crew, assignments)
 
-  var rounds = List<Round>()
-  for round in given.rounds.sorted_by(round => round.date) {
-    if round.date > given.today { refuse(:round(round.date), :after_today) }
-    if rounds.last()?.day == round.date.day_number() { refuse(:round(round.date), :listed_twice) }
-    rounds.push(read_round(round, workers, jobs))
-  }
-
+  rounds = read_rounds(given.rounds, given.today, workers, jobs)
   first_round = rounds.first() else refuse(:records, :no_rounds)
   Depot {
     replayed: Span { first: first_round.day, last: given.today.day_number() },
@@ -59,11 +64,23 @@ pub fn Depot.new(given: Records) -> Depot fails Problem {
   }
 }
 
+// The sort is stable, so a tie keeps the order of the corrected list.
+fn in_seniority_order(listed: [records.Worker]) -> List<records.Worker> {
+  claim is_permutation(result, listed)
+  claim are_in_seniority_order(result.map(worker => worker.id), listed)
+
+  listed.sorted_by(worker => worker.seniority_date)
+}
+
 fn refuse(take subject: Subject, take fault: Fault) -> never { fail Problem { subject, fault } }
 
 fn positions(ids: [Text], subject: fn(Text) -> Subject) -> Map<Text, Size> {
+  claim if succeeds { are_positions(result, ids) }
+
   var found = Map<Text, Size>()
   for position, id in ids {
+    invariant are_positions(found, ids[..position])
+
     if found.has(id) { refuse(subject(id), :listed_twice) }
     found[id] = position
   }
@@ -82,6 +99,8 @@ fn read_span(first_day: Date?, last_day: Date?, subject: Subject) -> Span {
 }
 
 fn read_amounts(periods: [records.Period], subject: Subject) -> Timeline<Amount> {
+  claim if succeeds { has_periods(result, periods) }
+
   entries = periods.map(period => Entry {
     span: read_span(period.first_day, period.last_day, subject),
     value: period.amount,
@@ -106,6 +125,11 @@ fn read_member(
   jobs: Map<Text, Job>,
   paid_through: Date,
 ) -> Member {
+  claim if succeeds { result.id == given.id }
+  claim if succeeds {
+    every pay in result.pay.entries { pay.span.last <= paid_through.day_number() }
+  }
+
   subject = Subject.worker(given.id)
   if given.pay.first_where(period => period.last_day > paid_through) is some(period) {
     refuse(subject, :unclosed_pay_period(period.last_day))
@@ -165,6 +189,35 @@ fn check_single_holders(crew: [Member], assignments: [Assignment]) {
       refuse(:assignment(assignment.id), :two_holders(clash.date))
     }
   }
+}
+
+fn read_rounds(
+  given: [records.Round],
+  today: Date,
+  workers: Map<Text, Worker>,
+  jobs: Map<Text, Job>,
+) -> List<Round> {
+  claim if succeeds {
+    every a in 0..result.size, b in a + 1..result.size { result[a].day < result[b].day }
+  }
+
+  claim if succeeds {
+    every round in result { round.day <= today.day_number() }
+  }
+
+  var rounds = List<Round>()
+  by_date = given.sorted_by(round => round.date)
+  for at, round in by_date {
+    invariant rounds.size == at
+      and every done in 0..at { rounds[done].day == by_date[done].date.day_number() }
+    invariant every a in 0..at, b in a + 1..at { rounds[a].day < rounds[b].day }
+
+    if round.date > today { refuse(:round(round.date), :after_today) }
+    if rounds.last()?.day == round.date.day_number() { refuse(:round(round.date), :listed_twice) }
+    rounds.push(read_round(round, workers, jobs))
+  }
+
+  rounds
 }
 
 fn read_round(given: records.Round, workers: Map<Text, Worker>, jobs: Map<Text, Job>) -> Round {
