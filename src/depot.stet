@@ -1,7 +1,7 @@
 // Checks a depot's records, and puts them in the form that the replay uses: workers in seniority
 // order, rounds in date order, positions in place of ids, and day numbers in place of dates.
 
-part specs/depot
+part specs/depot, proofs/depot
 
 import time { Date }
 import ./bidding { Job, Worker }
@@ -37,22 +37,27 @@ pub data Assignment { id: Text, routes: List<Text>, running: Span, earnings: Tim
 pub data Round { day: Day, is_posted: List<Bool>, bids: Map<Worker, List<Job>> }
 
 pub fn Depot.new(given: Records) -> Depot fails Problem {
-  claim if succeeds {
-    are_in_seniority_order(result.crew.map(member => member.id), given.workers)
-  }
+  claim if succeeds { result.is_read_from(given) }
 
   if given.paid_through > given.today { refuse(:records, :paid_through_after_today) }
 
   assignments = given.assignments.map(assignment => read_assignment(assignment))
-  jobs = positions(assignments.map(assignment => assignment.id), id => :assignment(id))
+  job_ids = assignments.map(assignment => assignment.id)
+  jobs = positions(job_ids, id => :assignment(id))
 
   by_seniority = in_seniority_order(given.workers)
-  workers = positions(by_seniority.map(worker => worker.id), id => :worker(id))
+  worker_ids = by_seniority.map(worker => worker.id)
+  workers = positions(worker_ids, id => :worker(id))
   crew = by_seniority.map(worker => read_member(worker, assignments, jobs, given.paid_through))
-  prove crew.map(member => member.id) == by_seniority.map(worker => worker.id)
+  prove crew.map(member => member.id) == worker_ids
+  prove every member in crew {
+    any worker in given.workers { member.is_read_from(worker, assignments) }
+  }
+
   check_single_holders(crew, assignments)
 
   rounds = read_rounds(given.rounds, given.today, workers, jobs)
+  prove are_read_from(rounds, given.rounds, worker_ids, job_ids)
   first_round = rounds.first() else refuse(:records, :no_rounds)
   Depot {
     replayed: Span { first: first_round.day, last: given.today.day_number() },
@@ -75,11 +80,11 @@ fn in_seniority_order(listed: [records.Worker]) -> List<records.Worker> {
 fn refuse(take subject: Subject, take fault: Fault) -> never { fail Problem { subject, fault } }
 
 fn positions(ids: [Text], subject: fn(Text) -> Subject) -> Map<Text, Size> {
-  claim if succeeds { are_positions(result, ids) }
+  claim if succeeds { result.keys() == ids and are_positions(result, ids) }
 
   var found = Map<Text, Size>()
   for position, id in ids {
-    invariant are_positions(found, ids[..position])
+    invariant found.keys() == ids[..position] and are_positions(found, ids[..position])
 
     if found.has(id) { refuse(subject(id), :listed_twice) }
     found[id] = position
@@ -89,10 +94,14 @@ fn positions(ids: [Text], subject: fn(Text) -> Subject) -> Map<Text, Size> {
 }
 
 fn find_job(id: Str, jobs: Map<Text, Job>, subject: Subject) -> Job {
+  claim if succeeds { jobs.get(id) == result }
+
   jobs.get(id) else refuse(subject, :unknown_assignment(id))
 }
 
 fn read_span(first_day: Date?, last_day: Date?, subject: Subject) -> Span {
+  claim if succeeds { is_span(result, first_day, last_day) }
+
   first = first_day else Date.from_day_number(days.earliest)
   last = last_day else Date.from_day_number(days.latest)
   Span.of(first.day_number(), last.day_number()) else refuse(subject, :backward_dates(first, last))
@@ -110,6 +119,8 @@ fn read_amounts(periods: [records.Period], subject: Subject) -> Timeline<Amount>
 }
 
 fn read_assignment(given: records.Assignment) -> Assignment {
+  claim if succeeds { result.is_read_from(given) }
+
   subject = Subject.assignment(given.id)
   Assignment {
     id: given.id,
@@ -125,7 +136,11 @@ fn read_member(
   jobs: Map<Text, Job>,
   paid_through: Date,
 ) -> Member {
-  claim if succeeds { result.id == given.id }
+  proved require are_positions(jobs, assignments.map(assignment => assignment.id))
+  claim if succeeds {
+    result.id == given.id and result.is_read_from(given, assignments)
+  }
+
   claim if succeeds {
     every pay in result.pay.entries { pay.span.last <= paid_through.day_number() }
   }
@@ -144,12 +159,15 @@ fn read_member(
     }
   })
 
+  qualified = read_qualifications(given.qualifications, subject)
+  held = Timeline<Job>.of(holdings) catch clash { refuse(subject, :two_assignments(clash.date)) }
+  proof holdings_are_kept(held, holdings, given.held, employed, assignments)
   Member {
     id: given.id,
     employed,
     starts_displaced: given.starts_displaced,
-    qualified: read_qualifications(given.qualifications, subject),
-    held: Timeline<Job>.of(holdings) catch clash { refuse(subject, :two_assignments(clash.date)) },
+    qualified,
+    held,
     pay: read_amounts(given.pay, subject),
   }
 }
@@ -157,6 +175,12 @@ fn read_member(
 // `in_service` is when the worker was at the depot and the assignment was running. A holding with
 // no last day lasts as long as that does.
 fn read_holding(given: records.Holding, in_service: Span?, subject: Subject) -> Span {
+  claim if succeeds {
+    in_service is some(possible) and every day: Day {
+      result.has(day) == (possible.has(day) and is_within(day, given.first_day, given.last_day))
+    }
+  }
+
   stated = read_span(given.first_day, given.last_day, subject)
   if in_service is some(possible) and possible.has(stated.first) {
     if given.last_day is none { return Span { first: stated.first, last: possible.last } }
@@ -167,8 +191,15 @@ fn read_holding(given: records.Holding, in_service: Span?, subject: Subject) -> 
 }
 
 fn read_qualifications(given: [records.Qualification], subject: Subject) -> Map<Text, Coverage> {
+  claim if succeeds { has_qualifications(result, given) }
+
   var spans = Map<Text, List<Span>>()
-  for qualification in given {
+  for at, qualification in given {
+    invariant every route: Text, day: Day {
+      (spans.get(route) is some(on_route) and any span in on_route { span.has(day) })
+        == is_qualified(given[..at], route, day)
+    }
+
     span = read_span(qualification.first_day, qualification.last_day, subject)
     spans.get_or_insert(qualification.route, []).push(span)
   }
@@ -197,6 +228,7 @@ fn read_rounds(
   workers: Map<Text, Worker>,
   jobs: Map<Text, Job>,
 ) -> List<Round> {
+  proved require are_positions(workers, workers.keys()) and are_positions(jobs, jobs.keys())
   claim if succeeds {
     every a in 0..result.size, b in a + 1..result.size { result[a].day < result[b].day }
   }
@@ -204,6 +236,8 @@ fn read_rounds(
   claim if succeeds {
     every round in result { round.day <= today.day_number() }
   }
+
+  claim if succeeds { are_read_from(result, given, workers.keys(), jobs.keys()) }
 
   var rounds = List<Round>()
   by_date = given.sorted_by(round => round.date)
@@ -221,10 +255,29 @@ fn read_rounds(
 }
 
 fn read_round(given: records.Round, workers: Map<Text, Worker>, jobs: Map<Text, Job>) -> Round {
+  proved require are_positions(workers, workers.keys()) and are_positions(jobs, jobs.keys())
+  claim if succeeds { result.day == given.date.day_number() }
+  claim if succeeds { result.is_read_from(given, workers.keys(), jobs.keys()) }
+
   subject = Subject.round(given.date)
   var is_posted = List.filled(jobs.size, given.is_general), bids = Map<Worker, List<Job>>()
-  for id in given.posted { is_posted[find_job(id, jobs, subject)] = true }
+  for at, id in given.posted {
+    invariant is_posted.size == jobs.size and every job, job_id in jobs.keys() {
+      is_posted[job] == (given.is_general or given.posted[..at].has(job_id))
+    }
+
+    is_posted[find_job(id, jobs, subject)] = true
+  }
+
   for bidder, choices in given.bids {
+    invariant every worker, id in workers.keys() {
+      if given.bids.get(id) is some(filed) and not _rest.has(id) {
+        bids.get(worker) is some(bid) and is_bid(bid, filed, jobs.keys())
+      } else {
+        not bids.has(worker)
+      }
+    }
+
     worker = workers.get(bidder) else refuse(subject, :unknown_worker(bidder))
     bids[worker] = choices.map(id => find_job(id, jobs, subject))
   }

@@ -2,6 +2,27 @@
 
 part of depot
 
+pub spec fn Depot.is_read_from(self, given: Records) -> Bool {
+  worker_ids = @crew.map(member => member.id)
+  job_ids = @assignments.map(assignment => assignment.id)
+  @replayed.last == given.today.day_number()
+    and @paid_through == given.paid_through.day_number()
+    and are_unique(worker_ids)
+    and are_unique(job_ids)
+    and are_in_seniority_order(worker_ids, given.workers)
+    and (every member in @crew {
+      any worker in given.workers { member.is_read_from(worker, @assignments) }
+    })
+    and @assignments.size == given.assignments.size
+    and (every job, assignment in @assignments { assignment.is_read_from(given.assignments[job]) })
+    and has_periods(@spare_board_earnings, given.spare_board_earnings)
+    and are_read_from(@rounds, given.rounds, worker_ids, job_ids)
+}
+
+pub spec fn are_unique(ids: [Text]) -> Bool {
+  every a in 0..ids.size, b in a + 1..ids.size { ids[a] != ids[b] }
+}
+
 // Compares two positions in the corrected list. Of two who share a date, the first listed is
 // senior.
 pub spec fn is_senior(listed: [records.Worker], a: Int, b: Int) -> Bool {
@@ -22,12 +43,6 @@ pub spec fn are_in_seniority_order(ids: [Text], listed: [records.Worker]) -> Boo
     }
 }
 
-spec fn are_positions(found: Map<Text, Size>, ids: [Text]) -> Bool {
-  found.size == ids.size
-    and (every position, id in ids { found.get(id) == position })
-    and every id, position in found { position < ids.size and ids[position] == id }
-}
-
 spec fn is_period(entry: Entry<Amount>, period: records.Period) -> Bool {
   entry.span.first == period.first_day.day_number()
     and entry.span.last == period.last_day.day_number()
@@ -41,4 +56,108 @@ pub spec fn has_periods(amounts: Timeline<Amount>, periods: [records.Period]) ->
     and every period in periods {
       any entry in amounts.entries { is_period(entry, period) }
     }
+}
+
+pub spec fn is_within(day: Int, first: Date?, last: Date?) -> Bool {
+  (if first is some(date) { date.day_number() <= day })
+    and if last is some(date) { day <= date.day_number() }
+}
+
+pub spec fn is_span(span: Span, first: Date?, last: Date?) -> Bool {
+  span.first == (if first is some(date) { date.day_number() } else { days.earliest })
+    and span.last == if last is some(date) { date.day_number() } else { days.latest }
+}
+
+pub spec fn Assignment.is_read_from(self, given: records.Assignment) -> Bool {
+  @id == given.id
+    and @routes == given.routes
+    and is_span(@running, given.first_day, given.last_day)
+    and has_periods(@earnings, given.earnings)
+}
+
+pub spec fn Member.is_read_from(self, given: records.Worker, assignments: [Assignment]) -> Bool {
+  opaque
+  @id == given.id
+    and is_span(@employed, given.first_day, given.last_day)
+    and @starts_displaced == given.starts_displaced
+    and has_qualifications(@qualified, given.qualifications)
+    and has_holdings(@held, given.held, @employed, assignments)
+    and has_periods(@pay, given.pay)
+}
+
+pub spec fn is_qualified(given: [records.Qualification], route: Str, day: Int) -> Bool {
+  any listed in given {
+    listed.route == route and is_within(day, listed.first_day, listed.last_day)
+  }
+}
+
+pub spec fn has_qualifications(
+  qualified: Map<Text, Coverage>,
+  given: [records.Qualification],
+) -> Bool {
+  every route: Text, day: Day {
+    (qualified.get(route) is some(coverage) and coverage.has(day))
+      == is_qualified(given, route, day)
+  }
+}
+
+// A holding with no last day ends when the worker leaves or the job is abolished.
+pub spec fn has_holdings(
+  held: Timeline<Job>,
+  given: [records.Holding],
+  employed: Span,
+  assignments: [Assignment],
+) -> Bool {
+  every job: Job, day: Day {
+    held.has(day, job)
+      == (job < assignments.size
+        and employed.has(day)
+        and assignments[job].running.has(day)
+        and any holding in given {
+          holding.assignment == assignments[job].id
+            and is_within(day, holding.first_day, holding.last_day)
+        })
+  }
+}
+
+// No round is left out or made up.
+pub spec fn are_read_from(
+  rounds: [Round],
+  given: [records.Round],
+  worker_ids: [Text],
+  job_ids: [Text],
+) -> Bool {
+  rounds.size == given.size
+    and (every round in rounds {
+      any listed in given { round.is_read_from(listed, worker_ids, job_ids) }
+    })
+    and every listed in given {
+      any round in rounds { round.is_read_from(listed, worker_ids, job_ids) }
+    }
+}
+
+pub spec fn Round.is_read_from(
+  self,
+  given: records.Round,
+  worker_ids: [Text],
+  job_ids: [Text],
+) -> Bool {
+  opaque
+  @day == given.date.day_number()
+    and @is_posted.size == job_ids.size
+    and (every job, id in job_ids {
+      @is_posted[job] == (given.is_general or given.posted.has(id))
+    })
+    and every worker, id in worker_ids {
+      if given.bids.get(id) is some(filed) {
+        @bids.get(worker) is some(bid) and is_bid(bid, filed, job_ids)
+      } else {
+        not @bids.has(worker)
+      }
+    }
+}
+
+pub spec fn is_bid(bid: [Job], filed: [Text], job_ids: [Text]) -> Bool {
+  bid.size == filed.size
+    and every rank, job in bid { job < job_ids.size and job_ids[job] == filed[rank] }
 }
