@@ -43,6 +43,53 @@ pub spec fn had_right_to(job: Int, before: Standing, after: Standing, is_posted:
   }
 }
 
+// All that a round guarantees, given where everyone stood before it.
+pub spec fn is_settled(before: [Standing], after: [Standing], is_posted: [Bool]) -> Bool {
+  after.size == before.size
+    and (every worker in 0..before.size { after[worker].choices == before[worker].choices })
+    and have_own_jobs(after)
+    and is_nobody_passed_over(before, after, is_posted)
+    and is_bumping_rightful(before, after, is_posted)
+}
+
+// No job has two holders.
+pub spec fn have_own_jobs(standings: [Standing]) -> Bool {
+  every a in 0..standings.size, b in 0..standings.size {
+    if standings[a].job() is some(job) and standings[b].job() == job { a == b }
+  }
+}
+
+// A job that someone prefers to their own is never left vacant, and a junior has it only if it was
+// closed to them.
+pub spec fn is_nobody_passed_over(
+  before: [Standing],
+  after: [Standing],
+  is_posted: [Bool],
+) -> Bool {
+  after.size == before.size and every worker in 0..after.size, place in 0..after[worker].place {
+    spec job = after[worker].choices[place]
+    job < is_posted.size and any holder in 0..after.size {
+      after[holder].job() == job
+        and (holder <= worker or is_closed_to(worker, holder, job, before, after, is_posted))
+    }
+  }
+}
+
+// Nobody loses the right to bump, and nobody ends up worse off without getting it. Only a senior
+// with the right to take someone's job can displace them.
+pub spec fn is_bumping_rightful(before: [Standing], after: [Standing], is_posted: [Bool]) -> Bool {
+  after.size == before.size and every worker in 0..after.size {
+    spec was = before[worker]
+    spec now = after[worker]
+    (if was.is_displaced or now.place > was.place { now.is_displaced })
+      and if now.is_displaced and not was.is_displaced {
+        was.job() is some(job) and job < is_posted.size and any senior in 0..worker {
+          had_right_to(job, before[senior], after[senior], is_posted[job])
+        }
+      }
+  }
+}
+
 // One line of a worker's choices, filed under its job.
 data Bidder { worker: Worker, place: Size }
 
@@ -51,40 +98,7 @@ type Board { standings: List<Standing>, holders: List<Worker?> }
 // Returns where everyone stands after the round. Both lists of standings are in seniority order,
 // and `is_posted` says for each job whether it's up for bid even if somebody holds it.
 pub fn settle(before: [Standing], is_posted: [Bool]) -> List<Standing> {
-  claim result.size == before.size
-  claim every worker in 0..before.size { result[worker].choices == before[worker].choices }
-
-  // No job has two holders.
-  claim every a in 0..result.size, b in 0..result.size {
-    if result[a].job() is some(job) and result[b].job() == job { a == b }
-  }
-
-  // A job that someone prefers to their own is never left vacant, and a junior has it only if it
-  // was closed to them.
-  claim every worker in 0..result.size, place in 0..result[worker].place {
-    spec job = result[worker].choices[place]
-    any holder in 0..result.size {
-      result[holder].job() == job
-        and (holder <= worker or is_closed_to(worker, holder, job, before, result, is_posted))
-    }
-  }
-
-  // Nobody loses the right to bump, and nobody ends up worse off without getting it.
-  claim every worker in 0..result.size {
-    if before[worker].is_displaced or result[worker].place > before[worker].place {
-      result[worker].is_displaced
-    }
-  }
-
-  // Only a senior with the right to take someone's job can displace them.
-  claim every worker in 0..result.size {
-    if result[worker].is_displaced and not before[worker].is_displaced {
-      before[worker].job() is some(job) and any senior in 0..worker {
-        had_right_to(job, before[senior], result[senior], is_posted[job])
-      }
-    }
-  }
-
+  claim is_settled(before, result, is_posted)
   claim terminates
 
   bidders = bidders_by_job(before, is_posted.size)

@@ -1,62 +1,76 @@
 // Reruns every round with the corrected seniority, to find who should have held what on each day.
 
+part specs/replay, proofs/replay
+
 import ./bidding { Job, Standing, Worker }
 import ./days { Day, Span, Timeline }
 import ./depot { Depot, Round }
 
 // What a worker brings to a round.
-type Seat =
+pub type Seat =
   | spare
   | holding(Job)
   | displaced(lost: Job?)  // The job is unknown if it was lost before the replay begins.
-
-// On this day the worker is at the depot and qualified on every route, and the assignment is
-// running.
-pub spec fn may_hold(depot: Depot, worker: Int, job: Int, day: Int) -> Bool {
-  member = depot.crew.get(worker) else return false
-  assignment = depot.assignments.get(job) else return false
-  member.employed.first <= day <= member.employed.last
-    and assignment.running.first <= day <= assignment.running.last
-    and every route in assignment.routes {
-      member.qualified.get(route) is some(qualified) and qualified.has(day)
-    }
-}
-
-// Nobody has a job on a day when they may not hold it.
-pub spec fn are_qualified(depot: Depot, careers: [Timeline<Job>]) -> Bool {
-  careers.size == depot.crew.size and every worker in 0..careers.size, day: Int, job: Job {
-    if careers[worker].has(day, job) { may_hold(depot, worker, job, day) }
-  }
-}
-
-// No job has two holders on one day.
-pub spec fn are_exclusive(careers: [Timeline<Job>]) -> Bool {
-  every a in 0..careers.size, b in 0..careers.size, day: Int, job: Job {
-    if careers[a].has(day, job) and careers[b].has(day, job) { a == b }
-  }
-}
 
 // Returns what each worker should have held, from the first round to today.
 pub fn replay(depot: Depot) -> List<Timeline<Job>> {
   claim are_qualified(depot, result)
   claim are_exclusive(result)
+  claim follows_the_rules(depot, result)
 
   var careers = List.filled(depot.crew.size, Timeline<Job>.new())
   var seats = List.filled_by(depot.crew.size, worker => opening_seat(depot, worker))
   var latest_bids = List.filled(depot.crew.size, List<Job>())
+  spec var bulletins = List<Bulletin>()
   for at, round in depot.rounds {
     // All that has been awarded lies before this round, so its awards can't clash with any of it.
     invariant at >= depot.rounds.size or every career in careers, day: Int, job: Job {
       if career.has(day, job) { day < depot.rounds[at].day }
     }
 
+    invariant bulletins.size == at
+      and seats.size == depot.crew.size
+      and careers.size == depot.crew.size
+    invariant are_qualified(depot, careers)
+    invariant are_exclusive(careers)
+    invariant are_by_the_rules(depot, bulletins)
+    invariant are_served(depot, bulletins, careers)
+    invariant at >= depot.rounds.size or are_seats(depot, bulletins, seats)
+    invariant are_latest_bids(depot, at, latest_bids)
+
     last = if depot.rounds.get(at + 1) is some(next) { next.day - 1 } else { depot.replayed.last }
     standings = run_round(depot, round, seats, latest_bids)
+    spec bulletin = Bulletin { seats, earlier_bids: latest_bids, after: standings }
+    spec served = careers
     seats = serve_term(depot, standings, Span { first: round.day, last }, edit careers)
-    for worker, bid in round.bids { latest_bids[worker] = bid }
+    proof next_round_is_by_the_rules(depot, bulletins, bulletin)
+    proof next_term_is_served(depot, bulletins, bulletin, served, careers)
+    spec bulletins = bulletins + [bulletin]
+    remember_bids(round, edit latest_bids)
   }
 
+  proof bulletins_suffice(depot, bulletins, careers)
   careers
+}
+
+fn remember_bids(round: Round, edit latest_bids: List<List<Job>>) {
+  claim latest_bids.size == old latest_bids.size
+  claim every worker in 0..latest_bids.size {
+    latest_bids[worker] == (round.bids.get(worker) else (old latest_bids)[worker])
+  }
+
+  for worker, bid in round.bids {
+    invariant latest_bids.size == old latest_bids.size and every other in 0..latest_bids.size {
+      latest_bids[other]
+        == if round.bids.get(other) is some(filed) and not _rest.has(other) {
+          filed
+        } else {
+          (old latest_bids)[other]
+        }
+    }
+
+    latest_bids[worker] = bid
+  }
 }
 
 // Returns the last day of the unbroken run from `day` on which the worker may hold the assignment,
@@ -83,6 +97,8 @@ fn may_hold_through(depot: Depot, worker: Worker, job: Job, day: Day) -> Day? {
 
 // The replay starts from what was really held on the day before the first round.
 fn opening_seat(depot: Depot, worker: Worker) -> Seat {
+  claim is_opening_seat(depot, worker, result)
+
   member = depot.crew[worker]
   day = depot.replayed.first
   job = member.held.at(day - 1) else {
@@ -98,6 +114,8 @@ fn run_round(
   seats: [Seat],
   latest_bids: [List<Job>],
 ) -> List<Standing> {
+  proved require seats.size == depot.crew.size and latest_bids.size == depot.crew.size
+  claim is_fair_round(depot, round, seats, latest_bids, result)
   claim result.size == depot.crew.size
   claim every a in 0..result.size, b in 0..result.size {
     if result[a].job() is some(job) and result[b].job() == job { a == b }
@@ -150,6 +168,7 @@ fn enter_round(
   seat: Seat,
   earlier_bid: [Job],
 ) -> Standing {
+  claim is_entered(depot, round, worker, seat, earlier_bid, result)
   claim every job in result.choices { may_hold(depot, worker, job, round.day) }
   claim result.is_displaced == (seat is :displaced(_))
   claim if seat is :holding(job) { result.job() == job } else { result.job() is none }
@@ -162,6 +181,7 @@ fn enter_round(
   wanted = preferences(seat, round.bids.get(worker), earlier_bid)
   var choices = List<Job>()
   for at, job in wanted {
+    invariant choices == wanted[..at].filter(other => may_hold(depot, worker, other, round.day))
     invariant every chosen in choices {
       may_hold(depot, worker, chosen, round.day) and wanted[..at].has(chosen)
     }
@@ -216,10 +236,15 @@ fn serve_term(
   require standings.size == depot.crew.size and careers.size == depot.crew.size
   claim careers.size == old careers.size
   claim every worker in 0..depot.crew.size, day: Int, job: Job {
-    if careers[worker].has(day, job) {
-      (old careers)[worker].has(day, job)
-        or (term.has(day) and standings[worker].job() == job and may_hold(depot, worker, job, day))
-    }
+    careers[worker].has(day, job)
+      == ((old careers)[worker].has(day, job)
+        or (term.has(day)
+          and standings[worker].job() == job
+          and keeps(depot, worker, job, term.first, day)))
+  }
+
+  claim result.size == depot.crew.size and every worker in 0..depot.crew.size {
+    is_next_seat(depot, worker, standings[worker].job(), term.first, term.last + 1, result[worker])
   }
 
   var seats = List.filled(depot.crew.size, Seat.spare)

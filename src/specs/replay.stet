@@ -1,0 +1,206 @@
+// What it means for the careers to be a true replay of a depot's rounds.
+
+part of replay
+
+// On this day the worker is at the depot and qualified on every route, and the assignment is
+// running.
+pub spec fn may_hold(depot: Depot, worker: Int, job: Int, day: Int) -> Bool {
+  member = depot.crew.get(worker) else return false
+  assignment = depot.assignments.get(job) else return false
+  member.employed.first <= day <= member.employed.last
+    and assignment.running.first <= day <= assignment.running.last
+    and every route in assignment.routes {
+      member.qualified.get(route) is some(qualified) and qualified.has(day)
+    }
+}
+
+// Nobody has a job on a day when they may not hold it.
+pub spec fn are_qualified(depot: Depot, careers: [Timeline<Job>]) -> Bool {
+  careers.size == depot.crew.size and every worker in 0..careers.size, day: Int, job: Job {
+    if careers[worker].has(day, job) { may_hold(depot, worker, job, day) }
+  }
+}
+
+// No job has two holders on one day.
+pub spec fn are_exclusive(careers: [Timeline<Job>]) -> Bool {
+  every a in 0..careers.size, b in 0..careers.size, day: Int, job: Job {
+    if careers[a].has(day, job) and careers[b].has(day, job) { a == b }
+  }
+}
+
+// One round of the replay: what everyone brought to it, and where they stood after it.
+pub spec data Bulletin { seats: List<Seat>, earlier_bids: List<List<Job>>, after: List<Standing> }
+
+// Every round was run by the rules, and the careers have its awards and nothing else.
+pub spec fn follows_the_rules(depot: Depot, careers: [Timeline<Job>]) -> Bool {
+  opaque
+  any bulletins: List<Bulletin> {
+    bulletins.size == depot.rounds.size
+      and are_by_the_rules(depot, bulletins)
+      and are_served(depot, bulletins, careers)
+  }
+}
+
+pub spec fn are_by_the_rules(depot: Depot, bulletins: [Bulletin]) -> Bool {
+  opaque
+  every at, bulletin in bulletins { is_by_the_rules(depot, bulletins[..at], bulletin) }
+}
+
+// Everyone comes with what the earlier rounds left them, and the round is fair.
+pub spec fn is_by_the_rules(depot: Depot, earlier: [Bulletin], bulletin: Bulletin) -> Bool {
+  round = depot.rounds.get(earlier.size) else return false
+  are_seats(depot, earlier, bulletin.seats)
+    and are_latest_bids(depot, earlier.size, bulletin.earlier_bids)
+    and is_fair_round(depot, round, bulletin.seats, bulletin.earlier_bids, bulletin.after)
+}
+
+pub spec fn is_fair_round(
+  depot: Depot,
+  round: Round,
+  seats: [Seat],
+  earlier_bids: [List<Job>],
+  after: [Standing],
+) -> Bool {
+  opaque
+  seats.size == depot.crew.size
+    and earlier_bids.size == depot.crew.size
+    and any before: List<Standing> {
+      before.size == depot.crew.size
+        and (every worker, standing in before {
+          is_entered(depot, round, worker, seats[worker], earlier_bids[worker], standing)
+        })
+        and bidding.is_settled(before, after, round.is_posted)
+    }
+}
+
+// These are what everyone brings to the round that follows the earlier ones.
+pub spec fn are_seats(depot: Depot, earlier: [Bulletin], seats: [Seat]) -> Bool {
+  round = depot.rounds.get(earlier.size) else return false
+  seats.size == depot.crew.size and every worker, seat in seats {
+    if earlier.last() is some(previous) {
+      is_next_seat(
+        depot,
+        worker,
+        previous.award(worker),
+        depot.rounds[earlier.size - 1].day,
+        round.day,
+        seat,
+      )
+    } else {
+      is_opening_seat(depot, worker, seat)
+    }
+  }
+}
+
+pub spec fn Bulletin.award(self, worker: Int) -> Job? { (try @after.get(worker)).job() }
+
+// The replay starts from what was really held on the day before the first round.
+pub spec fn is_opening_seat(depot: Depot, worker: Int, seat: Seat) -> Bool {
+  member = depot.crew.get(worker) else return false
+  if member.held.at(depot.replayed.first - 1) is some(job) {
+    seat
+      == if may_hold(depot, worker, job, depot.replayed.first) {
+        :holding(job)
+      } else {
+        :displaced(job)
+      }
+  } else {
+    seat == if member.starts_displaced { :displaced(none) } else { :spare }
+  }
+}
+
+// An award is brought to the next round, unless it's lost on the way, which gives the right to
+// bump.
+pub spec fn is_next_seat(
+  depot: Depot,
+  worker: Int,
+  award: Job?,
+  awarded_on: Int,
+  next_round: Int,
+  seat: Seat,
+) -> Bool {
+  job = award else return seat == :spare
+  seat
+    == if keeps(depot, worker, job, awarded_on, next_round) {
+      :holding(job)
+    } else {
+      :displaced(job)
+    }
+}
+
+pub spec fn keeps(depot: Depot, worker: Int, job: Int, first: Int, last: Int) -> Bool {
+  every day in first..=last { may_hold(depot, worker, job, day) }
+}
+
+pub spec fn are_latest_bids(depot: Depot, rounds_done: Int, bids: [List<Job>]) -> Bool {
+  0 <= rounds_done <= depot.rounds.size
+    and bids.size == depot.crew.size
+    and every worker in 0..depot.crew.size {
+      bids[worker] == latest_bid(depot.rounds[..rounds_done], worker)
+    }
+}
+
+pub spec fn latest_bid(rounds: [Round], worker: Worker) -> [Job] {
+  last = rounds.last() else return []
+  if last.bids.get(worker) is some(bid) {
+    bid
+  } else {
+    latest_bid(rounds[..rounds.size - 1], worker)
+  }
+}
+
+// A worker's own job ranks just below their bid. With no bid, it ranks above their earlier one.
+pub spec fn wishes(round: Round, worker: Worker, seat: Seat, earlier_bid: [Job]) -> [Job] {
+  if round.bids.get(worker) is some(bid) {
+    return if seat is :holding(own) | :displaced(some(own)) { bid + [own] } else { bid }
+  }
+
+  match seat {
+    :spare => []
+    :displaced(none) => earlier_bid
+    :holding(own) | :displaced(some(own)) => [own] + earlier_bid
+  }
+}
+
+// The worker's choices are those of their wishes that they may hold, and they start in their seat.
+pub spec fn is_entered(
+  depot: Depot,
+  round: Round,
+  worker: Worker,
+  seat: Seat,
+  earlier_bid: [Job],
+  standing: Standing,
+) -> Bool {
+  standing.choices == wishes(round, worker, seat, earlier_bid)
+      .filter(job => may_hold(depot, worker, job, round.day))
+    and standing.is_displaced == (seat is :displaced(_))
+    and if seat is :holding(job) {
+      standing.job() == job and not standing.choices[..standing.place].has(job)
+    } else {
+      standing.job() is none
+    }
+}
+
+// A round's term runs until the next round, or through today.
+pub spec fn is_in_term(depot: Depot, at: Int, day: Int) -> Bool {
+  round = depot.rounds.get(at) else return false
+  round.day <= day
+    and if depot.rounds.get(at + 1) is some(next) {
+      day < next.day
+    } else {
+      day <= depot.replayed.last
+    }
+}
+
+// Each award is held from its round's day until its term ends, or until the first day on which the
+// worker may not hold it. Nothing else is held.
+pub spec fn are_served(depot: Depot, bulletins: [Bulletin], careers: [Timeline<Job>]) -> Bool {
+  opaque
+  careers.size == depot.crew.size and every worker in 0..careers.size, day: Int, job: Job {
+    careers[worker].has(day, job) == any at in 0..bulletins.size {
+      is_in_term(depot, at, day)
+        and bulletins[at].award(worker) == job
+        and keeps(depot, worker, job, depot.rounds[at].day, day)
+    }
+  }
+}
