@@ -1,30 +1,26 @@
 // The library's entry point. Give `correct` a depot's Records, and it returns a Report or fails
 // with a Problem. It reads no file and no clock.
 
+part specs/rebid
+
 import time { Date }
-import ./back_pay
+import ./back_pay { Settlement }
 import ./bidding { Job }
-import ./days { Timeline }
+import ./days { Day, Entry, Timeline }
 import ./depot { Depot, Member }
-import ./placement
+import ./placement { Placement }
 import ./problem { Problem }
 import ./records { Records }
 import ./replay
 import ./report { Finding, Move, PayPeriod, Report, Stretch }
 
-// Each shortfall is made up exactly, and nothing is taken back for an excess, either in its own
-// period or out of the worker's total.
-pub spec fn is_made_whole(found: Finding) -> Bool {
-  found.back_pay == found.pay_periods.sum(period => period.owed)
-    and every period in found.pay_periods {
-      period.owed >= 0
-        and period.paid + period.owed == max(period.due, period.paid)
-        and found.back_pay >= period.due - period.paid
-    }
-}
-
 // Replays the bidding with the corrected seniority, and reports what has to be put right.
 pub fn correct(given: Records) -> Report fails Problem {
+  claim if succeeds { is_true_replay(result, given) }
+  claim if succeeds {
+    result.today == given.today and result.paid_through == given.paid_through
+  }
+
   claim if succeeds {
     every found in result.workers { is_made_whole(found) }
   }
@@ -36,8 +32,15 @@ pub fn correct(given: Records) -> Report fails Problem {
   checked = Depot(given)
   careers = replay.replay(checked)
   var workers = List<Finding>()
-  for worker, member in checked.crew { workers.push(finding(checked, member, careers[worker])) }
+  for worker, member in checked.crew {
+    invariant workers.size == worker and every done, found in workers {
+      is_made_whole(found) and is_finding(found, checked, checked.crew[done], careers[done])
+    }
 
+    workers.push(finding(checked, member, careers[worker]))
+  }
+
+  prove are_findings(workers, checked, careers)
   moves = placement.moves_today(checked, careers).map(move => Move {
     worker: checked.crew[move.worker].id,
     from: assignment_id(checked, move.from),
@@ -49,26 +52,54 @@ pub fn correct(given: Records) -> Report fails Problem {
 }
 
 fn finding(checked: Depot, member: Member, career: Timeline<Job>) -> Finding {
+  proved require every pay in member.pay.entries { pay.span.last <= checked.replayed.last }
   claim if succeeds { is_made_whole(result) }
+  claim if succeeds { is_finding(result, checked, member, career) }
 
   placements = placement.compare(member, career, checked.replayed)
   history = placements.entries.map(entry => Stretch {
-    first_day: Date.from_day_number(entry.span.first),
-    last_day: Date.from_day_number(entry.span.last),
+    first_day: date(entry.span.first),
+    last_day: date(entry.span.last),
     should_have_held: assignment_id(checked, entry.value.rightful),
     held: assignment_id(checked, entry.value.actual),
   })
 
+  prove every entry in placements.entries, day in entry.span.first..=entry.span.last {
+    placements.has(day, entry.value)
+  }
+
+  prove every day in checked.replayed.first..=checked.replayed.last {
+    if member.employed.has(day) {
+      placements.has(day, Placement { rightful: career.at(day), actual: member.held.at(day) })
+    }
+  }
+
+  prove is_history(history, checked, member, career)
+  prove every day: Int {
+    back_pay.is_misplaced(placements, day) == is_misplaced(checked, member, career, day)
+  }
+
   pay_periods = back_pay.settle(checked, member, career, placements).map(settled => PayPeriod {
-    first_day: Date.from_day_number(settled.period.first),
-    last_day: Date.from_day_number(settled.period.last),
+    first_day: date(settled.period.first),
+    last_day: date(settled.period.last),
     due: settled.due,
     paid: settled.paid,
     owed: settled.owed(),
   })
 
+  prove are_pay_periods(pay_periods, checked, member, career)
   owed = back_pay.total(pay_periods.map(period => period.owed))
   Finding { worker: member.id, back_pay: owed, history, pay_periods }
 }
 
-fn assignment_id(checked: Depot, job: Job?) -> Text? { checked.assignments[try job].id }
+fn date(day: Day) -> Date {
+  claim result.day_number() == day
+
+  Date.from_day_number(day)
+}
+
+fn assignment_id(checked: Depot, job: Job?) -> Text? {
+  claim is_name(result, checked, job)
+
+  checked.assignments[try job].id
+}
