@@ -56,27 +56,29 @@ pub fn compare(member: Member, career: Timeline<Job>, replayed: Span) -> Timelin
 
 pub data Move { worker: Worker, from: Job?, to: Job? }
 
+// Each move takes someone from where they are to where they should be, and nobody moves twice.
+// Anyone who doesn't move is in the right place already.
+pub spec fn are_todays_moves(moves: [Move], depot: Depot, careers: [Timeline<Job>]) -> Bool {
+  today = depot.replayed.last
+  careers.size == depot.crew.size
+    and (every move in moves {
+      move.worker < careers.size
+        and move.from == depot.crew[move.worker].held.at(today)
+        and move.to == careers[move.worker].at(today)
+        and move.from != move.to
+    })
+    and (every a in 0..moves.size, b in a + 1..moves.size { moves[a].worker < moves[b].worker })
+    and every worker in 0..careers.size {
+      moves.any(move => move.worker == worker)
+        or depot.crew[worker].held.at(today) == careers[worker].at(today)
+    }
+}
+
 // Returns the moves that put everyone in their rightful place today, in seniority order. They have
 // to be made together, since two people may need to swap.
 pub fn moves_today(depot: Depot, careers: [Timeline<Job>]) -> List<Move> {
   require careers.size == depot.crew.size
-  spec today = depot.replayed.last
-
-  // Each move takes someone from where they are to where they should be, and nobody moves twice.
-  claim every move in result {
-    move.worker < careers.size
-      and move.from == depot.crew[move.worker].held.at(today)
-      and move.to == careers[move.worker].at(today)
-      and move.from != move.to
-  }
-
-  claim every a in 0..result.size, b in a + 1..result.size { result[a].worker < result[b].worker }
-
-  // Anyone who doesn't move is in the right place already.
-  claim every worker in 0..careers.size {
-    result.any(move => move.worker == worker)
-      or depot.crew[worker].held.at(today) == careers[worker].at(today)
-  }
+  claim are_todays_moves(result, depot, careers)
 
   var moves = List<Move>()
   for worker, member in depot.crew {

@@ -1,7 +1,7 @@
 // The library's entry point. Give `correct` a depot's Records, and it returns a Report or fails
 // with a Problem. It reads no file and no clock.
 
-part specs/rebid
+part specs/rebid, specs/rules, proofs/rebid
 
 import time { Date }
 import ./back_pay { Settlement }
@@ -17,6 +17,13 @@ import ./report { Finding, Move, PayPeriod, Report, Stretch }
 // Replays the bidding with the corrected seniority, and reports what has to be put right.
 pub fn correct(given: Records) -> Report fails Problem {
   claim if succeeds { is_true_replay(result, given) }
+  claim if succeeds { lists_everyone_by_seniority(result.workers, given) }
+  claim if succeeds { is_nothing_held_twice(result.workers) }
+  claim if succeeds { is_everyone_qualified(result.workers, given) }
+  claim if succeeds {
+    do_moves_put_all_right(result.moves, result.workers, given.today.day_number())
+  }
+
   claim if succeeds {
     result.today == given.today and result.paid_through == given.paid_through
   }
@@ -41,12 +48,19 @@ pub fn correct(given: Records) -> Report fails Problem {
   }
 
   prove are_findings(workers, checked, careers)
-  moves = placement.moves_today(checked, careers).map(move => Move {
+  proof findings_list_everyone(workers, checked, careers, given)
+  proof findings_are_exclusive(workers, checked, careers)
+  proof findings_are_qualified(workers, checked, careers, given)
+
+  needed = placement.moves_today(checked, careers)
+  moves = needed.map(move => Move {
     worker: checked.crew[move.worker].id,
     from: assignment_id(checked, move.from),
     to: assignment_id(checked, move.to),
   })
 
+  proof absentees_hold_nothing(checked, careers, given)
+  proof moves_match_findings(moves, needed, workers, checked, careers)
   total_back_pay = back_pay.total(workers.map(worker => worker.back_pay))
   Report { today: given.today, paid_through: given.paid_through, total_back_pay, workers, moves }
 }

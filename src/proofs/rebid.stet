@@ -1,0 +1,181 @@
+// Why what's true of the replay is true of the records and the report.
+
+part of rebid
+
+spec fn has_unique_ids(checked: Depot) -> Bool {
+  (every a in 0..checked.crew.size, b in 0..checked.crew.size {
+    if checked.crew[a].id == checked.crew[b].id { a == b }
+  })
+    and every a in 0..checked.assignments.size, b in 0..checked.assignments.size {
+      if checked.assignments[a].id == checked.assignments[b].id { a == b }
+    }
+}
+
+proof fn findings_list_everyone(
+  findings: [Finding],
+  checked: Depot,
+  careers: [Timeline<Job>],
+  given: Records,
+) {
+  require checked.is_read_from(given), are_findings(findings, checked, careers)
+  claim lists_everyone_by_seniority(findings, given)
+  claim has_unique_ids(checked)
+
+  prove findings.map(found => found.worker) == checked.crew.map(member => member.id)
+}
+
+proof fn history_is_career(
+  found: Finding,
+  checked: Depot,
+  member: Member,
+  career: Timeline<Job>,
+  day: Int,
+  id: Text,
+) {
+  require is_finding(found, checked, member, career)
+  claim should_hold(found, day, id)
+    == (checked.replayed.first <= day <= checked.replayed.last
+      and member.employed.has(day)
+      and career.at(day) is some(job)
+      and job < checked.assignments.size
+      and checked.assignments[job].id == id)
+}
+
+proof fn findings_are_exclusive(findings: [Finding], checked: Depot, careers: [Timeline<Job>]) {
+  require has_unique_ids(checked),
+    are_findings(findings, checked, careers),
+    replay.are_exclusive(careers)
+  claim is_nothing_held_twice(findings)
+
+  prove every a in 0..findings.size, b in 0..findings.size, day: Int, one: Text, other: Text {
+    if should_hold(findings[a], day, one) and should_hold(findings[b], day, other) {
+      (a == b) == (one == other)
+    }
+  } by {
+    history_is_career(findings[a], checked, checked.crew[a], careers[a], day, one)
+    history_is_career(findings[b], checked, checked.crew[b], careers[b], day, other)
+  }
+}
+
+// Only one record has a member's id.
+proof fn member_is_read_from(checked: Depot, given: Records, worker: Int, listed: records.Worker) {
+  require checked.is_read_from(given), 0 <= worker < checked.crew.size
+  require any other in given.workers { identical(other, listed) }
+  require listed.id == checked.crew[worker].id
+  claim checked.crew[worker].is_read_from(listed, checked.assignments)
+
+  ids = given.workers.map(other => other.id)
+  permutation_distinct(checked.crew.map(member => member.id), ids, id => id)
+  prove depot.are_unique(ids)
+  prove every a in 0..given.workers.size, b in 0..given.workers.size {
+    if given.workers[a].id == given.workers[b].id { ids[a] == ids[b] and a == b }
+  }
+}
+
+proof fn may_work_is_may_hold(checked: Depot, given: Records, worker: Int, job: Int, day: Day) {
+  require checked.is_read_from(given), has_unique_ids(checked)
+  require 0 <= worker < checked.crew.size, 0 <= job < checked.assignments.size
+  claim may_work(given, checked.crew[worker].id, checked.assignments[job].id, day)
+    == replay.may_hold(checked, worker, job, day)
+
+  member = checked.crew[worker]
+  assignment = given.assignments[job]
+  prove any listed in given.workers { listed.id == member.id }
+  prove every at, other in given.assignments {
+    (other.id == checked.assignments[job].id) == (at == job)
+  }
+
+  prove every listed in given.workers {
+    if listed.id == member.id {
+      replay.may_hold(checked, worker, job, day)
+        == (depot.is_within(day, listed.first_day, listed.last_day)
+          and depot.is_within(day, assignment.first_day, assignment.last_day)
+          and every route in assignment.routes {
+            depot.is_qualified(listed.qualifications, route, day)
+          })
+    }
+  } by {
+    member_is_read_from(checked, given, worker, listed)
+    prove depot.has_qualifications(member.qualified, listed.qualifications)
+  }
+}
+
+proof fn findings_are_qualified(
+  findings: [Finding],
+  checked: Depot,
+  careers: [Timeline<Job>],
+  given: Records,
+) {
+  require checked.is_read_from(given), has_unique_ids(checked)
+  require are_findings(findings, checked, careers), replay.are_qualified(checked, careers)
+  claim is_everyone_qualified(findings, given)
+
+  prove every worker in 0..findings.size, day: Int, id: Text {
+    if should_hold(findings[worker], day, id) { may_work(given, findings[worker].worker, id, day) }
+  } by {
+    history_is_career(findings[worker], checked, checked.crew[worker], careers[worker], day, id)
+    if careers[worker].at(day) is some(job) {
+      may_work_is_may_hold(checked, given, worker, job, day)
+    }
+  }
+}
+
+spec fn are_absentees_idle(checked: Depot, careers: [Timeline<Job>]) -> Bool {
+  today = checked.replayed.last
+  careers.size == checked.crew.size and every worker, member in checked.crew {
+    member.employed.has(today)
+      or (member.held.at(today) is none and careers[worker].at(today) is none)
+  }
+}
+
+proof fn absentees_hold_nothing(checked: Depot, careers: [Timeline<Job>], given: Records) {
+  require checked.is_read_from(given), replay.are_qualified(checked, careers)
+  claim are_absentees_idle(checked, careers)
+}
+
+proof fn moves_match_findings(
+  moves: [Move],
+  needed: [placement.Move],
+  findings: [Finding],
+  checked: Depot,
+  careers: [Timeline<Job>],
+) {
+  require has_unique_ids(checked),
+    are_findings(findings, checked, careers),
+    are_absentees_idle(checked, careers)
+  require placement.are_todays_moves(needed, checked, careers), moves.size == needed.size
+  require every at, move in needed {
+    moves[at].worker == checked.crew[move.worker].id
+      and is_name(moves[at].from, checked, move.from)
+      and is_name(moves[at].to, checked, move.to)
+  }
+
+  claim do_moves_put_all_right(moves, findings, checked.replayed.last)
+
+  today = checked.replayed.last
+  prove every at, move in needed {
+    moves[at].from != moves[at].to and any stretch in findings[move.worker].history {
+      is_move_for(moves[at], findings[move.worker], stretch, today)
+    }
+  } by {
+    prove is_history(
+      findings[move.worker].history,
+      checked,
+      checked.crew[move.worker],
+      careers[move.worker],
+    )
+    prove any stretch in findings[move.worker].history { includes(stretch, today) }
+  }
+
+  prove every worker, found in findings, stretch in found.history {
+    if includes(stretch, today) and stretch.held != stretch.should_have_held {
+      any move in moves { is_move_for(move, found, stretch, today) }
+    }
+  } by {
+    prove is_name(stretch.held, checked, checked.crew[worker].held.at(today))
+      and is_name(stretch.should_have_held, checked, careers[worker].at(today))
+    prove any at in 0..needed.size {
+      needed[at].worker == worker and is_move_for(moves[at], found, stretch, today)
+    }
+  }
+}
