@@ -17,6 +17,7 @@ pub fn replay(depot: Depot) -> List<Timeline<Job>> {
   claim are_qualified(depot, result)
   claim are_exclusive(result)
   claim follows_the_rules(depot, result)
+  claim every at in 0..depot.rounds.size { respects_seniority(depot, result, at) }
 
   var careers = List.filled(depot.crew.size, Timeline<Job>.new())
   var seats = List.filled_by(depot.crew.size, worker => opening_seat(depot, worker))
@@ -50,6 +51,10 @@ pub fn replay(depot: Depot) -> List<Timeline<Job>> {
   }
 
   proof bulletins_suffice(depot, bulletins, careers)
+  prove every at in 0..depot.rounds.size { respects_seniority(depot, careers, at) } by {
+    round_respects_seniority(depot, bulletins, careers, at)
+  }
+
   careers
 }
 
@@ -116,43 +121,10 @@ fn run_round(
 ) -> List<Standing> {
   proved require seats.size == depot.crew.size and latest_bids.size == depot.crew.size
   claim is_fair_round(depot, round, seats, latest_bids, result)
-  claim result.size == depot.crew.size
-  claim every a in 0..result.size, b in 0..result.size {
-    if result[a].job() is some(job) and result[b].job() == job { a == b }
-  }
-
-  // Only jobs that a worker may hold are awarded to them.
-  claim every worker in 0..result.size, job in result[worker].choices {
-    may_hold(depot, worker, job, round.day)
-  }
-
-  // Whoever came with a job and ends with none, or came without one because they'd lost it, is
-  // displaced.
-  claim every worker in 0..result.size {
-    if seats[worker] is :displaced(_)
-        or (seats[worker] is :holding(_) and result[worker].job() is none) {
-      result[worker].is_displaced
-    }
-  }
-
-  // A bidder gets each job that they may hold, or one that they ranked above it, unless it goes to
-  // a senior, or it was held and not posted and they had no right to bump.
-  claim every worker in 0..result.size {
-    if round.bids.get(worker) is some(bid) {
-      every rank, job in bid {
-        if may_hold(depot, worker, job, round.day) {
-          (any better in 0..=rank { result[worker].job() == bid[better] })
-            or any holder in 0..result.size {
-              result[holder].job() == job
-                and (holder < worker
-                  or (seats.has(:holding(job))
-                    and not round.is_posted[job]
-                    and not result[worker].is_displaced))
-            }
-        }
-      }
-    }
-  }
+  claim result.size == depot.crew.size and bidding.have_own_jobs(result)
+  claim are_awards_sound(depot, round, seats, result)
+  claim are_bids_honored(depot, round, seats, result)
+  claim are_jobs_safe(round, seats, result)
 
   before = List.filled_by(
     depot.crew.size,

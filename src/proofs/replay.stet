@@ -35,3 +35,78 @@ proof fn bulletins_suffice(depot: Depot, bulletins: List<Bulletin>, careers: [Ti
     are_served(depot, bulletins, careers)
   claim follows_the_rules(depot, careers)
 }
+
+// On a day of a round's term, the careers have only that round's awards.
+proof fn term_has_its_awards(
+  depot: Depot,
+  bulletins: [Bulletin],
+  careers: [Timeline<Job>],
+  at: Int,
+  day: Day,
+) {
+  require bulletins.size == depot.rounds.size,
+    are_served(depot, bulletins, careers),
+    is_in_term(depot, at, day)
+  claim careers.size == depot.crew.size and every worker in 0..careers.size, job: Job {
+    careers[worker].has(day, job)
+      == (bulletins[at].award(worker) == job
+        and keeps(depot, worker, job, depot.rounds[at].day, day))
+  }
+
+  prove every other in 0..bulletins.size {
+    if is_in_term(depot, other, day) { other == at }
+  }
+}
+
+spec fn do_seats_match(depot: Depot, careers: [Timeline<Job>], at: Int, seats: [Seat]) -> Bool {
+  round = depot.rounds.get(at) else return false
+  every worker, seat in seats, job: Job {
+    (seat == :holding(job))
+        == (comes_with(depot, careers, at, worker, job) and may_hold(depot, worker, job, round.day))
+      and if comes_with(depot, careers, at, worker, job) {
+        seat is not :spare and (seat == :holding(job) or seat == :displaced(job))
+      }
+  }
+}
+
+proof fn seats_match_careers(
+  depot: Depot,
+  bulletins: [Bulletin],
+  careers: [Timeline<Job>],
+  at: Int,
+) {
+  require bulletins.size == depot.rounds.size,
+    0 <= at < bulletins.size,
+    careers.size == depot.crew.size
+  require are_served(depot, bulletins, careers),
+    are_seats(depot, bulletins[..at], bulletins[at].seats)
+  claim do_seats_match(depot, careers, at, bulletins[at].seats)
+
+  if at > 0 {
+    term_has_its_awards(depot, bulletins, careers, at - 1, depot.rounds[at].day - 1)
+  }
+}
+
+proof fn round_respects_seniority(
+  depot: Depot,
+  bulletins: [Bulletin],
+  careers: [Timeline<Job>],
+  at: Int,
+) {
+  require bulletins.size == depot.rounds.size, 0 <= at < bulletins.size
+  require are_by_the_rules(depot, bulletins), are_served(depot, bulletins, careers)
+  claim respects_seniority(depot, careers, at)
+
+  bulletin = bulletins[at]
+  day = depot.rounds[at].day
+  prove is_by_the_rules(depot, bulletins[..at], bulletin)
+  term_has_its_awards(depot, bulletins, careers, at, day)
+  seats_match_careers(depot, bulletins, careers, at)
+  prove every worker in 0..careers.size, job: Job {
+    careers[worker].has(day, job) == (bulletin.after[worker].job() == job)
+  }
+
+  prove every worker in 0..careers.size {
+    if has_lost_job(depot, careers, at, worker) { bulletin.after[worker].is_displaced }
+  }
+}

@@ -52,6 +52,9 @@ pub spec fn is_by_the_rules(depot: Depot, earlier: [Bulletin], bulletin: Bulleti
   are_seats(depot, earlier, bulletin.seats)
     and are_latest_bids(depot, earlier.size, bulletin.earlier_bids)
     and is_fair_round(depot, round, bulletin.seats, bulletin.earlier_bids, bulletin.after)
+    and are_awards_sound(depot, round, bulletin.seats, bulletin.after)
+    and are_bids_honored(depot, round, bulletin.seats, bulletin.after)
+    and are_jobs_safe(round, bulletin.seats, bulletin.after)
 }
 
 pub spec fn is_fair_round(
@@ -71,6 +74,51 @@ pub spec fn is_fair_round(
         })
         and bidding.is_settled(before, after, round.is_posted)
     }
+}
+
+// Only jobs that a worker may hold are awarded to them. Whoever came with a job and ends with none,
+// or came without one because they'd lost it, is displaced.
+pub spec fn are_awards_sound(depot: Depot, round: Round, seats: [Seat], after: [Standing]) -> Bool {
+  after.size == depot.crew.size and seats.size == after.size and every worker, standing in after {
+    (every job in standing.choices { may_hold(depot, worker, job, round.day) })
+      and if seats[worker] is :displaced(_)
+          or (seats[worker] is :holding(_) and standing.job() is none) {
+            standing.is_displaced
+          }
+  }
+}
+
+// A bidder gets each job that they may hold, or one that they ranked above it, unless it goes to a
+// senior, or a junior held it and it wasn't posted and the bidder had no right to bump.
+pub spec fn are_bids_honored(depot: Depot, round: Round, seats: [Seat], after: [Standing]) -> Bool {
+  seats.size == after.size and every worker in 0..after.size {
+    if round.bids.get(worker) is some(bid) {
+      every rank, job in bid {
+        if may_hold(depot, worker, job, round.day) {
+          (any better in 0..=rank { after[worker].job() == bid[better] })
+            or any holder in 0..after.size {
+              after[holder].job() == job
+                and (holder < worker
+                  or ((any incumbent in holder..seats.size { seats[incumbent] == :holding(job) })
+                    and round.is_posted.get(job) == false
+                    and not after[worker].is_displaced))
+            }
+        }
+      }
+    }
+  }
+}
+
+// Someone who comes with a job keeps it, unless they get one that they bid for or a senior ends up
+// with it.
+pub spec fn are_jobs_safe(round: Round, seats: [Seat], after: [Standing]) -> Bool {
+  seats.size == after.size and every worker, seat in seats {
+    if seat is :holding(job) {
+      (any holder in 0..=worker { after[holder].job() == job })
+        or (round.bids.get(worker) is some(bid)
+          and any wanted in bid { after[worker].job() == wanted })
+    }
+  }
 }
 
 // These are what everyone brings to the round that follows the earlier ones.
@@ -202,5 +250,61 @@ pub spec fn are_served(depot: Depot, bulletins: [Bulletin], careers: [Timeline<J
         and bulletins[at].award(worker) == job
         and keeps(depot, worker, job, depot.rounds[at].day, day)
     }
+  }
+}
+
+// Says whether the worker had the job on the day before a round: really if it's the first round,
+// and otherwise in the replay.
+pub spec fn comes_with(
+  depot: Depot,
+  careers: [Timeline<Job>],
+  at: Int,
+  worker: Int,
+  job: Job,
+) -> Bool {
+  round = depot.rounds.get(at) else return false
+  member = depot.crew.get(worker) else return false
+  career = careers.get(worker) else return false
+  if at == 0 { member.held.has(round.day - 1, job) } else { career.has(round.day - 1, job) }
+}
+
+// What `are_bids_honored` and `are_jobs_safe` mean for the careers, on one round's day.
+pub spec fn respects_seniority(depot: Depot, careers: [Timeline<Job>], at: Int) -> Bool {
+  opaque
+  round = depot.rounds.get(at) else return false
+  every worker, career in careers {
+    (every job: Job {
+      if comes_with(depot, careers, at, worker, job) and may_hold(depot, worker, job, round.day) {
+        (any holder in 0..=worker { careers[holder].has(round.day, job) })
+          or (round.bids.get(worker) is some(bid)
+            and any wanted in bid { career.has(round.day, wanted) })
+      }
+    })
+      and if round.bids.get(worker) is some(bid) {
+        every rank, job in bid {
+          if may_hold(depot, worker, job, round.day) {
+            (any better in 0..=rank { career.has(round.day, bid[better]) })
+              or any holder in 0..careers.size {
+                careers[holder].has(round.day, job)
+                  and (holder < worker
+                    or ((any incumbent in holder..careers.size {
+                      comes_with(depot, careers, at, incumbent, job)
+                    })
+                      and round.is_posted.get(job) == false
+                      and not has_lost_job(depot, careers, at, worker)))
+              }
+          }
+        }
+      }
+  }
+}
+
+// The worker came to the round with a job, and either may no longer hold it or ends with none.
+pub spec fn has_lost_job(depot: Depot, careers: [Timeline<Job>], at: Int, worker: Int) -> Bool {
+  round = depot.rounds.get(at) else return false
+  career = careers.get(worker) else return false
+  any own: Job {
+    comes_with(depot, careers, at, worker, own)
+      and (not may_hold(depot, worker, own, round.day) or career.at(round.day) is none)
   }
 }
