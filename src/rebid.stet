@@ -20,6 +20,7 @@ pub fn correct(given: Records) -> Report fails Problem {
   claim if succeeds { lists_everyone_by_seniority(result.workers, given) }
   claim if succeeds { is_nothing_held_twice(result.workers) }
   claim if succeeds { is_everyone_qualified(result.workers, given) }
+  claim if succeeds { is_every_round_fair(result.workers, given) }
   claim if succeeds {
     do_moves_put_all_right(result.moves, result.workers, given.today.day_number())
   }
@@ -51,6 +52,7 @@ pub fn correct(given: Records) -> Report fails Problem {
   proof findings_list_everyone(workers, checked, careers, given)
   proof findings_are_exclusive(workers, checked, careers)
   proof findings_are_qualified(workers, checked, careers, given)
+  proof findings_are_fair(workers, checked, careers, given)
 
   needed = placement.moves_today(checked, careers)
   moves = needed.map(move => Move {

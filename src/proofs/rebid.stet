@@ -120,6 +120,186 @@ proof fn findings_are_qualified(
   }
 }
 
+proof fn really_held_is_held(checked: Depot, given: Records, worker: Int, job: Job, day: Int) {
+  require checked.is_read_from(given), has_unique_ids(checked)
+  require 0 <= worker < checked.crew.size, job < checked.assignments.size, day <= days.latest
+  claim really_held(given, checked.crew[worker].id, checked.assignments[job].id, day)
+    == checked.crew[worker].held.has(day, job)
+
+  member = checked.crew[worker]
+  assignment = given.assignments[job]
+  prove any listed in given.workers { listed.id == member.id }
+  prove every at, other in given.assignments {
+    (other.id == checked.assignments[job].id) == (at == job)
+  }
+
+  prove every listed in given.workers {
+    if listed.id == member.id {
+      member.held.has(day, job)
+        == (depot.is_within(day, listed.first_day, listed.last_day)
+          and depot.is_within(day, assignment.first_day, assignment.last_day)
+          and any holding in listed.held {
+            holding.assignment == assignment.id
+              and depot.is_within(day, holding.first_day, holding.last_day)
+          })
+    }
+  } by {
+    member_is_read_from(checked, given, worker, listed)
+    prove depot.has_holdings(member.held, listed.held, member.employed, checked.assignments)
+  }
+}
+
+spec fn is_job_id(checked: Depot, id: Text) -> Bool {
+  any job in 0..checked.assignments.size { checked.assignments[job].id == id }
+}
+
+// On a round's day and its eve, the report and the records say by id what the replay says by
+// position.
+spec fn is_same_round(
+  findings: [Finding],
+  given: Records,
+  round: records.Round,
+  checked: Depot,
+  careers: [Timeline<Job>],
+  at: Int,
+) -> Bool {
+  day = round.date.day_number()
+  findings.size == careers.size and every worker, found in findings {
+    (every job in 0..checked.assignments.size {
+      spec id = checked.assignments[job].id
+      should_hold(found, day, id) == careers[worker].has(day, job)
+        and may_work(given, found.worker, id, day) == replay.may_hold(checked, worker, job, day)
+        and came_with(found, given, round, id)
+          == replay.comes_with(checked, careers, at, worker, job)
+    })
+      and (every id: Text {
+        if came_with(found, given, round, id) { is_job_id(checked, id) }
+      })
+      and every job: Job {
+        if careers[worker].has(day, job) { job < checked.assignments.size }
+      }
+  }
+}
+
+proof fn rounds_correspond(
+  findings: [Finding],
+  given: Records,
+  round: records.Round,
+  checked: Depot,
+  careers: [Timeline<Job>],
+  at: Int,
+) {
+  require checked.is_read_from(given), has_unique_ids(checked)
+  require are_findings(findings, checked, careers), replay.are_qualified(checked, careers)
+  require 0 <= at < checked.rounds.size, checked.rounds[at].day == round.date.day_number()
+  claim is_same_round(findings, given, round, checked, careers, at)
+
+  day = round.date.day_number()
+  prove every other in given.rounds {
+    any known in checked.rounds { known.day == other.date.day_number() }
+  }
+
+  prove any other in given.rounds { other.date.day_number() == checked.rounds[0].day }
+  prove (every other in given.rounds { other.date.day_number() > day - 1 }) == (at == 0)
+  prove every worker, found in findings, job in 0..checked.assignments.size {
+    spec id = checked.assignments[job].id
+    should_hold(found, day, id) == careers[worker].has(day, job)
+      and may_work(given, found.worker, id, day) == replay.may_hold(checked, worker, job, day)
+      and came_with(found, given, round, id) == replay.comes_with(checked, careers, at, worker, job)
+  } by {
+    history_is_career(
+      found,
+      checked,
+      checked.crew[worker],
+      careers[worker],
+      day,
+      checked.assignments[job].id,
+    )
+    history_is_career(
+      found,
+      checked,
+      checked.crew[worker],
+      careers[worker],
+      day - 1,
+      checked.assignments[job].id,
+    )
+    may_work_is_may_hold(checked, given, worker, job, day)
+    really_held_is_held(checked, given, worker, job, day - 1)
+  }
+
+  prove every worker, found in findings, id: Text {
+    if came_with(found, given, round, id) { is_job_id(checked, id) }
+  } by {
+    history_is_career(found, checked, checked.crew[worker], careers[worker], day - 1, id)
+  }
+}
+
+proof fn round_is_fair(
+  findings: [Finding],
+  given: Records,
+  round: records.Round,
+  checked: Depot,
+  careers: [Timeline<Job>],
+  at: Int,
+  worker: Int,
+) {
+  require 0 <= at < checked.rounds.size,
+    0 <= worker < findings.size,
+    findings.size == checked.crew.size
+  require findings[worker].worker == checked.crew[worker].id
+  require checked.rounds[at].is_read_from(
+    round,
+    checked.crew.map(member => member.id),
+    checked.assignments.map(assignment => assignment.id),
+  )
+  require is_same_round(findings, given, round, checked, careers, at),
+    replay.respects_seniority(checked, careers, at)
+  claim is_bid_honored(findings, given, round, worker)
+  claim is_job_safe(findings, given, round, worker)
+
+  prove checked.rounds[at].day == round.date.day_number()
+  prove if round.bids.get(findings[worker].worker) is some(filed) {
+    checked.rounds[at].bids.get(worker) is some(bid)
+      and bid.size == filed.size
+      and every rank, job in bid {
+        job < checked.assignments.size and checked.assignments[job].id == filed[rank]
+      }
+  } else {
+    not checked.rounds[at].bids.has(worker)
+  }
+
+  prove every job, assignment in checked.assignments {
+    checked.rounds[at].is_posted.get(job) == (round.is_general or round.posted.has(assignment.id))
+  }
+
+  prove if has_lost_job(findings[worker], given, round) {
+    replay.has_lost_job(checked, careers, at, worker)
+  }
+}
+
+proof fn findings_are_fair(
+  findings: [Finding],
+  checked: Depot,
+  careers: [Timeline<Job>],
+  given: Records,
+) {
+  require checked.is_read_from(given), has_unique_ids(checked)
+  require are_findings(findings, checked, careers), replay.are_qualified(checked, careers)
+  require every at in 0..checked.rounds.size { replay.respects_seniority(checked, careers, at) }
+  claim is_every_round_fair(findings, given)
+
+  worker_ids = checked.crew.map(member => member.id)
+  job_ids = checked.assignments.map(assignment => assignment.id)
+  prove every round in given.rounds, at in 0..checked.rounds.size, worker in 0..findings.size {
+    if checked.rounds[at].is_read_from(round, worker_ids, job_ids) {
+      is_bid_honored(findings, given, round, worker) and is_job_safe(findings, given, round, worker)
+    }
+  } by {
+    rounds_correspond(findings, given, round, checked, careers, at)
+    round_is_fair(findings, given, round, checked, careers, at, worker)
+  }
+}
+
 spec fn are_absentees_idle(checked: Depot, careers: [Timeline<Job>]) -> Bool {
   today = checked.replayed.last
   careers.size == checked.crew.size and every worker, member in checked.crew {

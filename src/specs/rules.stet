@@ -42,6 +42,93 @@ pub spec fn is_everyone_qualified(findings: [Finding], given: Records) -> Bool {
   }
 }
 
+pub spec fn is_every_round_fair(findings: [Finding], given: Records) -> Bool {
+  opaque
+  every round in given.rounds, worker in 0..findings.size {
+    is_bid_honored(findings, given, round, worker) and is_job_safe(findings, given, round, worker)
+  }
+}
+
+// A bidder gets each job that they may hold, or one that they ranked above it, unless it goes to a
+// senior, or it was a junior's and wasn't posted and the bidder hadn't lost their own.
+pub spec fn is_bid_honored(
+  findings: [Finding],
+  given: Records,
+  round: records.Round,
+  worker: Int,
+) -> Bool {
+  found = findings.get(worker) else return false
+  bid = round.bids.get(found.worker) else return true
+  day = round.date.day_number()
+  every rank, id in bid {
+    if may_work(given, found.worker, id, day) {
+      (any better in 0..=rank { should_hold(found, day, bid[better]) })
+        or any holder in 0..findings.size {
+          should_hold(findings[holder], day, id)
+            and (holder < worker
+              or ((any incumbent in holder..findings.size {
+                came_with(findings[incumbent], given, round, id)
+              })
+                and not round.is_general
+                and not round.posted.has(id)
+                and not has_lost_job(found, given, round)))
+        }
+    }
+  }
+}
+
+// Someone who comes to a round with a job that they may still hold keeps it, unless they get one
+// that they bid for or it goes to a senior.
+pub spec fn is_job_safe(
+  findings: [Finding],
+  given: Records,
+  round: records.Round,
+  worker: Int,
+) -> Bool {
+  found = findings.get(worker) else return false
+  day = round.date.day_number()
+  every id: Text {
+    if came_with(found, given, round, id) and may_work(given, found.worker, id, day) {
+      (any holder in 0..=worker { should_hold(findings[holder], day, id) })
+        or (round.bids.get(found.worker) is some(bid)
+          and any wanted in bid { should_hold(found, day, wanted) })
+    }
+  }
+}
+
+// The worker came to the round with a job, and either may no longer hold it or ends with none.
+pub spec fn has_lost_job(found: Finding, given: Records, round: records.Round) -> Bool {
+  day = round.date.day_number()
+  any own: Text {
+    came_with(found, given, round, own)
+      and (not may_work(given, found.worker, own, day)
+        or every id: Text { not should_hold(found, day, id) })
+  }
+}
+
+// The worker had the job on the day before the round: really if it's the first round, and otherwise
+// in the report.
+pub spec fn came_with(found: Finding, given: Records, round: records.Round, id: Text) -> Bool {
+  eve = round.date.day_number() - 1
+  if every other in given.rounds { other.date.day_number() > eve } {
+    really_held(given, found.worker, id, eve)
+  } else {
+    should_hold(found, eve, id)
+  }
+}
+
+pub spec fn really_held(given: Records, worker_id: Text, job_id: Text, day: Int) -> Bool {
+  any worker in given.workers, assignment in given.assignments {
+    worker.id == worker_id
+      and assignment.id == job_id
+      and depot.is_within(day, worker.first_day, worker.last_day)
+      and depot.is_within(day, assignment.first_day, assignment.last_day)
+      and any holding in worker.held {
+        holding.assignment == job_id and depot.is_within(day, holding.first_day, holding.last_day)
+      }
+  }
+}
+
 // Whoever is in the wrong place today moves once, from there to the right one. Nobody else moves.
 pub spec fn do_moves_put_all_right(moves: [Move], findings: [Finding], today: Int) -> Bool {
   opaque
