@@ -19,7 +19,7 @@ SPEC.md is a brief, and a depot's agreement may settle these differently. Each g
 
 ## Other rules
 - Of two workers with the same seniority date, the one listed first is senior. The date only sets the order, and doesn't say when someone joined the depot.
-- The replay starts from what was really held on the day before the first round. Anyone who may not hold that job on the round's day starts out displaced.
+- The replay starts from what was really held on the day before the first round. Anyone who may not hold that job on the round's day starts out displaced. `starts_displaced` counts only for someone who held no job on that day before.
 - Jobs are awarded only in rounds, so a bump between two bulletins has to be entered as a round of its own. Two rounds can't share a date, and none can be after today.
 - Someone who loses a job between rounds is on the spare board until the next one, even if they requalify first. Qualifications that touch or overlap count as one.
 - The right to bump lasts for one round. Someone who gets nothing goes to the spare board, and needs a new bid to leave it.

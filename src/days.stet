@@ -22,6 +22,11 @@ pub fn Span.has(self, day: Int) -> Bool { @first <= day <= @last }
 pub fn Span.size(self) -> Int { @last - @first + 1 }
 
 pub fn Span.overlap(self, other: Span) -> Span? {
+  claim every day: Int {
+    (result is some(shared) and shared.first <= day <= shared.last)
+      == (@first <= day <= @last and other.first <= day <= other.last)
+  }
+
   Span.of(max(@first, other.first), min(@last, other.last))
 }
 

@@ -46,3 +46,36 @@ test "a move can be to or from the spare board" {
   expect correct(given).moves
     == [Move { worker: "ann", from: none, to: "A" }, Move { worker: "bo", from: "A", to: none }]
 }
+
+test "a depot with nobody in it has an empty report" {
+  found = correct(sample([], [round(1)]))
+  expect found.workers.is_empty() and found.moves.is_empty() and found.total_back_pay == 0
+}
+
+test "the replay can run from the first date that there is to the last" {
+  first_day = date(days.earliest)
+  last_day = date(days.latest)
+  var given = swapped()
+  given.today = last_day
+  given.paid_through = last_day
+  given.rounds = [
+    records.Round { ..round(1, ["ann A B", "bo A B"]), date: first_day },
+    records.Round { date: last_day },
+  ]
+  given.assignments[0].earnings = [records.Period { first_day, last_day, amount: 1000 }]
+  given.assignments[1].earnings = [records.Period { first_day, last_day, amount: 800 }]
+  for edit each_worker in given.workers {
+    each_worker.qualifications[0].first_day = first_day
+    each_worker.held[0].first_day = first_day
+    each_worker.pay = [records.Period { first_day, last_day, amount: 900 }]
+  }
+
+  found = correct(given)
+  expect found.workers[0].history
+    == [Stretch { first_day, last_day, should_have_held: "A", held: "B" }]
+  expect found.workers[0].pay_periods
+    == [PayPeriod { first_day, last_day, due: 1000, paid: 900, owed: 100 }]
+  expect found.workers[1].pay_periods
+    == [PayPeriod { first_day, last_day, due: 800, paid: 900, owed: 0 }]
+  expect found.moves.size == 2
+}

@@ -94,3 +94,8 @@ test "the right to bump lasts for one round" {
   expect history(sample(copy crew, [round(1, ["ann A"])])) == "ann A1-30, bo"
   expect history(sample(copy crew, [round(1), round(10, ["ann A"])])) == "ann, bo A1-30"
 }
+
+test "someone who held a job on the eve of the first round doesn't start displaced" {
+  ann = records.Worker { ..worker("ann", "B"), starts_displaced: true }
+  expect history(sample([ann, worker("bo", "A")], [round(1, ["ann A"])])) == "ann B1-30, bo A1-30"
+}
