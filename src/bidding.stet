@@ -105,6 +105,7 @@ pub fn settle(before: [Standing], is_posted: [Bool]) -> List<Standing> {
   var board = Board { standings: copy before, holders: holders_by_job(before, is_posted.size) }
   spec incumbents = board.holders
   for turn in 0..before.size {
+    // Between turns, the board is consistent, and fair to everyone who has had one.
     invariant are_holders(board.holders, board.standings)
     invariant board.follows_from(before, is_posted, turn)
     invariant board.is_fair(incumbents, is_posted, turn, none)

@@ -78,10 +78,7 @@ pub fn Timeline.of(entries: [Entry<T>]) -> Timeline<T> fails Clash {
   claim if succeeds { is_permutation(result.entries, entries) }
 
   var timeline = Timeline<T>.new()
-  in_order = entries.sorted_by(entry => entry.span.first)
-  for at, entry in in_order {
-    invariant identical(timeline.entries, in_order[..at])
-
+  for entry in entries.sorted_by(entry => entry.span.first) {
     if not timeline.ends_before(entry.span.first) {
       fail Clash { date: time.Date.from_day_number(entry.span.first) }
     }

@@ -1,7 +1,7 @@
 // Checks a depot's records, and puts them in the form that the replay uses: workers in seniority
 // order, rounds in date order, positions in place of ids, and day numbers in place of dates.
 
-part specs/depot, proofs/depot
+part specs/depot
 
 import time { Date }
 import ./bidding { Job, Worker }
@@ -42,8 +42,7 @@ pub fn Depot.new(given: Records) -> Depot fails Problem {
   if given.paid_through > given.today { refuse(:records, :paid_through_after_today) }
 
   assignments = given.assignments.map(assignment => read_assignment(assignment))
-  job_ids = assignments.map(assignment => assignment.id)
-  jobs = positions(job_ids, id => :assignment(id))
+  jobs = positions(assignments.map(assignment => assignment.id), id => :assignment(id))
 
   by_seniority = in_seniority_order(given.workers)
   worker_ids = by_seniority.map(worker => worker.id)
@@ -57,7 +56,6 @@ pub fn Depot.new(given: Records) -> Depot fails Problem {
   check_single_holders(crew, assignments)
 
   rounds = read_rounds(given.rounds, given.today, workers, jobs)
-  prove are_read_from(rounds, given.rounds, worker_ids, job_ids)
   first_round = rounds.first() else refuse(:records, :no_rounds)
   Depot {
     replayed: Span { first: first_round.day, last: given.today.day_number() },
@@ -84,8 +82,6 @@ fn positions(ids: [Text], subject: fn(Text) -> Subject) -> Map<Text, Size> {
 
   var found = Map<Text, Size>()
   for position, id in ids {
-    invariant found.keys() == ids[..position] and are_positions(found, ids[..position])
-
     if found.has(id) { refuse(subject(id), :listed_twice) }
     found[id] = position
   }
@@ -159,15 +155,12 @@ fn read_member(
     }
   })
 
-  qualified = read_qualifications(given.qualifications, subject)
-  held = Timeline<Job>.of(holdings) catch clash { refuse(subject, :two_assignments(clash.date)) }
-  proof holdings_are_kept(held, holdings, given.held, employed, assignments)
   Member {
     id: given.id,
     employed,
     starts_displaced: given.starts_displaced,
-    qualified,
-    held,
+    qualified: read_qualifications(given.qualifications, subject),
+    held: Timeline<Job>.of(holdings) catch clash { refuse(subject, :two_assignments(clash.date)) },
     pay: read_amounts(given.pay, subject),
   }
 }
@@ -240,12 +233,7 @@ fn read_rounds(
   claim if succeeds { are_read_from(result, given, workers.keys(), jobs.keys()) }
 
   var rounds = List<Round>()
-  by_date = given.sorted_by(round => round.date)
-  for at, round in by_date {
-    invariant rounds.size == at
-      and every done in 0..at { rounds[done].day == by_date[done].date.day_number() }
-    invariant every a in 0..at, b in a + 1..at { rounds[a].day < rounds[b].day }
-
+  for round in given.sorted_by(round => round.date) {
     if round.date > today { refuse(:round(round.date), :after_today) }
     if rounds.last()?.day == round.date.day_number() { refuse(:round(round.date), :listed_twice) }
     rounds.push(read_round(round, workers, jobs))

@@ -4,9 +4,9 @@
 part specs/rebid, specs/rules, proofs/rebid
 
 import time { Date }
-import ./back_pay { Settlement }
+import ./back_pay
 import ./bidding { Job }
-import ./days { Day, Entry, Timeline }
+import ./days { Day, Timeline }
 import ./depot { Depot, Member }
 import ./placement { Placement }
 import ./problem { Problem }
@@ -16,7 +16,10 @@ import ./report { Finding, Move, PayPeriod, Report, Stretch }
 
 // Replays the bidding with the corrected seniority, and reports what has to be put right.
 pub fn correct(given: Records) -> Report fails Problem {
+  // This says what the whole report is, by way of the replay.
   claim if succeeds { is_true_replay(result, given) }
+
+  // These speak only of the records and the report, so they hold even if the first has a slip.
   claim if succeeds { lists_everyone_by_seniority(result.workers, given) }
   claim if succeeds { is_nothing_held_twice(result.workers) }
   claim if succeeds { is_everyone_qualified(result.workers, given) }
@@ -40,15 +43,8 @@ pub fn correct(given: Records) -> Report fails Problem {
   checked = Depot(given)
   careers = replay.replay(checked)
   var workers = List<Finding>()
-  for worker, member in checked.crew {
-    invariant workers.size == worker and every done, found in workers {
-      is_made_whole(found) and is_finding(found, checked, checked.crew[done], careers[done])
-    }
+  for worker, member in checked.crew { workers.push(finding(checked, member, careers[worker])) }
 
-    workers.push(finding(checked, member, careers[worker]))
-  }
-
-  prove are_findings(workers, checked, careers)
   proof findings_list_everyone(workers, checked, careers, given)
   proof findings_are_exclusive(workers, checked, careers)
   proof findings_are_qualified(workers, checked, careers, given)
@@ -79,10 +75,6 @@ fn finding(checked: Depot, member: Member, career: Timeline<Job>) -> Finding {
     should_have_held: assignment_id(checked, entry.value.rightful),
     held: assignment_id(checked, entry.value.actual),
   })
-
-  prove every entry in placements.entries, day in entry.span.first..=entry.span.last {
-    placements.has(day, entry.value)
-  }
 
   prove every day in checked.replayed.first..=checked.replayed.last {
     if member.employed.has(day) {

@@ -21,10 +21,7 @@ proof fn days_add_up(earnings: Timeline<Amount>, period: Entry<Amount>, first: I
   decreases last - first + 1
   claim cents_from(earnings, first, last) == cents_by(period, last) - cents_by(period, first - 1)
 
-  if first <= last {
-    days_add_up(earnings, period, first, last - 1)
-    prove cents_on(earnings, last) == cents_by(period, last) - cents_by(period, last - 1)
-  }
+  if first <= last { days_add_up(earnings, period, first, last - 1) }
 }
 
 // If some periods leave no gap from `first` to `last`, their shares add up to those days' earnings.
@@ -54,13 +51,8 @@ proof fn shares_add_up(
 
   claim shares.sum(amount => amount.units) == cents_from(earnings, first, last)
 
-  prove if first <= last {
-    any period in periods { period.span.first <= last <= period.span.last }
-  }
-
   if periods.last() is some(period) {
     from = max(period.span.first, first)
-    prove last <= period.span.last
     shares_add_up(earnings, periods[..periods.size - 1], shares[..shares.size - 1], first, from - 1)
     days_add_up(earnings, period, from, last)
   }

@@ -20,8 +20,6 @@ proof fn findings_list_everyone(
   require checked.is_read_from(given), are_findings(findings, checked, careers)
   claim lists_everyone_by_seniority(findings, given)
   claim has_unique_ids(checked)
-
-  prove findings.map(found => found.worker) == checked.crew.map(member => member.id)
 }
 
 proof fn history_is_career(
@@ -63,13 +61,6 @@ proof fn member_is_read_from(checked: Depot, given: Records, worker: Int, listed
   require any other in given.workers { identical(other, listed) }
   require listed.id == checked.crew[worker].id
   claim checked.crew[worker].is_read_from(listed, checked.assignments)
-
-  ids = given.workers.map(other => other.id)
-  permutation_distinct(checked.crew.map(member => member.id), ids, id => id)
-  prove depot.are_unique(ids)
-  prove every a in 0..given.workers.size, b in 0..given.workers.size {
-    if given.workers[a].id == given.workers[b].id { ids[a] == ids[b] and a == b }
-  }
 }
 
 proof fn may_work_is_may_hold(checked: Depot, given: Records, worker: Int, job: Int, day: Day) {
@@ -80,10 +71,6 @@ proof fn may_work_is_may_hold(checked: Depot, given: Records, worker: Int, job: 
 
   member = checked.crew[worker]
   assignment = given.assignments[job]
-  prove any listed in given.workers { listed.id == member.id }
-  prove every at, other in given.assignments {
-    (other.id == checked.assignments[job].id) == (at == job)
-  }
 
   prove every listed in given.workers {
     if listed.id == member.id {
@@ -96,7 +83,6 @@ proof fn may_work_is_may_hold(checked: Depot, given: Records, worker: Int, job: 
     }
   } by {
     member_is_read_from(checked, given, worker, listed)
-    prove depot.has_qualifications(member.qualified, listed.qualifications)
   }
 }
 
@@ -128,10 +114,6 @@ proof fn really_held_is_held(checked: Depot, given: Records, worker: Int, job: J
 
   member = checked.crew[worker]
   assignment = given.assignments[job]
-  prove any listed in given.workers { listed.id == member.id }
-  prove every at, other in given.assignments {
-    (other.id == checked.assignments[job].id) == (at == job)
-  }
 
   prove every listed in given.workers {
     if listed.id == member.id {
@@ -145,7 +127,6 @@ proof fn really_held_is_held(checked: Depot, given: Records, worker: Int, job: J
     }
   } by {
     member_is_read_from(checked, given, worker, listed)
-    prove depot.has_holdings(member.held, listed.held, member.employed, checked.assignments)
   }
 }
 
@@ -195,12 +176,8 @@ proof fn rounds_correspond(
   claim is_same_round(findings, given, round, checked, careers, at)
 
   day = round.date.day_number()
-  prove every other in given.rounds {
-    any known in checked.rounds { known.day == other.date.day_number() }
-  }
 
   prove any other in given.rounds { other.date.day_number() == checked.rounds[0].day }
-  prove (every other in given.rounds { other.date.day_number() > day - 1 }) == (at == 0)
   prove every worker, found in findings, job in 0..checked.assignments.size {
     spec id = checked.assignments[job].id
     should_hold(found, day, id) == careers[worker].has(day, job)
@@ -268,10 +245,6 @@ proof fn round_is_fair(
     not checked.rounds[at].bids.has(worker)
   }
 
-  prove every job, assignment in checked.assignments {
-    checked.rounds[at].is_posted.get(job) == (round.is_general or round.posted.has(assignment.id))
-  }
-
   prove if has_lost_job(findings[worker], given, round) {
     replay.has_lost_job(checked, careers, at, worker)
   }
@@ -337,14 +310,6 @@ proof fn moves_match_findings(
     moves[at].from != moves[at].to and any stretch in findings[move.worker].history {
       is_move_for(moves[at], findings[move.worker], stretch, today)
     }
-  } by {
-    prove is_history(
-      findings[move.worker].history,
-      checked,
-      checked.crew[move.worker],
-      careers[move.worker],
-    )
-    prove any stretch in findings[move.worker].history { includes(stretch, today) }
   }
 
   prove every worker, found in findings, stretch in found.history {
@@ -354,8 +319,5 @@ proof fn moves_match_findings(
   } by {
     prove is_name(stretch.held, checked, checked.crew[worker].held.at(today))
       and is_name(stretch.should_have_held, checked, careers[worker].at(today))
-    prove any at in 0..needed.size {
-      needed[at].worker == worker and is_move_for(moves[at], found, stretch, today)
-    }
   }
 }

@@ -5,8 +5,6 @@ part of replay
 proof fn next_round_is_by_the_rules(depot: Depot, earlier: [Bulletin], bulletin: Bulletin) {
   require are_by_the_rules(depot, earlier), is_by_the_rules(depot, earlier, bulletin)
   claim are_by_the_rules(depot, earlier + [bulletin])
-
-  prove every at in 0..=earlier.size { identical((earlier + [bulletin])[..at], earlier[..at]) }
 }
 
 proof fn next_term_is_served(
@@ -51,10 +49,6 @@ proof fn term_has_its_awards(
     careers[worker].has(day, job)
       == (bulletins[at].award(worker) == job
         and keeps(depot, worker, job, depot.rounds[at].day, day))
-  }
-
-  prove every other in 0..bulletins.size {
-    if is_in_term(depot, other, day) { other == at }
   }
 }
 

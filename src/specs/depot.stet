@@ -43,6 +43,12 @@ pub spec fn are_in_seniority_order(ids: [Text], listed: [records.Worker]) -> Boo
     }
 }
 
+spec fn are_positions(found: Map<Text, Size>, ids: [Text]) -> Bool {
+  found.size == ids.size
+    and (every position, id in ids { found.get(id) == position })
+    and every id, position in found { position < ids.size and ids[position] == id }
+}
+
 spec fn is_period(entry: Entry<Amount>, period: records.Period) -> Bool {
   entry.span.first == period.first_day.day_number()
     and entry.span.last == period.last_day.day_number()

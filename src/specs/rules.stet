@@ -1,4 +1,4 @@
-// The rules in NOTES.md, in terms of just the records and the report.
+// The rules on jobs and moves in NOTES.md, in terms of just the records and the report.
 
 part of rebid
 
