@@ -39,6 +39,15 @@ test "someone who has left is reported up to their last day, and isn't moved" {
   expect found.moves == [Move { worker: "bo", from: "A", to: "B" }]
 }
 
+test "someone who left before the first round is listed with no history" {
+  var given = swapped()
+  given.workers[0].last_day = jan(0)
+  given.workers[0].held = [held("A", -10)]
+  found = correct(given)
+  expect found.workers[0] == Finding { worker: "ann", back_pay: 0, history: [], pay_periods: [] }
+  expect found.workers[1].history == [stretch(1, 30, "A", "A")] and found.moves.is_empty()
+}
+
 test "a move can be to or from the spare board" {
   var given = swapped()
   given.rounds = [round(1, ["ann A", "bo A"])]
