@@ -1,0 +1,19 @@
+#!/usr/bin/env python3
+"""A report that can't be written mustn't look like a success."""
+import os
+import subprocess
+import sys
+
+if not os.path.exists("/dev/full"):
+    with open(os.environ["SKIP_FILE"], "w") as file:
+        file.write("there's no /dev/full")
+    sys.exit(0)
+
+records = """{"today": "2026-01-05", "paid_through": "2026-01-04", "workers": [],
+  "assignments": [], "rounds": [{"date": "2026-01-05"}]}"""
+with open("/dev/full", "w") as full:
+    ran = subprocess.run(
+        [os.environ["PROGRAM"]], input=records, stdout=full, stderr=subprocess.PIPE, text=True
+    )
+
+assert ran.returncode == 3 and ran.stderr.startswith("rebid: output was lost"), ran
