@@ -54,16 +54,30 @@ Pay and earnings are needed only for the pay periods in which someone was mispla
 [NOTES.md](NOTES.md) has the finer rules, and the questions that a depot's agreement might answer differently.
 
 ## What's proved and what's tested
-Proved, for any records that the library accepts and returns a report for:
-- In the replay, nobody has two assignments on one day, and no assignment has two holders.
-- Nobody has an assignment on a day when they weren't qualified on all of its routes, weren't at the depot, or it wasn't running.
-- In each round, a bidder gets each job that they could hold, or one that they ranked higher, unless it goes to a senior, or it was held and not posted and they weren't displaced. A worker is displaced during a round only if a senior wanted their job, and the job was posted or that senior was displaced too. Every round ends.
-- Today's moves take just those whose real place differs from the replay's, from the one to the other.
-- Every misplaced day through `paid_through` is in a pay period that's settled. What's owed for one is exactly its shortfall, or nothing if there's none, and a worker's back pay is the sum of those.
+These are proved of each report that `rebid.correct` returns, against the Records that it was given. The claims are at the top of [that function](src/rebid.stet), and their terms are in [src/specs](src/specs) and beside the code for rounds and pay.
 
-Only tested, by examples and against a day-by-day model on random depots:
-- Reading and checking the records, including the sort by seniority.
-- What carries from one round to the next: who holds what and for how long, who is displaced, and earlier bids.
-- Finding the misplaced days, working out what a period should have paid, and putting ids and dates in the report.
+**Who should have held what**
+- Every worker is listed once, in order of the corrected dates, with ties as they were listed. That order is what "senior" means below.
+- A worker's history has each day from the first round to today that they were at the depot, just once, with the replay's job and the one that they really held.
+- Nobody should have held two assignments on one day, and no assignment should have had two holders.
+- Nobody should have held an assignment on a day when they weren't qualified on all of its routes, weren't at the depot, or it wasn't running.
+- In each round, a bidder gets each job that they could hold, or one that they ranked higher. The only exceptions are that it goes to a senior, or that a junior held it, it wasn't posted and the bidder wasn't displaced.
+- Someone who comes to a round with a job that they may still hold keeps it, unless they get one that they bid for or it goes to a senior.
+- A worker is displaced during a round only if a senior wanted their job, and either that senior was displaced too, or the job was posted and the senior ranked it above their own.
+- An award is held until the next round, or until the first day on which the worker may not hold it. They bring it to that round, or else come displaced. The first round starts from what was really held, and someone who files no bid falls back on their latest earlier one, below their own job.
 
-The command and its output are tested by examples. A script runs it on ten years of weekly rounds for 1,000 workers, which is 54 MB of records and takes about a second.
+**Moves**
+- Whoever is in the wrong place today moves once, from there to the right one, and nobody else moves.
+
+**Back pay**
+- The pay periods in the report are just the worker's own that have a misplaced day, once each, with what was really paid. They include every misplaced day through `paid_through`.
+- What was due for one is the sum, over its days at the depot, of what the rightful job or the spare board earned that day. None of those figures was missing.
+- What's owed for it is exactly its shortfall, or nothing if there's none. A worker's back pay is the sum of those, and the total is the sum for all workers.
+
+**Where the proofs stop.** They say nothing about a call that's refused or that panics, so these are only tested:
+- That sound records are accepted, and that a missing figure is refused only if it's needed, with the right name and day. Random depots check that against a day-by-day model, which also checks every figure of the report. Their real holdings come from a replay in the wrong order, or from no rule at all.
+- That records which contradict themselves are refused, with the right message. That's tested by examples.
+- That no records cause a panic. Indexes and a few assumptions, such as that a round starts with one holder for each job, are checked at run time. The bumping within a round is proved to end.
+- Which outcome a round has, if more than one meets the rules above. For example, it's the model that checks that two people don't trade unposted jobs.
+
+The proofs also stop at the library. Reading JSON, the command and its text and JSON output are tested by examples. A script runs it on ten years of weekly rounds for 1,000 workers, which is 54 MB of records and takes about a second.
