@@ -1,8 +1,7 @@
 // Calls the library from code. Ann is senior, but the depot gave the job that she bid for to Bo.
 
 import time { Date }
-import /src/rebid
-import /src/records { Amount, Assignment, Holding, Period, Records, Round, Worker }
+import rebid { Amount, Assignment, Holding, Period, Records, Round, Worker }
 
 fn date(text: Str) -> Date { Date.read(text) else panic("that's a date") }
 

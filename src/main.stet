@@ -7,8 +7,7 @@ import cli
 import io
 import json
 import system
-import ./rebid
-import ./records { Records }
+import rebid { Records }
 import ./tables
 
 // Replays a depot's job bidding with corrected seniority, and reports who should have held what,

@@ -1,5 +1,5 @@
 import server/scenarios { CommandResult, run_command }
-import ./report { Report }
+import rebid { Report }
 
 const example: Str = embed "../examples/depot.json"
 const example_report: Str = embed "../examples/depot.txt"

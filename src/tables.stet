@@ -2,8 +2,7 @@
 
 import printf
 import unicode { Align }
-import ./records { Amount }
-import ./report { Report }
+import rebid { Amount, Report }
 
 // The history has just the days on which someone was misplaced, unless `shows_all` is set.
 pub fn render(found: Report, shows_all: Bool = false) -> Text {
