@@ -4,8 +4,8 @@ Replays a train crew depot's job bidding after a seniority date is corrected. It
 
 ## The command
 
-    stet build
-    tmp/main examples/depot.json
+    stet build src/rebid/main.stet -o tmp/rebid
+    tmp/rebid examples/depot.json
 
 In that example Ada was hired in 2009, but the depot had her down for 2019. The report, which is in [examples/depot.txt](examples/depot.txt), ends:
 
@@ -27,6 +27,8 @@ With no file it reads standard input. `--all` also lists the days on which peopl
 Before you trust a correction, run the same records with the old date. If they're complete, and the depot bids by the rules below, nobody will be misplaced.
 
 ## The library
+To use it in another project, run `stet add DIR depot/rebid` there, where DIR is this folder, and write `import depot/rebid`. Every type that a caller needs is named in [rebid.stet](rebid.stet).
+
 `rebid.correct(records)` takes [Records](src/records.stet), and returns a [Report](src/report.stet) or fails with a [Problem](src/problem.stet). It reads no file and no clock. [examples/swap.stet](examples/swap.stet) is a whole program that calls it.
 
 ## The records
@@ -54,7 +56,7 @@ Pay and earnings are needed only for the pay periods in which someone was mispla
 [NOTES.md](NOTES.md) has the finer rules, and the questions that a depot's agreement might answer differently.
 
 ## What's proved and what's tested
-These are proved of each report that `rebid.correct` returns, against the Records that it was given. The claims are at the top of [that function](src/rebid.stet), and their terms are in [src/specs](src/specs) and beside the code for rounds and pay.
+These are proved of each report that `rebid.correct` returns, against the Records that it was given. The claims are at the top of [that function](rebid.stet), and their terms are in [src/specs](src/specs) and beside the code for rounds and pay.
 
 **Who should have held what**
 - Every worker is listed once, in order of the corrected dates, with ties as they were listed. That order is what "senior" means below.

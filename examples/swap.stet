@@ -1,7 +1,7 @@
 // Calls the library from code. Ann is senior, but the depot gave the job that she bid for to Bo.
 
-import time { Date }
 import rebid { Amount, Assignment, Holding, Period, Records, Round, Worker }
+import time { Date }
 
 fn date(text: Str) -> Date { Date.read(text) else panic("that's a date") }
 

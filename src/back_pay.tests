@@ -1,4 +1,4 @@
-import ./rebid
+import ../rebid
 import ./records { Records }
 import ./samples { held, jan, period, round, sample, worker }
 

@@ -2,7 +2,7 @@
 
 import random { Rng }
 import ./model
-import ./rebid
+import ../rebid
 import ./records { Assignment, Money, Period, Records, Round, Worker }
 import ./report { Move }
 import ./samples { held, jan, period, qualified }

@@ -9,6 +9,7 @@ import json
 import os
 import random
 import subprocess
+import tempfile
 
 CREW, FORTNIGHTS = 1000, 260
 
@@ -57,12 +58,13 @@ records = {
     "rounds": [{"date": date(0), "bids": {f"w{w}": every_job for w in range(CREW)}}]
     + [later_round(week) for week in range(1, 2 * FORTNIGHTS)],
 }
-with open("depot.json", "w") as file:
-    file.write(json.dumps(records))
+file = tempfile.NamedTemporaryFile("w", suffix=".json")
+file.write(json.dumps(records))
+file.flush()
 
 
 def run(*options):
-    command = [os.environ["PROGRAM"], "depot.json", *options]
+    command = [os.environ["PROGRAM"], file.name, *options]
     return subprocess.run(command, check=True, stdout=subprocess.PIPE, text=True).stdout
 
 

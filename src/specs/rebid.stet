@@ -4,7 +4,7 @@ part of rebid
 
 // Each shortfall is made up exactly, and nothing is taken back for an excess, either in its own
 // period or out of the worker's total.
-pub spec fn is_made_whole(found: Finding) -> Bool {
+spec fn is_made_whole(found: Finding) -> Bool {
   found.back_pay == found.pay_periods.sum(period => period.owed)
     and every period in found.pay_periods {
       period.owed >= 0
@@ -14,7 +14,7 @@ pub spec fn is_made_whole(found: Finding) -> Bool {
 }
 
 // The findings are what a replay of these records gives, when it's run by the rules.
-pub spec fn is_true_replay(reported: Report, given: Records) -> Bool {
+spec fn is_true_replay(reported: Report, given: Records) -> Bool {
   any checked: Depot, careers: List<Timeline<Job>> {
     checked.is_read_from(given)
       and replay.follows_the_rules(checked, careers)
@@ -23,7 +23,7 @@ pub spec fn is_true_replay(reported: Report, given: Records) -> Bool {
 }
 
 // Everyone has a finding, in the crew's order.
-pub spec fn are_findings(findings: [Finding], checked: Depot, careers: [Timeline<Job>]) -> Bool {
+spec fn are_findings(findings: [Finding], checked: Depot, careers: [Timeline<Job>]) -> Bool {
   findings.size == checked.crew.size
     and careers.size == checked.crew.size
     and every worker, found in findings {
@@ -31,12 +31,7 @@ pub spec fn are_findings(findings: [Finding], checked: Depot, careers: [Timeline
     }
 }
 
-pub spec fn is_finding(
-  found: Finding,
-  checked: Depot,
-  member: Member,
-  career: Timeline<Job>,
-) -> Bool {
+spec fn is_finding(found: Finding, checked: Depot, member: Member, career: Timeline<Job>) -> Bool {
   found.worker == member.id
     and is_history(found.history, checked, member, career)
     and are_pay_periods(found.pay_periods, checked, member, career)
@@ -44,7 +39,7 @@ pub spec fn is_finding(
 
 // The history has each day of the replay that the worker was at the depot just once, in order, with
 // what they should have held and what they really held.
-pub spec fn is_history(
+spec fn is_history(
   history: [Stretch],
   checked: Depot,
   member: Member,
@@ -71,16 +66,16 @@ pub spec fn is_history(
     }
 }
 
-pub spec fn includes(stretch: Stretch, day: Int) -> Bool {
+spec fn includes(stretch: Stretch, day: Int) -> Bool {
   stretch.first_day.day_number() <= day <= stretch.last_day.day_number()
 }
 
-pub spec fn is_name(id: Text?, checked: Depot, place: Job?) -> Bool {
+spec fn is_name(id: Text?, checked: Depot, place: Job?) -> Bool {
   job = place else return id is none
   job < checked.assignments.size and id == checked.assignments[job].id
 }
 
-pub spec fn is_misplaced(checked: Depot, member: Member, career: Timeline<Job>, day: Int) -> Bool {
+spec fn is_misplaced(checked: Depot, member: Member, career: Timeline<Job>, day: Int) -> Bool {
   checked.replayed.first <= day <= checked.replayed.last
     and member.employed.has(day)
     and career.at(day) != member.held.at(day)
@@ -88,7 +83,7 @@ pub spec fn is_misplaced(checked: Depot, member: Member, career: Timeline<Job>, 
 
 // These are just the worker's pay periods that have a misplaced day, once each, with what was paid
 // and what was due. They include every misplaced day through `paid_through`.
-pub spec fn are_pay_periods(
+spec fn are_pay_periods(
   periods: [PayPeriod],
   checked: Depot,
   member: Member,

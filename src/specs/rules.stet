@@ -2,19 +2,19 @@
 
 part of rebid
 
-pub spec fn should_hold(found: Finding, day: Int, assignment: Text) -> Bool {
+spec fn should_hold(found: Finding, day: Int, assignment: Text) -> Bool {
   any stretch in found.history {
     includes(stretch, day) and stretch.should_have_held == assignment
   }
 }
 
-pub spec fn lists_everyone_by_seniority(findings: [Finding], given: Records) -> Bool {
+spec fn lists_everyone_by_seniority(findings: [Finding], given: Records) -> Bool {
   ids = findings.map(found => found.worker)
   depot.are_unique(ids) and depot.are_in_seniority_order(ids, given.workers)
 }
 
 // Nobody has two assignments on one day, and no assignment has two holders.
-pub spec fn is_nothing_held_twice(findings: [Finding]) -> Bool {
+spec fn is_nothing_held_twice(findings: [Finding]) -> Bool {
   opaque
   every a in 0..findings.size, b in 0..findings.size, day: Int, one: Text, other: Text {
     if should_hold(findings[a], day, one) and should_hold(findings[b], day, other) {
@@ -25,7 +25,7 @@ pub spec fn is_nothing_held_twice(findings: [Finding]) -> Bool {
 
 // On this day the worker is at the depot and qualified on every route, and the assignment is
 // running.
-pub spec fn may_work(given: Records, worker_id: Text, job_id: Text, day: Int) -> Bool {
+spec fn may_work(given: Records, worker_id: Text, job_id: Text, day: Int) -> Bool {
   any worker in given.workers, assignment in given.assignments {
     worker.id == worker_id
       and assignment.id == job_id
@@ -35,14 +35,14 @@ pub spec fn may_work(given: Records, worker_id: Text, job_id: Text, day: Int) ->
   }
 }
 
-pub spec fn is_everyone_qualified(findings: [Finding], given: Records) -> Bool {
+spec fn is_everyone_qualified(findings: [Finding], given: Records) -> Bool {
   opaque
   every found in findings, day: Int, id: Text {
     if should_hold(found, day, id) { may_work(given, found.worker, id, day) }
   }
 }
 
-pub spec fn is_every_round_fair(findings: [Finding], given: Records) -> Bool {
+spec fn is_every_round_fair(findings: [Finding], given: Records) -> Bool {
   opaque
   every round in given.rounds, worker in 0..findings.size {
     is_bid_honored(findings, given, round, worker) and is_job_safe(findings, given, round, worker)
@@ -51,7 +51,7 @@ pub spec fn is_every_round_fair(findings: [Finding], given: Records) -> Bool {
 
 // A bidder gets each job that they may hold, or one that they ranked above it, unless it goes to a
 // senior, or it was a junior's and wasn't posted and the bidder hadn't lost their own.
-pub spec fn is_bid_honored(
+spec fn is_bid_honored(
   findings: [Finding],
   given: Records,
   round: records.Round,
@@ -79,7 +79,7 @@ pub spec fn is_bid_honored(
 
 // Someone who comes to a round with a job that they may still hold keeps it, unless they get one
 // that they bid for or it goes to a senior.
-pub spec fn is_job_safe(
+spec fn is_job_safe(
   findings: [Finding],
   given: Records,
   round: records.Round,
@@ -97,7 +97,7 @@ pub spec fn is_job_safe(
 }
 
 // The worker came to the round with a job, and either may no longer hold it or ends with none.
-pub spec fn has_lost_job(found: Finding, given: Records, round: records.Round) -> Bool {
+spec fn has_lost_job(found: Finding, given: Records, round: records.Round) -> Bool {
   day = round.date.day_number()
   any own: Text {
     came_with(found, given, round, own)
@@ -108,7 +108,7 @@ pub spec fn has_lost_job(found: Finding, given: Records, round: records.Round) -
 
 // The worker had the job on the day before the round: really if it's the first round, and otherwise
 // in the report.
-pub spec fn came_with(found: Finding, given: Records, round: records.Round, id: Text) -> Bool {
+spec fn came_with(found: Finding, given: Records, round: records.Round, id: Text) -> Bool {
   eve = round.date.day_number() - 1
   if every other in given.rounds { other.date.day_number() > eve } {
     really_held(given, found.worker, id, eve)
@@ -117,7 +117,7 @@ pub spec fn came_with(found: Finding, given: Records, round: records.Round, id: 
   }
 }
 
-pub spec fn really_held(given: Records, worker_id: Text, job_id: Text, day: Int) -> Bool {
+spec fn really_held(given: Records, worker_id: Text, job_id: Text, day: Int) -> Bool {
   any worker in given.workers, assignment in given.assignments {
     worker.id == worker_id
       and assignment.id == job_id
@@ -130,7 +130,7 @@ pub spec fn really_held(given: Records, worker_id: Text, job_id: Text, day: Int)
 }
 
 // Whoever is in the wrong place today moves once, from there to the right one. Nobody else moves.
-pub spec fn do_moves_put_all_right(moves: [Move], findings: [Finding], today: Int) -> Bool {
+spec fn do_moves_put_all_right(moves: [Move], findings: [Finding], today: Int) -> Bool {
   opaque
   depot.are_unique(moves.map(move => move.worker))
     and (every move in moves {
@@ -145,7 +145,7 @@ pub spec fn do_moves_put_all_right(moves: [Move], findings: [Finding], today: In
     }
 }
 
-pub spec fn is_move_for(move: Move, found: Finding, stretch: Stretch, today: Int) -> Bool {
+spec fn is_move_for(move: Move, found: Finding, stretch: Stretch, today: Int) -> Bool {
   move.worker == found.worker
     and includes(stretch, today)
     and move.from == stretch.held

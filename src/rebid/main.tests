@@ -1,8 +1,8 @@
-import server/scenarios { CommandResult, run_command }
 import rebid { Report }
+import server/scenarios { CommandResult, run_command }
 
-const example: Str = embed "../examples/depot.json"
-const example_report: Str = embed "../examples/depot.txt"
+const example: Str = embed "../../examples/depot.json"
+const example_report: Str = embed "../../examples/depot.txt"
 
 fn with_tool(scene: fn()) {
   scenarios.run(main, autostart: false, files: [("depot.json", example)], scene)

@@ -1,8 +1,8 @@
 // Lays a report out as plain text for people.
 
 import printf
-import unicode { Align }
 import rebid { Amount, Report }
+import unicode { Align }
 
 // The history has just the days on which someone was misplaced, unless `shows_all` is set.
 pub fn render(found: Report, shows_all: Bool = false) -> Text {

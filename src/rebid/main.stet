@@ -6,8 +6,8 @@
 import cli
 import io
 import json
-import system
 import rebid { Records }
+import system
 import ./tables
 
 // Replays a depot's job bidding with corrected seniority, and reports who should have held what,

@@ -1,4 +1,4 @@
-import ./samples { held, jan, round, sample, worker }
+import ./src/samples { held, jan, round, sample, worker }
 
 fn stretch(first: Int, last: Int, should_have_held: Str?, was_held: Str?) -> Stretch {
   Stretch { first_day: jan(first), last_day: jan(last), should_have_held, held: was_held }

@@ -1,18 +1,40 @@
 // The library's entry point. Give `correct` a depot's Records, and it returns a Report or fails
 // with a Problem. It reads no file and no clock.
 
-part specs/rebid, specs/rules, proofs/rebid
+pub module
+
+part src/specs/rebid, src/specs/rules, src/proofs/rebid
 
 import time { Date }
-import ./back_pay
-import ./bidding { Job }
-import ./days { Day, Timeline }
-import ./depot { Depot, Member }
-import ./placement { Placement }
-import ./problem { Problem }
-import ./records { Records }
-import ./replay
-import ./report { Finding, Move, PayPeriod, Report, Stretch }
+import ./src/back_pay
+import ./src/bidding { Job }
+import ./src/days { Day, Timeline }
+import ./src/depot { Depot, Member }
+import ./src/placement { Placement }
+import ./src/problem
+import ./src/records
+import ./src/replay
+import ./src/report
+
+pub type Records = records.Records
+pub type Worker = records.Worker
+pub type Qualification = records.Qualification
+pub type Holding = records.Holding
+pub type Assignment = records.Assignment
+pub type Round = records.Round
+pub type Period = records.Period
+pub type Money = records.Money
+pub type Amount = records.Amount
+
+pub type Report = report.Report
+pub type Finding = report.Finding
+pub type Stretch = report.Stretch
+pub type PayPeriod = report.PayPeriod
+pub type Move = report.Move
+
+pub type Problem = problem.Problem
+pub type Subject = problem.Subject
+pub type Fault = problem.Fault
 
 // Replays the bidding with the corrected seniority, and reports what has to be put right.
 pub fn correct(given: Records) -> Report fails Problem {
