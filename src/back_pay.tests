@@ -57,6 +57,29 @@ test "days after someone has left earn nothing" {
   expect owed(given) == "ann 300.00, bo 0.00"
 }
 
+test "a job that's abolished during a period paid all of that period's amount before it ended" {
+  var given = swapped()
+  given.assignments[0].last_day = jan(15)
+  given.assignments[0].earnings[1].amount = 500
+  given.spare_board_earnings = [period(11, 20, 800)]
+  given.workers[1].pay[1].amount = 900
+
+  // For the second period, ann is due all 500 from A, and 400 for five days on the spare board.
+  expect owed(given) == "ann 300.00, bo 0.00"
+}
+
+test "a job that's created during a period paid all of that period's amount after it began" {
+  var given = swapped()
+  given.rounds[0].date = jan(6)
+  given.assignments[0].first_day = jan(6)
+  given.assignments[0].earnings[0].amount = 500
+  given.spare_board_earnings = [period(1, 10, 800)]
+  given.workers[0].held = [held("B", 6)]
+  given.workers[1].held = [held("A", 6)]
+  given.workers[1].pay[0].amount = 900
+  expect owed(given) == "ann 300.00, bo 0.00"
+}
+
 test "a missing figure is refused, and not taken as zero" {
   var given = swapped()
   given.workers[0].pay[1].first_day = jan(12)
