@@ -23,6 +23,11 @@ pub type Depot {
   claim @paid_through <= @replayed.last
   claim every member in @crew, pay in member.pay.entries { pay.span.last <= @paid_through }
 
+  // None of what an assignment paid is put on a day when nobody could have earned it.
+  claim every assignment in @assignments, period in assignment.earnings.entries {
+    assignment.running.has(period.span.first) and assignment.running.has(period.span.last)
+  }
+
 pub data Member {
   id: Text,
   employed: Span,

@@ -24,6 +24,10 @@ fn periods(edit rng: Rng) -> List<Period> {
   made
 }
 
+fn unpaid(figures: [Period]) -> List<Period> {
+  figures.map(figure => Period { ..figure, amount: 0 })
+}
+
 fn random_worker(edit rng: Rng, id: Str) -> Worker {
   var made = Worker { id, seniority_date: jan(-100 - rng.below(6)), pay: periods(edit rng) }
   made.starts_displaced = one_in(edit rng, 4)
@@ -233,6 +237,28 @@ test "paying the back pay leaves nothing owed" (seed: u32) {
   }
 
   expect rebid.correct(given).total_back_pay == 0
+}
+
+// This needs no model, and no rule on how an amount is spread over its days.
+test "someone who was kept out of a job for all of its life is owed all that it paid" (seed: u32) {
+  var rng = random.new(seed)
+  first = 1 + rng.below(20)
+  last = first + rng.below(21 - first)
+  earnings = periods(edit rng)
+  given = Records {
+    today: jan(today),
+    paid_through: jan(20),
+    workers: [Worker { ..samples.worker("ann"), pay: unpaid(periods(edit rng)) }],
+    assignments: [
+      Assignment { id: "A", routes: [], first_day: jan(first), last_day: jan(last), earnings },
+    ],
+    spare_board_earnings: unpaid(periods(edit rng)),
+    rounds: [samples.round(first, ["ann A"])],
+  }
+
+  while_running =
+    earnings.filter(paid => paid.first_day <= jan(last) and jan(first) <= paid.last_day)
+  expect rebid.correct(given).total_back_pay == while_running.sum(paid => paid.amount)
 }
 
 test "the random depots often have something to put right" {
