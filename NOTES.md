@@ -26,7 +26,7 @@ SPEC.md is a brief, and a depot's agreement may settle these differently. Each g
 - A worker's own job ranks just below their bid, unless the bid lists it. An earlier bid that's used for a displaced worker ranks below their own job.
 - A choice that the bidder may not hold on the round's day is passed over, and one that's listed twice counts where it first appears.
 - A bump stands even if the senior moves on later in the round. The job is then offered by seniority, and its old holder has no special claim to it.
-- A period's earnings are spread evenly over its calendar days. The running total is rounded down, so the shares add up to the cent. For exact figures on a job with rest days, give shorter periods.
+- A period's earnings are spread evenly over its calendar days, leaving out any before the job was created or after it was abolished. A period with no other days is ignored. The running total is rounded down, so the shares add up to the cent. For exact figures on a job with rest days, give shorter periods.
 - Someone who has left the depot is still owed their back pay. Days before they joined or after they left earn nothing.
 - A real holding with no last day ends when the worker leaves or the job is abolished. Real holdings that overlap, or fall outside those dates, are refused.
 - An unknown id or JSON field, a repeated id, a negative amount, overlapping periods and a pay period that ends after `paid_through` are all refused.

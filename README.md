@@ -42,7 +42,7 @@ Dates look like `2026-01-05`, ranges include both ends, and amounts have at most
 | … `qualifications`? | `route`, `first_day`, `last_day`? |
 | … `held`? | What they really held: `assignment`, `first_day`, `last_day`?. Go back to the day before the first round, or the start of its pay period if that's earlier. On any other day they were on the spare board |
 | … `pay`? | What they were really paid for each pay period: `first_day`, `last_day`, `amount` |
-| `assignments` | `id`, the `routes` that it needs, `first_day`?, `last_day`? if it was abolished, and `earnings`?, as periods like those of `pay` |
+| `assignments` | `id`, the `routes` that it needs, `first_day`?, `last_day`? if it was abolished, and `earnings`?, as periods like those of `pay`. Each is what the job paid on the days of that period when it ran, and not a rate for a full period |
 | `spare_board_earnings`? | What someone with no assignment earned, as periods |
 | `rounds` | The `date` that its awards took effect, `bids`? from each worker's id to their ranked assignments, `posted`? assignments that were up for bid even if held, and `is_general`? if they all were |
 
@@ -73,7 +73,7 @@ These are proved of each report that `rebid.correct` returns, against the Record
 
 **Back pay**
 - The pay periods in the report are just the worker's own that have a misplaced day, once each, with what was really paid. They include every misplaced day through `paid_through`.
-- What was due for one is the sum, over its days at the depot, of what the rightful job or the spare board earned that day. None of those figures was missing.
+- What was due for one is the sum, over its days at the depot, of what the rightful job or the spare board earned that day. All of a job's earnings for a period count toward the days when it ran. None of those figures was missing.
 - What's owed for it is exactly its shortfall, or nothing if there's none. A worker's back pay is the sum of those, and the total is the sum for all workers.
 
 **Where the proofs stop.** They say nothing about a call that's refused or that panics, so these are only tested:

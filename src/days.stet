@@ -140,6 +140,16 @@ pub fn Timeline.during(self, span: Span) -> [Entry<T>] {
   rest[..rest.partition_point(entry => entry.span.first <= span.last)]
 }
 
+// Cuts each entry down to its days in the span, and leaves out those that have none.
+pub fn Timeline.within(self, span: Span) -> Timeline<T> {
+  entries = @during(span).map(entry => Entry {
+    span: Span { first: max(entry.span.first, span.first), last: min(entry.span.last, span.last) },
+    value: entry.value,
+  })
+
+  Timeline { entries }
+}
+
 pub fn Timeline.at<T: Plain + Equal>(self, day: Int) -> T? {
   claim every value: T { (result == value) == @has(day, value) }
 

@@ -123,12 +123,11 @@ fn read_assignment(given: records.Assignment) -> Assignment {
   claim if succeeds { result.is_read_from(given) }
 
   subject = Subject.assignment(given.id)
-  Assignment {
-    id: given.id,
-    routes: given.routes,
-    running: read_span(given.first_day, given.last_day, subject),
-    earnings: read_amounts(given.earnings, subject),
-  }
+  running = read_span(given.first_day, given.last_day, subject)
+
+  // If it began or ended during a period, it paid that whole amount on the days when it ran.
+  earnings = read_amounts(given.earnings, subject).within(running)
+  Assignment { id: given.id, routes: given.routes, running, earnings }
 }
 
 fn read_member(

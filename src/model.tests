@@ -116,6 +116,12 @@ fn period_on(periods: [Period], day: Date) -> Period? {
   periods.first_where(period => period.first_day <= day <= period.last_day)
 }
 
+// The spare board always runs.
+fn runs(given: Records, job: Text?, day: Date) -> Bool {
+  assignment = assignment_named(given, job else return true)
+  is_within(day, assignment.first_day, assignment.last_day)
+}
+
 // Returns none if the records don't say.
 fn cents_earned(given: Records, job: Text?, day: Date) -> Int? {
   periods = if job is some(id) {
@@ -125,8 +131,9 @@ fn cents_earned(given: Records, job: Text?, day: Date) -> Int? {
   }
 
   period = try period_on(periods, day)
-  length = time.days_between(period.first_day, period.last_day) + 1
-  earlier = time.days_between(period.first_day, day)
+  earning_days = period.first_day.through(period.last_day).filter(other => runs(given, job, other))
+  length = earning_days.size
+  earlier = earning_days.count(other => other < day)
   period.amount.units * (earlier + 1) / length - period.amount.units * earlier / length
 }
 

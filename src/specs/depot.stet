@@ -64,6 +64,30 @@ pub spec fn has_periods(amounts: Timeline<Amount>, periods: [records.Period]) ->
     }
 }
 
+// The entry has the period's whole amount, on just the days when the assignment ran.
+spec fn is_earned_period(entry: Entry<Amount>, period: records.Period, running: Span) -> Bool {
+  entry.span.first == max(period.first_day.day_number(), running.first)
+    and entry.span.last == min(period.last_day.day_number(), running.last)
+    and entry.value == period.amount
+}
+
+// A period is left out only if the assignment ran on none of its days.
+pub spec fn has_earnings(
+  earnings: Timeline<Amount>,
+  periods: [records.Period],
+  running: Span,
+) -> Bool {
+  (every entry in earnings.entries {
+    any period in periods { is_earned_period(entry, period, running) }
+  })
+    and every period in periods {
+      if period.first_day.day_number() <= running.last
+          and running.first <= period.last_day.day_number() {
+        any entry in earnings.entries { is_earned_period(entry, period, running) }
+      }
+    }
+}
+
 pub spec fn is_within(day: Int, first: Date?, last: Date?) -> Bool {
   (if first is some(date) { date.day_number() <= day })
     and if last is some(date) { day <= date.day_number() }
@@ -78,7 +102,7 @@ pub spec fn Assignment.is_read_from(self, given: records.Assignment) -> Bool {
   @id == given.id
     and @routes == given.routes
     and is_span(@running, given.first_day, given.last_day)
-    and has_periods(@earnings, given.earnings)
+    and has_earnings(@earnings, given.earnings, @running)
 }
 
 pub spec fn Member.is_read_from(self, given: records.Worker, assignments: [Assignment]) -> Bool {
