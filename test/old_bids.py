@@ -1,0 +1,47 @@
+#!/usr/bin/env python3
+"""A bid that was filed long ago mustn't slow down each later round in which nobody needs it.
+
+Everyone ranks every job in the first round, and ten years of weekly rounds follow. That should take
+about as long as the long bids and the later rounds take apart.
+"""
+import datetime
+import json
+import os
+import subprocess
+
+CREW, WEEKS = 1000, 520
+EVERY_JOB = [f"j{j}" for j in range(CREW)]
+
+
+def date(week):
+    return str(datetime.date(2016, 1, 4) + datetime.timedelta(weeks=week))
+
+
+def cpu_seconds(first_bid, later_rounds):
+    records = {
+        "today": date(WEEKS),
+        "paid_through": date(-1),
+        "workers": [
+            {
+                "id": f"w{w}",
+                "seniority_date": date(w - CREW),
+                "qualifications": [{"route": "main", "first_day": date(0)}],
+            }
+            for w in range(CREW)
+        ],
+        "assignments": [{"id": job, "routes": ["main"]} for job in EVERY_JOB],
+        "rounds": [{"date": date(0), "bids": {f"w{w}": first_bid(w) for w in range(CREW)}}]
+        + later_rounds,
+    }
+    start = os.times().children_user
+    subprocess.run(
+        [os.environ["PROGRAM"]], input=json.dumps(records), text=True, check=True, capture_output=True
+    )
+    return os.times().children_user - start
+
+
+long_bids_alone = cpu_seconds(lambda _: EVERY_JOB, [])
+rounds = [{"date": date(week)} for week in range(1, WEEKS)]
+apart = long_bids_alone + cpu_seconds(lambda w: [EVERY_JOB[w]], rounds)
+together = cpu_seconds(lambda _: EVERY_JOB, rounds)
+assert together < 5 * apart, f"{together:.2f} s together, and {apart:.2f} s apart"
