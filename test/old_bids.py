@@ -1,5 +1,5 @@
 #!/usr/bin/env python3
-"""A bid that was filed long ago mustn't slow down each later round in which nobody needs it.
+"""An old bid mustn't slow down a later round, unless its bidder needs it then.
 
 Everyone ranks every job in the first round, and ten years of weekly rounds follow. That should take
 about as long as the long bids and the later rounds take apart.
@@ -34,14 +34,27 @@ def cpu_seconds(first_bid, later_rounds):
         + later_rounds,
     }
     start = os.times().children_user
-    subprocess.run(
-        [os.environ["PROGRAM"]], input=json.dumps(records), text=True, check=True, capture_output=True
-    )
+    command = [os.environ["PROGRAM"]]
+    subprocess.run(command, input=json.dumps(records), text=True, check=True, capture_output=True)
     return os.times().children_user - start
 
 
+def bump(week):
+    """The senior takes the most junior worker's job, who falls back on the one that this frees."""
+    job = EVERY_JOB[-(week % 2)]
+    return {"posted": [job], "bids": {"w0": [job]}}
+
+
+KINDS_OF_ROUND = {
+    "empty": lambda _: {},
+    "general": lambda _: {"is_general": True},
+    "a bid that fails": lambda _: {"bids": {"w0": EVERY_JOB[1:]}},
+    "a bump": bump,
+}
+
 long_bids_alone = cpu_seconds(lambda _: EVERY_JOB, [])
-rounds = [{"date": date(week)} for week in range(1, WEEKS)]
-apart = long_bids_alone + cpu_seconds(lambda w: [EVERY_JOB[w]], rounds)
-together = cpu_seconds(lambda _: EVERY_JOB, rounds)
-assert together < 5 * apart, f"{together:.2f} s together, and {apart:.2f} s apart"
+for kind, contents in KINDS_OF_ROUND.items():
+    rounds = [{"date": date(week), **contents(week)} for week in range(1, WEEKS)]
+    apart = long_bids_alone + cpu_seconds(lambda w: [EVERY_JOB[w], "j0"], rounds)
+    together = cpu_seconds(lambda _: EVERY_JOB, rounds)
+    assert together < 5 * apart, f"{kind}: {together:.2f} s together, and {apart:.2f} s apart"
