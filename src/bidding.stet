@@ -19,6 +19,13 @@ pub data Standing {
 // Returns the job held, or none for the spare board.
 pub fn Standing.job(self) -> Job? { @choices.get(@place) }
 
+// Adds choices below all the others, without giving the worker any of them.
+fn Standing.fall_back(edit self, further: [Job]) {
+  is_spare = @job() is none
+  @choices.extend(further)
+  if is_spare { @place = @choices.size }
+}
+
 // Says whether the junior's hold on a job stands against a senior who wants it. The senior has no
 // right to bump, and the job was never open: the junior held it already, or bumped its holder.
 pub spec fn is_closed_to(
@@ -46,7 +53,6 @@ pub spec fn had_right_to(job: Int, before: Standing, after: Standing, is_posted:
 // All that a round guarantees, given where everyone stood before it.
 pub spec fn is_settled(before: [Standing], after: [Standing], is_posted: [Bool]) -> Bool {
   after.size == before.size
-    and (every worker in 0..before.size { after[worker].choices == before[worker].choices })
     and have_own_jobs(after)
     and is_nobody_passed_over(before, after, is_posted)
     and is_bumping_rightful(before, after, is_posted)
@@ -96,12 +102,25 @@ data Bidder { worker: Worker, place: Size }
 type Board { standings: List<Standing>, holders: List<Worker?> }
 
 // Returns where everyone stands after the round. Both lists of standings are in seniority order,
-// and `is_posted` says for each job whether it's up for bid even if somebody holds it.
-pub fn settle(before: [Standing], is_posted: [Bool]) -> List<Standing> {
+// and `is_posted` says for each job whether it's up for bid even if somebody holds it. `fallback`
+// gives a worker's further choices. It's asked only about those who are displaced, who are few.
+pub fn settle(
+  before: [Standing],
+  is_posted: [Bool],
+  fallback: pure fn(Worker) -> List<Job>,
+) -> List<Standing> {
   claim is_settled(before, result, is_posted)
+  claim every worker, now in result {
+    if now.is_displaced {
+      now.choices == before[worker].choices + fallback(worker)
+    } else {
+      now.choices == before[worker].choices
+    }
+  }
+
   claim terminates
 
-  bidders = bidders_by_job(before, is_posted.size)
+  var bidders = List.filled(is_posted.size, List<Bidder>())
   var board = Board { standings: copy before, holders: holders_by_job(before, is_posted.size) }
   spec incumbents = board.holders
   for turn in 0..before.size {
@@ -109,6 +128,14 @@ pub fn settle(before: [Standing], is_posted: [Bool]) -> List<Standing> {
     invariant are_holders(board.holders, board.standings)
     invariant board.follows_from(before, is_posted, turn)
     invariant board.is_fair(incumbents, is_posted, turn, none)
+    invariant bidders.size == is_posted.size and are_listed(bidders, board.standings, turn, 0)
+    invariant every worker in 0..turn {
+      spec now = board.standings[worker]
+      if now.is_displaced { now.choices == before[worker].choices + fallback(worker) }
+    }
+
+    if board.standings[turn].is_displaced { board.standings[turn].fall_back(fallback(turn)) }
+    list_bidder(turn, board.standings, edit bidders)
 
     // A job that's given up goes back to those who have had their turn, and whoever takes it gives
     // up another. Nobody who has had a turn ever moves down their list, so each chain ends.
@@ -124,7 +151,7 @@ pub fn settle(before: [Standing], is_posted: [Bool]) -> List<Standing> {
       decreases board.standings.sum(standing => standing.place)
         + if vacancy is none { 0 } else { 1 }
 
-      vacancy = board.offer(bidders[job], turn)
+      vacancy = board.offer(bidders[job])
     }
   }
 
@@ -144,18 +171,16 @@ fn holders_by_job(standings: [Standing], job_count: Size) -> List<Worker?> {
   holders
 }
 
-// Lists each job's bidders, the most senior first.
-fn bidders_by_job(standings: [Standing], job_count: Size) -> List<List<Bidder>> {
-  claim result.size == job_count
-  claim every job in 0..job_count { are_bidders(result[job], job, standings) }
-  claim every standing in standings, job in standing.choices { job < job_count }
+// Files a worker under each job that they want. They're junior to everyone who is there already.
+fn list_bidder(worker: Worker, standings: [Standing], edit bidders: List<List<Bidder>>) {
+  proved require are_listed(bidders, standings, worker, 0)
+  claim bidders.size == old bidders.size and are_listed(bidders, standings, worker + 1, 0)
 
-  var bidders = List.filled(job_count, List<Bidder>())
-  for worker, standing in standings {
-    for place, job in standing.choices { bidders[job].push(Bidder { worker, place }) }
+  for place, job in standings[worker].choices {
+    invariant bidders.size == old bidders.size and are_listed(bidders, standings, worker, place)
+
+    bidders[job].push(Bidder { worker, place })
   }
-
-  bidders
 }
 
 fn Board.may_take(self, worker: Worker, job: Job, is_posted: [Bool]) -> Bool {
@@ -177,11 +202,10 @@ fn Board.take_turn(edit self, worker: Worker, is_posted: [Bool]) -> Job? {
   @move(worker, place)
 }
 
-// Gives a vacant job to the most senior worker who has had a turn and prefers it to their own, and
-// returns the one that they gave up.
-fn Board.offer(edit self, bidders: [Bidder], turn: Worker) -> Job? {
+// Gives a vacant job to the first of its bidders who prefers it to their own, and returns the one
+// that they gave up.
+fn Board.offer(edit self, bidders: [Bidder]) -> Job? {
   taker = try bidders.first_where(bidder => bidder.place < @standings[bidder.worker].place)
-  if taker.worker > turn { return none }
   @move(taker.worker, taker.place)
 }
 

@@ -13,7 +13,7 @@ fn displaced(take choices: List<Job>) -> Standing {
 
 // Runs a round over jobs 0 to 3, and shows each worker's job, with a dash for the spare board.
 fn outcome(before: [Standing], posted: [Job] = []) -> Text {
-  after = settle(before, List.filled_by(4, job => posted.has(job)))
+  after = settle(before, List.filled_by(4, job => posted.has(job)), _ => [])
   after.map(standing => if standing.job() is some(job) { "{job}" } else { "-" }).join(" ")
 }
 
@@ -60,6 +60,13 @@ test "a job that's given up waits for a senior who hasn't had a turn" {
 test "a bumped worker gets their job back if the senior moves on" {
   // Worker 1 takes job 2, until worker 3's move lets worker 0 give up job 0.
   expect outcome([holding([1, 0]), displaced([0, 2]), holding([2]), holding([3, 1])]) == "1 0 2 3"
+}
+
+test "further choices count only for someone who is displaced, and rank below the rest" {
+  before = [displaced([0]), holding([0]), holding([1]), holding([2])]
+  after = settle(before, List.filled(4, false), _ => [3, 1])
+  expect after.map(standing => standing.job()) == [0, 3, 1, 2]
+  expect after.map(standing => standing.choices.size) == [3, 3, 1, 1]
 }
 
 test "a job that's listed twice counts where it first appears" {

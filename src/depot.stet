@@ -20,6 +20,12 @@ pub type Depot {
   claim @rounds.size > 0 and @rounds[0].day == @replayed.first
   claim every a in 0..@rounds.size, b in a + 1..@rounds.size { @rounds[a].day < @rounds[b].day }
   claim every round in @rounds { round.day <= @replayed.last }
+  claim every round in @rounds, worker in 0..@crew.size {
+    if round.bids.get(worker) is some(bid) {
+      every job in bid { job < @assignments.size }
+    }
+  }
+
   claim @paid_through <= @replayed.last
   claim every member in @crew, pay in member.pay.entries { pay.span.last <= @paid_through }
 

@@ -38,6 +38,7 @@ pub fn replay(depot: Depot) -> List<Timeline<Job>> {
     invariant are_served(depot, bulletins, careers)
     invariant at >= depot.rounds.size or are_seats(depot, bulletins, seats)
     invariant are_latest_bids(depot, at, latest_bids)
+    invariant every bid in latest_bids, job in bid { job < depot.assignments.size }
 
     last = if depot.rounds.get(at + 1) is some(next) { next.day - 1 } else { depot.replayed.last }
     standings = run_round(depot, round, seats, latest_bids)
@@ -120,27 +121,36 @@ fn run_round(
   latest_bids: [List<Job>],
 ) -> List<Standing> {
   proved require seats.size == depot.crew.size and latest_bids.size == depot.crew.size
+  proved require every bid in latest_bids, job in bid { job < depot.assignments.size }
   claim is_fair_round(depot, round, seats, latest_bids, result)
   claim result.size == depot.crew.size and bidding.have_own_jobs(result)
   claim are_awards_sound(depot, round, seats, result)
   claim are_bids_honored(depot, round, seats, result)
   claim are_jobs_safe(round, seats, result)
 
-  before = List.filled_by(
-    depot.crew.size,
-    worker => enter_round(depot, round, worker, seats[worker], latest_bids[worker]),
+  before =
+    List.filled_by(depot.crew.size, worker => enter_round(depot, round, worker, seats[worker]))
+  bidding.settle(
+    before,
+    round.is_posted,
+    worker => fallback(depot, round, worker, latest_bids[worker]),
   )
-  bidding.settle(before, round.is_posted)
 }
 
-fn enter_round(
-  depot: Depot,
-  round: Round,
-  worker: Worker,
-  seat: Seat,
-  earlier_bid: [Job],
-) -> Standing {
-  claim is_entered(depot, round, worker, seat, earlier_bid, result)
+// The replay can displace someone who never had a reason to bid, and then their earlier bid is
+// used.
+fn fallback(depot: Depot, round: Round, worker: Worker, earlier_bid: [Job]) -> List<Job> {
+  require worker < depot.crew.size and earlier_bid.all(job => job < depot.assignments.size)
+  claim result == further_wishes(depot, round, worker, earlier_bid)
+  claim never panics
+  claim terminates
+
+  if round.bids.has(worker) { return [] }
+  earlier_bid.filter(job => may_hold_through(depot, worker, job, round.day) is not none)
+}
+
+fn enter_round(depot: Depot, round: Round, worker: Worker, seat: Seat) -> Standing {
+  claim is_entered(depot, round, worker, seat, result)
   claim every job in result.choices { may_hold(depot, worker, job, round.day) }
   claim result.is_displaced == (seat is :displaced(_))
   claim if seat is :holding(job) { result.job() == job } else { result.job() is none }
@@ -150,7 +160,7 @@ fn enter_round(
     }
   }
 
-  wanted = preferences(seat, round.bids.get(worker), earlier_bid)
+  wanted = preferences(seat, round.bids.get(worker))
   var choices = List<Job>()
   for at, job in wanted {
     invariant choices == wanted[..at].filter(other => may_hold(depot, worker, other, round.day))
@@ -184,17 +194,13 @@ spec fn keeps_rank(choices: [Job], bid: [Job], rank: Int) -> Bool {
 }
 
 // Ranks the jobs that a worker wants in a round, whether or not they may hold them.
-fn preferences(seat: Seat, bid: read List<Job>?, earlier_bid: [Job]) -> List<Job> {
+fn preferences(seat: Seat, bid: read List<Job>?) -> List<Job> {
   own: List<Job> = match seat {
     :holding(job) | :displaced(some(job)) => [job]
     :spare | :displaced(none) => []
   }
 
-  if bid is some(filed) { return filed + own }
-
-  // The replay can displace someone who never had a reason to bid. Their earlier bid comes after
-  // their own job, so it moves them only if they lose that.
-  if seat is :spare { [] } else { own + earlier_bid }
+  if bid is some(filed) { filed + own } else { own }
 }
 
 // Records a round's awards for the days until the next round, and returns what each worker brings

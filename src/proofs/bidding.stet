@@ -12,17 +12,23 @@ spec fn are_holders(holders: [Worker?], standings: [Standing]) -> Bool {
     }
 }
 
-// These are all the bidders for the job, the most senior first.
-spec fn are_bidders(bidders: [Bidder], job: Int, standings: [Standing]) -> Bool {
-  (every bidder in bidders {
-    bidder.worker < standings.size and standings[bidder.worker].choices.get(bidder.place) == job
-  })
-    and (every a in 0..bidders.size, b in a..bidders.size {
-      bidders[a].worker <= bidders[b].worker
+// Each job has its bidders, the most senior first. So far, those are everyone who has had a turn,
+// and the next worker for their first few places.
+spec fn are_listed(lists: [List<Bidder>], standings: [Standing], turns: Int, places: Int) -> Bool {
+  (every job, bidders in lists {
+    (every bidder in bidders {
+      (bidder.worker, bidder.place) < (turns, places)
+        and bidder.worker < standings.size
+        and standings[bidder.worker].choices.get(bidder.place) == job
     })
-    and every worker in 0..standings.size, place in 0..standings[worker].choices.size {
-      if standings[worker].choices[place] == job {
-        any bidder in bidders { bidder.worker == worker and bidder.place == place }
+      and every a in 0..bidders.size, b in a..bidders.size {
+        bidders[a].worker <= bidders[b].worker
+      }
+  })
+    and every worker, standing in standings, place, job in standing.choices {
+      if (worker, place) < (turns, places) {
+        job < lists.size
+          and any bidder in lists[job] { bidder.worker == worker and bidder.place == place }
       }
     }
 }
@@ -35,7 +41,7 @@ spec fn Board.follows_from(self, before: [Standing], is_posted: [Bool], turns: I
     and every worker in 0..before.size {
       spec now = @standings[worker]
       spec was = before[worker]
-      now.choices == was.choices
+      (if worker >= turns or not now.is_displaced { now.choices == was.choices })
         and (if was.is_displaced or now.place > was.place { now.is_displaced })
         and (if worker >= turns { now.place == was.place or now.place == now.choices.size })
         and if now.is_displaced and not was.is_displaced {

@@ -67,10 +67,17 @@ pub spec fn is_fair_round(
   opaque
   seats.size == depot.crew.size
     and earlier_bids.size == depot.crew.size
+    and after.size == depot.crew.size
     and any before: List<Standing> {
       before.size == depot.crew.size
         and (every worker, standing in before {
-          is_entered(depot, round, worker, seats[worker], earlier_bids[worker], standing)
+          is_entered(depot, round, worker, seats[worker], standing)
+            and after[worker].choices
+              == if after[worker].is_displaced {
+                standing.choices + further_wishes(depot, round, worker, earlier_bids[worker])
+              } else {
+                standing.choices
+              }
         })
         and bidding.is_settled(before, after, round.is_posted)
     }
@@ -197,17 +204,24 @@ pub spec fn latest_bid(rounds: [Round], worker: Worker) -> [Job] {
   }
 }
 
-// A worker's own job ranks just below their bid. With no bid, it ranks above their earlier one.
-pub spec fn wishes(round: Round, worker: Worker, seat: Seat, earlier_bid: [Job]) -> [Job] {
+// A worker's own job ranks just below their bid.
+pub spec fn wishes(round: Round, worker: Worker, seat: Seat) -> [Job] {
   if round.bids.get(worker) is some(bid) {
     return if seat is :holding(own) | :displaced(some(own)) { bid + [own] } else { bid }
   }
 
-  match seat {
-    :spare => []
-    :displaced(none) => earlier_bid
-    :holding(own) | :displaced(some(own)) => [own] + earlier_bid
-  }
+  if seat is :holding(own) | :displaced(some(own)) { [own] } else { [] }
+}
+
+// Someone who is displaced and filed no bid also wants what they may hold of their earlier one.
+pub spec fn further_wishes(
+  depot: Depot,
+  round: Round,
+  worker: Worker,
+  earlier_bid: [Job],
+) -> [Job] {
+  if round.bids.has(worker) { return [] }
+  earlier_bid.filter(job => may_hold(depot, worker, job, round.day))
 }
 
 // The worker's choices are those of their wishes that they may hold, and they start in their seat.
@@ -216,11 +230,10 @@ pub spec fn is_entered(
   round: Round,
   worker: Worker,
   seat: Seat,
-  earlier_bid: [Job],
   standing: Standing,
 ) -> Bool {
-  standing.choices == wishes(round, worker, seat, earlier_bid)
-      .filter(job => may_hold(depot, worker, job, round.day))
+  standing.choices
+      == wishes(round, worker, seat).filter(job => may_hold(depot, worker, job, round.day))
     and standing.is_displaced == (seat is :displaced(_))
     and if seat is :holding(job) {
       standing.job() == job and not standing.choices[..standing.place].has(job)
