@@ -65,7 +65,8 @@ These are proved of each report that `rebid.correct` returns, against the Record
 - Nobody should have held an assignment on a day when they weren't qualified on all of its routes, weren't at the depot, or it wasn't running.
 - In each round, a bidder gets each job that they could hold, or one that they ranked higher. The only exceptions are that it goes to a senior, or that a junior held it, it wasn't posted and the bidder wasn't displaced.
 - Someone who comes to a round with a job that they may still hold keeps it, unless they get one that they bid for or it goes to a senior.
-- A worker is displaced during a round only if a senior wanted their job, and either that senior was displaced too, or the job was posted and the senior ranked it above their own.
+- A worker is displaced during a round only if a senior wanted their job, and either that senior was displaced too, or the job was posted and the senior ranked it above their own. That senior may end the round with a better job.
+- A worker is always displaced if their job ends up with a senior, and either it was posted or that senior was displaced.
 - An award is held until the next round, or until the first day on which the worker may not hold it. They bring it to that round, or else come displaced. The first round starts from what was really held, and someone who files no bid falls back on their latest earlier one, below their own job.
 
 **Moves**

@@ -56,6 +56,7 @@ pub spec fn is_settled(before: [Standing], after: [Standing], is_posted: [Bool])
     and have_own_jobs(after)
     and is_nobody_passed_over(before, after, is_posted)
     and is_bumping_rightful(before, after, is_posted)
+    and is_no_bump_denied(before, after, is_posted)
 }
 
 // No job has two holders.
@@ -96,6 +97,18 @@ pub spec fn is_bumping_rightful(before: [Standing], after: [Standing], is_posted
   }
 }
 
+// Whoever's job goes to a senior with the right to take it is displaced. That's so even if they end
+// with a job that they like better, since the right to bump might get them a better one still.
+pub spec fn is_no_bump_denied(before: [Standing], after: [Standing], is_posted: [Bool]) -> Bool {
+  after.size == before.size and every worker in 0..after.size, senior in 0..worker {
+    if before[worker].job() is some(job)
+        and after[senior].job() == job
+        and (is_posted.get(job) == true or after[senior].is_displaced) {
+      after[worker].is_displaced
+    }
+  }
+}
+
 // One line of a worker's choices, filed under its job.
 data Bidder { worker: Worker, place: Size }
 
@@ -128,6 +141,7 @@ pub fn settle(
     invariant are_holders(board.holders, board.standings)
     invariant board.follows_from(before, is_posted, turn)
     invariant board.is_fair(incumbents, is_posted, turn, none)
+    invariant board.has_bumped(before, is_posted, turn)
     invariant bidders.size == is_posted.size and are_listed(bidders, board.standings, turn, 0)
     invariant every worker in 0..turn {
       spec now = board.standings[worker]
@@ -144,6 +158,7 @@ pub fn settle(
       invariant are_holders(board.holders, board.standings)
       invariant board.follows_from(before, is_posted, turn + 1)
       invariant board.is_fair(incumbents, is_posted, turn + 1, vacancy)
+      invariant board.has_bumped(before, is_posted, turn + 1)
       invariant if vacancy is some(vacant) {
         vacant < board.holders.size and board.holders[vacant] is none
       }

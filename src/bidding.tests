@@ -48,6 +48,14 @@ test "losing a posted job gives the right to take a junior's" {
   expect outcome([spare([0]), holding([1, 0]), holding([1])], posted: [0]) == "0 1 -"
 }
 
+test "someone whose job is taken may bump, even if a vacancy beats their old job" {
+  expect outcome([spare([0]), holding([1, 2, 0]), holding([1])], posted: [0]) == "0 1 -"
+}
+
+test "two people don't trade unposted jobs" {
+  expect outcome([holding([1, 0]), holding([0, 1])]) == "0 1"
+}
+
 test "a job that a junior gives up goes to a senior who has had a turn" {
   // Worker 2 leaves job 2, which sets off two moves above them, and worker 3 gets what's left.
   expect outcome([holding([2, 0]), holding([0, 1]), holding([3, 2]), spare([2, 0, 1])]) == "2 0 3 1"

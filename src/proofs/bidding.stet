@@ -52,6 +52,21 @@ spec fn Board.follows_from(self, before: [Standing], is_posted: [Bool], turns: I
     }
 }
 
+// A senior who had the right to a junior's job, and has nothing better, has displaced them.
+spec fn Board.has_bumped(self, before: [Standing], is_posted: [Bool], turns: Int) -> Bool {
+  @standings.size == before.size
+    and every worker in 0..before.size, senior in 0..min(worker, turns) {
+      spec now = @standings[senior]
+      every place, job in now.choices {
+        if place <= now.place
+            and before[worker].job() == job
+            and (is_posted.get(job) == true or now.is_displaced) {
+          @standings[worker].is_displaced
+        }
+      }
+    }
+}
+
 // Whoever has had a turn can do no better, except by taking the vacancy that is on offer.
 spec fn Board.is_fair(
   self,
