@@ -3,10 +3,12 @@
 ## Open questions for the owner
 SPEC.md is a brief, and a depot's agreement may settle these differently. Each gives what the program does today.
 
-1. **Who is "eligible" for a job?** A qualified worker is eligible for one that's vacant or posted, or that falls vacant during the round. Only a displaced worker is also eligible for a job that a junior holds. So a junior can keep an unposted job, or bump into one, though a senior who wasn't displaced listed it. In a general round every job is posted, and seniority alone decides.
-2. **What does someone want who is displaced in the replay, but filed no bid for that round?** Their latest earlier bid is used. Bids that were filed are taken at face value, though a worker with the right job might have bid differently.
-3. **Is an overpaid period set against an underpaid one?** No, since that would charge the worker for the error. Each pay period is settled alone. Days within one period do offset each other, as there's one figure for its pay.
-4. **Is unpaid leave deducted?** No. In a period where someone was misplaced, they're owed the right assignment's earnings less their actual pay. In any other period they're owed nothing, whatever they were paid.
+1. **Who is "eligible" for a job?** A qualified worker is eligible for one that's vacant or posted, or that falls vacant during the round. Only a displaced worker is also eligible for a job that a junior holds. So a junior can keep an unposted job, or bump into one, though a senior who wasn't displaced listed it. A bump also wins if the holder was leaving for a vacancy anyway, so a displaced junior gets a job that would have fallen vacant and gone to that senior. In a general round every job is posted, and seniority alone decides.
+2. **Does a bump stand if the senior moves on in the same round?** Yes. Say that Ann's first choice is held, so she takes her second from Bo, and then her first falls vacant. Bo keeps the right to bump, and can put Cy on the spare board while his own job stands empty. That job is offered by seniority, so Bo can also lose it to someone who had no right to take it from him. Either way, a choice that Ann never gets costs someone their job. The alternative is that only a senior who ends up with a job displaces its holder. That needs a further rule, since Bo's bump can be the very thing that lets Ann move on. General rounds aren't affected.
+3. **What does someone want who is displaced in the replay, but filed no bid for that round?** Their latest earlier bid is used. Bids that were filed are taken at face value, though a worker with the right job might have bid differently. So a bid that leaves out their rightful job can move them from it to a worse one.
+4. **Is an overpaid period set against an underpaid one?** No, since that would charge the worker for the error. Each pay period is settled alone. Days within one period do offset each other, as there's one figure for its pay.
+5. **Is unpaid leave deducted?** No. In a period where someone was misplaced, they're owed the right assignment's earnings less their actual pay. In any other period they're owed nothing, whatever they were paid.
+6. **Should a route that no assignment needs be refused?** No, since a worker may be qualified on other routes. But then a misspelled one goes unnoticed: the worker counts as unqualified, and loses the job and its back pay. The alternative is to list the routes in the records, and refuse any other.
 
 ## Rules that must always hold
 1. Nobody holds two assignments at once, and no assignment has two holders.
@@ -25,8 +27,7 @@ SPEC.md is a brief, and a depot's agreement may settle these differently. Each g
 - The right to bump lasts for one round. Someone who gets nothing goes to the spare board, and needs a new bid to leave it.
 - A worker's own job ranks just below their bid, unless the bid lists it. An earlier bid that's used for a displaced worker ranks below their own job.
 - A choice that the bidder may not hold on the round's day is passed over, and one that's listed twice counts where it first appears.
-- A bump stands even if the senior moves on later in the round. The job is then offered by seniority, and its old holder has no special claim to it.
 - A period's earnings are spread evenly over its calendar days, leaving out any before the job was created or after it was abolished. A period with no other days is ignored. The running total is rounded down, so the shares add up to the cent. For exact figures on a job with rest days, give shorter periods.
 - Someone who has left the depot is still owed their back pay. Days before they joined or after they left earn nothing.
 - A real holding with no last day ends when the worker leaves or the job is abolished. Real holdings that overlap, or fall outside those dates, are refused.
-- An unknown id or JSON field, a repeated id, a negative amount, overlapping periods and a pay period that ends after `paid_through` are all refused.
+- An unknown worker, assignment or JSON field, a repeated id, a negative amount, overlapping periods and a pay period that ends after `paid_through` are all refused.

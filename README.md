@@ -42,7 +42,7 @@ Dates look like `2026-01-05`, ranges include both ends, and amounts have at most
 | … `qualifications`? | `route`, `first_day`, `last_day`? |
 | … `held`? | What they really held: `assignment`, `first_day`, `last_day`?. Go back to the day before the first round, or the start of its pay period if that's earlier. On any other day they were on the spare board |
 | … `pay`? | What they were really paid for each pay period: `first_day`, `last_day`, `amount` |
-| `assignments` | `id`, the `routes` that it needs, `first_day`?, `last_day`? if it was abolished, and `earnings`?, as periods like those of `pay`. Each is what the job paid on the days of that period when it ran, and not a rate for a full period |
+| `assignments` | `id`, the `routes` that it needs, `first_day`?, `last_day`? if it was abolished, and `earnings`?, as periods like those of `pay`. Each is what the job paid, or would have paid if it stood vacant, on the days of that period when it ran, and not a rate for a full period |
 | `spare_board_earnings`? | What someone with no assignment earned, as periods |
 | `rounds` | The `date` that its awards took effect, `bids`? from each worker's id to their ranked assignments, `posted`? assignments that were up for bid even if held, and `is_general`? if they all were |
 
@@ -50,7 +50,7 @@ Pay and earnings are needed only for the pay periods in which someone was mispla
 
 ## How it decides
 - **A round.** Workers choose in seniority order, among the jobs that they're qualified for. Anyone may take a job that's vacant, or posted and held by a junior. A job that's given up is offered by seniority in the same round. Someone who gets nothing from their bid keeps their job, unless it's taken.
-- **Bumping.** A worker is displaced when a senior takes their job, it's abolished, or they lose a qualification for it. They may then take any junior's job that they bid for, which displaces the junior in turn.
+- **Bumping.** A worker is displaced when a senior takes their job, even for part of the round, or when it's abolished or they lose a qualification for it. They may then take any junior's job that they bid for, which displaces the junior in turn.
 - **Back pay.** For each pay period in which someone was misplaced, they're owed what they should have earned less what they were paid, and never less than nothing.
 
 [NOTES.md](NOTES.md) has the finer rules, and the questions that a depot's agreement might answer differently.
@@ -63,7 +63,7 @@ These are proved of each report that `rebid.correct` returns, against the Record
 - A worker's history has each day from the first round to today that they were at the depot, just once, with the replay's job and the one that they really held.
 - Nobody should have held two assignments on one day, and no assignment should have had two holders.
 - Nobody should have held an assignment on a day when they weren't qualified on all of its routes, weren't at the depot, or it wasn't running.
-- In each round, a bidder gets each job that they could hold, or one that they ranked higher. The only exceptions are that it goes to a senior, or that a junior held it, it wasn't posted and the bidder wasn't displaced.
+- In each round, a bidder gets each job that they could hold, or one that they ranked higher. The only exceptions are that it goes to a senior, or that a junior came to the round with it, it wasn't posted and the bidder wasn't displaced. It may then go to another junior, who bumps its holder.
 - Someone who comes to a round with a job that they may still hold keeps it, unless they get one that they bid for or it goes to a senior.
 - A worker is displaced during a round only if a senior wanted their job, and either that senior was displaced too, or the job was posted and the senior ranked it above their own. That senior may end the round with a better job.
 - A worker is always displaced if their job ends up with a senior, and either it was posted or that senior was displaced.
@@ -81,6 +81,6 @@ These are proved of each report that `rebid.correct` returns, against the Record
 - That sound records are accepted, and that a missing figure is refused only if it's needed, with the right name and day. Random depots check that against a day-by-day model, which also checks every figure of the report. Their real holdings come from a replay in the wrong order, or from no rule at all.
 - That records which contradict themselves are refused, with the right message. That's tested by examples.
 - That no records cause a panic. Indexes and a few assumptions, such as that a round starts with one holder for each job, are checked at run time. The bumping within a round is proved to end.
-- Which outcome a round has, if more than one meets the rules above. For example, it's the model that checks that two people don't trade unposted jobs.
+- Which outcome a round has, if more than one meets the rules above. For example, only tests check that two people don't trade unposted jobs, and what happens when a senior bumps someone and then moves on.
 
-The proofs also stop at the library. Reading JSON, the command and its text and JSON output are tested by examples. A script runs it on ten years of weekly rounds for 1,000 workers, which is 54 MB of records and takes about a second.
+The proofs also stop at the library. Reading JSON, the command and its text and JSON output are tested by examples. A script runs it on ten years of weekly rounds for 1,000 workers, which is 54 MB of records and takes about a second. Another checks that long, old bids don't slow later rounds, and a third adds the library to a new project.

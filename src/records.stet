@@ -42,7 +42,7 @@ pub data Assignment is Json {
   routes: List<Text>,  // Its holder has to be qualified on all of these.
   first_day: Date? = none,
   last_day: Date? = none,       // It's abolished after this day, which displaces its holder.
-  earnings: List<Period> = [],  // What it paid whoever held it.
+  earnings: List<Period> = [],  // What it paid whoever held it, on the days when it ran.
 }
 
 pub data Round is Json {

@@ -68,6 +68,12 @@ test "someone who really held a job without its qualification loses it in the fi
   expect history(given) == "ann B1-30, bo"
 }
 
+test "a qualification for a route that no job needs is accepted, even if it's a misspelling" {
+  var given = sample([worker("ann", "A")], [round(1, ["ann A B"])])
+  given.workers[0].qualifications[0].route = "Main"
+  expect history(given) == "ann"
+}
+
 test "a leaver's job is vacant in the next round, and their bids don't count" {
   leaver = records.Worker { ..worker("ann", "A"), last_day: jan(4) }
   given = sample([leaver, worker("bo")], [round(1), round(10, ["ann A", "bo A"])])
