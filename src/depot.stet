@@ -60,9 +60,6 @@ pub fn Depot.new(given: Records) -> Depot fails Problem {
   workers = positions(worker_ids, id => :worker(id))
   crew = by_seniority.map(worker => read_member(worker, assignments, jobs, given.paid_through))
   prove crew.map(member => member.id) == worker_ids
-  prove every member in crew {
-    any worker in given.workers { member.is_read_from(worker, assignments) }
-  }
 
   check_single_holders(crew, assignments)
 

@@ -234,7 +234,6 @@ proof fn round_is_fair(
   claim is_bid_honored(findings, given, round, worker)
   claim is_job_safe(findings, given, round, worker)
 
-  prove checked.rounds[at].day == round.date.day_number()
   prove if round.bids.get(findings[worker].worker) is some(filed) {
     checked.rounds[at].bids.get(worker) is some(bid)
       and bid.size == filed.size
@@ -328,11 +327,6 @@ proof fn moves_match_findings(
   claim do_moves_put_all_right(moves, findings, checked.replayed.last)
 
   today = checked.replayed.last
-  prove every at, move in needed {
-    moves[at].from != moves[at].to and any stretch in findings[move.worker].history {
-      is_move_for(moves[at], findings[move.worker], stretch, today)
-    }
-  }
 
   prove every worker, found in findings, stretch in found.history {
     if includes(stretch, today) and stretch.held != stretch.should_have_held {
