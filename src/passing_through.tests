@@ -1,0 +1,106 @@
+// A worker passes through a job if they take it from its holder, and end the round with a better
+// one. These check that it costs nobody anything, unless the bump was needed.
+
+import ../rebid
+import ./records { Assignment, Records }
+import ./samples { held, jan, period, round, sample, worker }
+
+// Builds a depot with jobs A to H and one round, on the 1st. The most senior worker comes first,
+// and "bo B: C D" holds B and bids for C and D. In place of a job, they can be spare or displaced.
+fn one_round(crew: [Str], take posted: List<Text> = []) -> Records {
+  var given = sample([], [records.Round { date: jan(1), posted }])
+  given.assignments = "A B C D E F G H".words().map(id => Assignment { id, routes: ["main"] })
+  for line in crew {
+    (start, bid) = line.cut(':')
+    [id, seat] = start.words().list() else panic("a line begins with a name and a seat")
+    holds = if seat is "spare" | "displaced" { none } else { some(seat) }
+    given.workers.push(records.Worker {
+      ..worker(id, holds),
+      starts_displaced: seat == "displaced",
+    })
+
+    if bid is some(jobs) {
+      given.rounds[0].bids[id] = jobs.words().map(job => Text(job))
+    }
+  }
+
+  given
+}
+
+// Shows what everyone should have held on a day, as in "ann A, bo spare".
+fn awards(given: Records, day: Int = 1) -> Text {
+  rebid.correct(given).workers
+    .map(found => {
+      stretch =
+        found.history.first_where(other => jan(day) <= other.last_day) else panic("nobody leaves")
+      "{found.worker} {stretch.should_have_held else "spare"}"
+    })
+    .join(", ")
+}
+
+fn second_choice_is_posted() -> Records {
+  one_round(["ann spare: A B", "al A: D", "bo B: C", "cy C"], ["B"])
+}
+
+test "someone whose job was only passed through keeps it, and bumps nobody" {
+  expect awards(second_choice_is_posted()) == "ann A, al D, bo B, cy C"
+}
+
+test "if that's what they really held, nobody is misplaced, moved or paid" {
+  var given = second_choice_is_posted()
+  given.workers[0].held = [held("A", 1)]
+  given.workers[1].held = [held("A", -10, 0), held("D", 1)]
+  given.paid_through = jan(20)
+  given.spare_board_earnings = [period(1, 20, 500)]
+  for edit assignment in given.assignments { assignment.earnings = [period(1, 20, 1000)] }
+  for edit each_worker in given.workers { each_worker.pay = [period(1, 20, 900)] }
+
+  found = rebid.correct(given)
+  expect found.workers.all(one => one.history.all(days => days.held == days.should_have_held))
+  expect found.moves.is_empty() and found.total_back_pay == 0
+}
+
+test "an unposted job that was passed through doesn't go to someone with no right to it" {
+  given = one_round(["al A: B", "ann displaced: A C", "sam spare: C", "bo B: D", "cy C"])
+  expect awards(given) == "al B, ann A, sam spare, bo D, cy C"
+}
+
+test "a bump stands if the senior keeps the job" {
+  given = one_round(["ann spare: A B", "al A", "bo B: C", "cy C"], ["B"])
+  expect awards(given) == "ann B, al A, bo C, cy spare"
+}
+
+test "a bump stands if the senior wouldn't get their better job without it" {
+  given = one_round(["al A: B", "ann B: A C", "cy C: D", "di D"], ["C"])
+  expect awards(given) == "al B, ann A, cy D, di spare"
+}
+
+test "several workers can have their choices cut short in one round" {
+  given = one_round(
+    [
+      "ann spare: A B", "eve spare: E F", "al A: D", "ed E: H", "bo B: C", "flo F: G", "cy C",
+      "gus G",
+    ],
+    ["B", "F"],
+  )
+  expect awards(given) == "ann A, eve E, al D, ed H, bo B, flo F, cy C, gus G"
+}
+
+test "a bump stands if someone whose choices were already cut short needs it" {
+  given = one_round(
+    ["ann C: B E A", "bo A: C E B", "cy displaced: A B", "di B: C A", "ed E: A D"],
+    ["A", "C"],
+  )
+  expect awards(given) == "ann B, bo C, cy A, di spare, ed D"
+}
+
+test "an earlier bid is cut short too, but only for that round" {
+  // Ann gets H on the 1st. It's abolished before the 10th, and so is A before the 20th.
+  var given = one_round(["al A", "ann spare: A B H", "bo B", "cy C", "ed E"])
+  given.rounds += [round(10, ["al E", "bo C", "ed D"]), round(20)]
+  given.assignments[7].last_day = jan(9)
+  given.assignments[0].last_day = jan(19)
+  expect awards(given, 1) == "al A, ann H, bo B, cy C, ed E"
+  expect awards(given, 10) == "al E, ann A, bo B, cy C, ed D"
+  expect awards(given, 20) == "al E, ann B, bo C, cy spare, ed D"
+}
