@@ -76,7 +76,12 @@ fn wishes(given: Records, id: Str, round: Round, own: List<Text>?) -> List<Text>
   kept + (latest.bids.get(id) else [])
 }
 
-// The most senior worker who can do better does so, until nobody can.
+data Awards {
+  jobs: Map<Text, Text>,
+  seized: Set<(Text, Text)> = Set(),  // Each worker and job, if they took it from its holder.
+}
+
+// Whoever passes through a job is tried once, with their choices ending at the job they end with.
 fn run_round(
   given: Records,
   crew: [Worker],
@@ -84,32 +89,69 @@ fn run_round(
   lost: Map<Text, List<Text>>,
   edit jobs: Map<Text, Text>,
 ) {
-  var displaced = Set.of(lost.keys())
-  wanted = crew.map(worker => {
+  var wanted = Map.of(crew, worker => {
     own: List<Text>? = if jobs.get(worker.id) is some(job) { [job] } else { lost.get(worker.id) }
-    wishes(given, worker.id, round, own).filter(job => can_work(given, worker, job, round.date))
+    all = wishes(given, worker.id, round, own)
+    (worker.id, all.filter(job => can_work(given, worker, job, round.date)))
   })
 
-  var rank = 0
+  var latest = award(crew, round, wanted, jobs, lost.keys())
+  var tried = Set<Text>(), cut_short = List<Text>()
+  loop {
+    passer = crew.first_where(
+      worker => not tried.has(worker.id)
+        and latest.seized.any(((id, job)) => id == worker.id and latest.jobs.get(id) != job)
+    ) else break
+    tried.add(passer.id)
+
+    var shorter = copy wanted
+    edit choices = shorter.get(passer.id) else panic("everyone has choices")
+    last = choices.find_where(job => latest.jobs.get(passer.id) == job) else panic("they chose it")
+    choices.truncate(last + 1)
+    trial = award(crew, round, shorter, jobs, lost.keys())
+    if (cut_short + [passer.id]).all(
+      id => trial.jobs.get(id) is some(job) and (shorter.get(id) else []).has(job)
+    ) {
+      cut_short.push(passer.id)
+      wanted = shorter
+      latest = trial
+    }
+  }
+
+  jobs = latest.jobs
+}
+
+// The most senior worker who can do better does so, until nobody can.
+fn award(
+  crew: [Worker],
+  round: Round,
+  wanted: Map<Text, List<Text>>,
+  held: Map<Text, Text>,
+  came_displaced: [Text],
+) -> Awards {
+  var now = Awards { jobs: held }, displaced = Set.of(came_displaced), rank = 0
   while rank < crew.size {
     id = crew[rank].id
     var has_moved = false
-    for job in wanted[rank] {
-      if jobs.get(id) == job { break }
-      if crew.find_where(other => jobs.get(other.id) == job) is some(holder) {
+    for job in wanted.get(id) else panic("everyone has choices") {
+      if now.jobs.get(id) == job { break }
+      if crew.find_where(other => now.jobs.get(other.id) == job) is some(holder) {
         is_open = round.is_general or round.posted.has(job) or displaced.has(id)
         if holder < rank or not is_open { continue }
-        _ = jobs.swap_remove(crew[holder].id)
+        _ = now.jobs.swap_remove(crew[holder].id)
         displaced.add(crew[holder].id)
+        now.seized.add((id, job))
       }
 
-      jobs[id] = job
+      now.jobs[id] = job
       has_moved = true
       break
     }
 
     rank = if has_moved { 0 } else { rank + 1 }
   }
+
+  now
 }
 
 fn period_on(periods: [Period], day: Date) -> Period? {

@@ -1,15 +1,19 @@
 // A worker passes through a job if they take it from its holder, and end the round with a better
 // one. These check that it costs nobody anything, unless the bump was needed.
 
+import random { Rng }
+import ./model
 import ../rebid
 import ./records { Assignment, Records }
 import ./samples { held, jan, period, round, sample, worker }
 
-// Builds a depot with jobs A to H and one round, on the 1st. The most senior worker comes first,
-// and "bo B: C D" holds B and bids for C and D. In place of a job, they can be spare or displaced.
+const jobs: List<Text> = ["A", "B", "C", "D", "E", "F", "G", "H"]
+
+// Builds a depot with one round, on the 1st. The most senior worker comes first, and "bo B: C D"
+// holds B and bids for C and D. In place of a job, they can be spare or displaced.
 fn one_round(crew: [Str], take posted: List<Text> = []) -> Records {
   var given = sample([], [records.Round { date: jan(1), posted }])
-  given.assignments = "A B C D E F G H".words().map(id => Assignment { id, routes: ["main"] })
+  given.assignments = jobs.map(id => Assignment { id, routes: ["main"] })
   for line in crew {
     (start, bid) = line.cut(':')
     [id, seat] = start.words().list() else panic("a line begins with a name and a seat")
@@ -19,8 +23,8 @@ fn one_round(crew: [Str], take posted: List<Text> = []) -> Records {
       starts_displaced: seat == "displaced",
     })
 
-    if bid is some(jobs) {
-      given.rounds[0].bids[id] = jobs.words().map(job => Text(job))
+    if bid is some(ranked) {
+      given.rounds[0].bids[id] = ranked.words().map(job => Text(job))
     }
   }
 
@@ -103,4 +107,60 @@ test "an earlier bid is cut short too, but only for that round" {
   expect awards(given, 1) == "al A, ann H, bo B, cy C, ed E"
   expect awards(given, 10) == "al E, ann A, bo B, cy C, ed D"
   expect awards(given, 20) == "al E, ann B, bo C, cy spare, ed D"
+}
+
+// Seven workers, of whom most hold a job, each bid for up to `longest_bid` jobs.
+fn crowded_round(edit rng: Rng, longest_bid: Int) -> Records {
+  var free = copy jobs
+  rng.shuffle(edit free)
+  crew = List.filled_by(7, rank => {
+    seat = match rng.below(8) {
+      0 => "spare"
+      1 => "displaced"
+      else => free[rank]
+    }
+
+    bid = List.filled_by(1 + rng.below(longest_bid), _ => jobs[rng.below(jobs.size)])
+    "w{rank} {seat}: {bid.join(" ")}"
+  })
+
+  one_round(crew.map(line => line[..]), jobs.filter(_ => rng.below(3) == 0))
+}
+
+// This needs no model. Everyone else has one choice, so nobody else can pass through a job.
+test "if a senior gets their first choice anyway, their second costs nobody anything" (seed: u32) {
+  var rng = random.new(seed)
+  given = crowded_round(edit rng, 1)
+  without = rebid.correct(given)
+  for rank, senior in given.workers {
+    first = (given.rounds[0].bids.get(senior.id) else panic("everyone bids"))[0]
+    if without.workers[rank].history[0].should_have_held != first { continue }
+    for second in given.workers[rank + 1..].flat_map(junior => junior.held) {
+      if not senior.starts_displaced and not given.rounds[0].posted.has(second.assignment) {
+        continue
+      }
+
+      var longer = copy given
+      longer.rounds[0].bids[senior.id] = [first, second.assignment]
+      found = rebid.correct(longer)
+      if found.workers[rank] == without.workers[rank] { expect found == without }
+    }
+  }
+}
+
+test "crowded rounds agree with the model" (seed: u32) {
+  var rng = random.new(seed)
+  for _ in 0..10 {
+    var given = crowded_round(edit rng, 4)
+
+    // In a second round, whoever files no bid falls back on their first.
+    var second = records.Round { ..crowded_round(edit rng, 4).rounds[0], date: jan(2) }
+    second.bids.retain((_, _) => rng.below(3) > 0)
+    given.rounds.push(second)
+    given.today = jan(2)
+    for day, rightful in model.replay(given, given.workers, jan(1)) {
+      expected = given.workers.map(one => "{one.id} {rightful.get(one.id) else "spare"}")
+      expect awards(given, day.day) == expected.join(", ")
+    }
+  }
 }
