@@ -4,7 +4,7 @@
 SPEC.md is a brief, and a depot's agreement may settle these differently. Each gives what the program does today.
 
 1. **Who is "eligible" for a job?** A qualified worker is eligible for one that's vacant or posted, or that falls vacant during the round. Only a displaced worker is also eligible for a job that a junior holds. So a junior can keep an unposted job, or bump into one, though a senior who wasn't displaced listed it. A bump also wins if the holder was leaving for a vacancy anyway, so a displaced junior gets a job that would have fallen vacant and gone to that senior. In a general round every job is posted, and seniority alone decides.
-2. **Does a bump stand if the senior moves on in the same round?** Yes. Say that Ann's first choice is held, so she takes her second from Bo, and then her first falls vacant. Bo keeps the right to bump, and can put Cy on the spare board while his own job stands empty. That job is offered by seniority, so Bo can also lose it to someone who had no right to take it from him. Either way, a choice that Ann never gets costs someone their job. The alternative is that only a senior who ends up with a job displaces its holder. That needs a further rule, since Bo's bump can be the very thing that lets Ann move on. General rounds aren't affected.
+2. **Should a bump be tried again once others have been cut short?** No, each worker is tried once in a round. So a bump that was needed when it was tried stands, even if a later cut means that it no longer is, and it can then cost someone their job. Nor is a worker tried again who passes through one of the choices that were left to them. This is rare, and src/passing_through.tests has a depot of six where the first happens.
 3. **What does someone want who is displaced in the replay, but filed no bid for that round?** Their latest earlier bid is used. Bids that were filed are taken at face value, though a worker with the right job might have bid differently. So a bid that leaves out their rightful job can move them from it to a worse one.
 4. **Is an overpaid period set against an underpaid one?** No, since that would charge the worker for the error. Each pay period is settled alone. Days within one period do offset each other, as there's one figure for its pay.
 5. **Is unpaid leave deducted?** No. In a period where someone was misplaced, they're owed the right assignment's earnings less their actual pay. In any other period they're owed nothing, whatever they were paid.
@@ -13,11 +13,12 @@ SPEC.md is a brief, and a depot's agreement may settle these differently. Each g
 ## Rules that must always hold
 1. Nobody holds two assignments at once, and no assignment has two holders.
 2. Nobody holds an assignment on a day when they weren't qualified for it.
-3. No junior worker keeps a job that an eligible senior preferred in that round.
+3. No junior worker keeps a job that an eligible senior preferred in that round, judged by the senior's whole bid.
 4. Nobody is put out of a job in a round except by a senior who has the right to take it.
 5. Nobody is charged for earning more through the error, even by a deduction from their back pay.
 6. Whoever was misplaced gets all the pay that they lost. A missing figure is refused, and never taken as zero.
 7. After today's moves, everyone holds what they should.
+8. A choice that a worker passes through costs nobody anything, unless the bump was needed, as README.md defines those.
 
 ## Other rules
 - Of two workers with the same seniority date, the one listed first is senior. The date only sets the order, and doesn't say when someone joined the depot.
@@ -26,6 +27,9 @@ SPEC.md is a brief, and a depot's agreement may settle these differently. Each g
 - Someone who loses a job between rounds is on the spare board until the next one, even if they requalify first. Qualifications that touch or overlap count as one.
 - The right to bump lasts for one round. Someone who gets nothing goes to the spare board, and needs a new bid to leave it.
 - A worker's own job ranks just below their bid, unless the bid lists it. An earlier bid that's used for a displaced worker ranks below their own job.
+- Of the workers who pass through a job, the most senior who hasn't been tried is tried next, going by the latest result that counted. Someone who was cut short earlier has to get the job that they were cut at or a better one, even if they had done better in between.
+- A worker whose choices are cut short above their own job holds it until they leave it or it's taken, and can't go back to it.
+- An earlier bid that's fallen back on is cut short like any other. A cut lasts for one round, so a later one falls back on the whole bid.
 - A choice that the bidder may not hold on the round's day is passed over, and one that's listed twice counts where it first appears.
 - A period's earnings are spread evenly over its calendar days, leaving out any before the job was created or after it was abolished. A period with no other days is ignored. The running total is rounded down, so the shares add up to the cent. For exact figures on a job with rest days, give shorter periods.
 - Someone who has left the depot is still owed their back pay. Days before they joined or after they left earn nothing.

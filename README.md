@@ -50,7 +50,8 @@ Pay and earnings are needed only for the pay periods in which someone was mispla
 
 ## How it decides
 - **A round.** Workers choose in seniority order, among the jobs that they're qualified for. Anyone may take a job that's vacant, or posted and held by a junior. A job that's given up is offered by seniority in the same round. Someone who gets nothing from their bid keeps their job, unless it's taken.
-- **Bumping.** A worker is displaced when a senior takes their job, even for part of the round, or when it's abolished or they lose a qualification for it. They may then take any junior's job that they bid for, which displaces the junior in turn.
+- **Bumping.** A worker is displaced when a senior takes their job, or when it's abolished or they lose a qualification for it. They may then take any junior's job that they bid for, which displaces the junior in turn.
+- **Passing through.** A worker passes through a job if they take it from its holder, and end the round with a better one. The round is then settled as if their choices had ended at the job that they end with, so that the bump costs nobody anything. That result counts only if they still get that job or a better one, and so does everyone whose choices were already cut short. **Otherwise the bump was needed, and it stands, with all that follows from it:** the holder may bump in turn, even if their own job ends up empty, or may lose it to someone who couldn't have taken it from them. Each worker is tried once in a round, the most senior first.
 - **Back pay.** For each pay period in which someone was misplaced, they're owed what they should have earned less what they were paid, and never less than nothing.
 
 [NOTES.md](NOTES.md) has the finer rules, and the questions that a depot's agreement might answer differently.
@@ -63,7 +64,7 @@ These are proved of each report that `rebid.correct` returns, against the Record
 - A worker's history has each day from the first round to today that they were at the depot, just once, with the replay's job and the one that they really held.
 - Nobody should have held two assignments on one day, and no assignment should have had two holders.
 - Nobody should have held an assignment on a day when they weren't qualified on all of its routes, weren't at the depot, or it wasn't running.
-- In each round, a bidder gets each job that they could hold, or one that they ranked higher. The only exceptions are that it goes to a senior, or that a junior came to the round with it, it wasn't posted and the bidder wasn't displaced. It may then go to another junior, who bumps its holder.
+- In each round, a bidder gets each job that they could hold, or one that they ranked higher. That goes by their whole bid, even if their choices were cut short. The only exceptions are that it goes to a senior, or that a junior came to the round with it, it wasn't posted and the bidder wasn't displaced. It may then go to another junior, who bumps its holder.
 - Someone who comes to a round with a job that they may still hold keeps it, unless they get one that they bid for or it goes to a senior.
 - A worker is displaced during a round only if a senior wanted their job, and either that senior was displaced too, or the job was posted and the senior ranked it above their own. That senior may end the round with a better job.
 - A worker is always displaced if their job ends up with a senior, and either it was posted or that senior was displaced.
@@ -80,7 +81,8 @@ These are proved of each report that `rebid.correct` returns, against the Record
 **Where the proofs stop.** They say nothing about a call that's refused or that panics, so these are only tested:
 - That sound records are accepted, and that a missing figure is refused only if it's needed, with the right name and day. Random depots check that against a day-by-day model, which also checks every figure of the report. Their real holdings come from a replay in the wrong order, or from no rule at all.
 - That records which contradict themselves are refused, with the right message. That's tested by examples.
-- That no records cause a panic. Indexes and a few assumptions, such as that a round starts with one holder for each job, are checked at run time. The bumping within a round is proved to end.
-- Which outcome a round has, if more than one meets the rules above. For example, only tests check that two people don't trade unposted jobs, and what happens when a senior bumps someone and then moves on.
+- That no records cause a panic. Indexes and a few assumptions, such as that a round starts with one holder for each job, are checked at run time. Each round is proved to end.
+- That a choice that's passed through costs nobody anything, unless the bump was needed. Examples check that, and so do crowded random rounds, both against the model and against the same round without that choice.
+- Which outcome a round has otherwise, if more than one meets the rules above. For example, only tests check that two people don't trade unposted jobs.
 
 The proofs also stop at the library. Reading JSON, the command and its text and JSON output are tested by examples. A script runs it on ten years of weekly rounds for 1,000 workers, which is 54 MB of records and takes about a second. Another checks that long, old bids don't slow later rounds, and a third adds the library to a new project.

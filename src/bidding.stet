@@ -109,10 +109,22 @@ pub spec fn is_no_bump_denied(before: [Standing], after: [Standing], is_posted: 
   }
 }
 
-// One line of a worker's choices, filed under its job.
+// One line of a worker's choices.
 data Bidder { worker: Worker, place: Size }
 
-type Board { standings: List<Standing>, holders: List<Worker?> }
+type Board {
+  standings: List<Standing>,
+  holders: List<Worker?>,
+  bumps: List<Bidder> = [],  // The choices that were taken from a holder, the most senior's first.
+}
+
+// For each worker whose choices are cut short, the last place that counts.
+type Cuts = Map<Worker, Size>
+
+// Returns how many of the worker's choices count, out of the first `places`.
+fn uncut(cuts: Cuts, worker: Worker, places: Size) -> Size {
+  if cuts.get(worker) is some(last) and last < places { last + 1 } else { places }
+}
 
 // Returns where everyone stands after the round. Both lists of standings are in seniority order,
 // and `is_posted` says for each job whether it's up for bid even if somebody holds it. `fallback`
@@ -122,8 +134,67 @@ pub fn settle(
   is_posted: [Bool],
   fallback: pure fn(Worker) -> List<Job>,
 ) -> List<Standing> {
+  // Everyone ends with their whole list of choices, so the round is judged by that.
   claim is_settled(before, result, is_posted)
   claim every worker, now in result {
+    if now.is_displaced {
+      now.choices == before[worker].choices + fallback(worker)
+    } else {
+      now.choices == before[worker].choices
+    }
+  }
+
+  claim terminates
+
+  // A bump shouldn't cost anyone their job if the senior then moves on. So the round is run again
+  // without that choice, unless the bump turns out to be what let someone move on.
+  var cuts = Cuts(), is_tried = List.filled(before.size, false)
+  var latest = take_turns(before, is_posted, fallback, cuts)
+  while latest.next_to_try(is_tried) is some(worker) {
+    invariant is_settled(before, latest.standings, is_posted)
+    decreases is_tried.count(tried => not tried)
+
+    is_tried[worker] = true
+    var shorter = copy cuts
+    shorter[worker] = latest.standings[worker].place
+    trial = take_turns(before, is_posted, fallback, shorter)
+    if trial.meets(shorter) {
+      cuts = shorter
+      latest = trial
+    }
+  }
+
+  latest.standings
+}
+
+// Returns the most senior untried worker who passed through a job: they took it from its holder,
+// and ended with a better one.
+fn Board.next_to_try(self, is_tried: [Bool]) -> Worker? {
+  @bumps.first_where(
+    bump => @standings[bump.worker].place < bump.place and not is_tried[bump.worker]
+  )?.worker
+}
+
+// Everyone whose choices are cut short has one of those that are left.
+spec fn are_met(cuts: Cuts, standings: [Standing]) -> Bool {
+  every worker, last in cuts { worker < standings.size and standings[worker].place <= last }
+}
+
+fn Board.meets(self, cuts: Cuts) -> Bool {
+  claim result == are_met(cuts, @standings)
+
+  cuts.all((worker, last) => @standings[worker].place <= last)
+}
+
+// Runs the round once. Nobody moves to a choice that's cut off, though they may start with one.
+fn take_turns(
+  before: [Standing],
+  is_posted: [Bool],
+  fallback: pure fn(Worker) -> List<Job>,
+  cuts: Cuts,
+) -> Board {
+  claim if are_met(cuts, result.standings) { is_settled(before, result.standings, is_posted) }
+  claim result.standings.size == before.size and every worker, now in result.standings {
     if now.is_displaced {
       now.choices == before[worker].choices + fallback(worker)
     } else {
@@ -140,25 +211,25 @@ pub fn settle(
     // Between turns, the board is consistent, and fair to everyone who has had one.
     invariant are_holders(board.holders, board.standings)
     invariant board.follows_from(before, is_posted, turn)
-    invariant board.is_fair(incumbents, is_posted, turn, none)
-    invariant board.has_bumped(before, is_posted, turn)
-    invariant bidders.size == is_posted.size and are_listed(bidders, board.standings, turn, 0)
+    invariant board.is_fair(incumbents, is_posted, cuts, turn, none)
+    invariant board.has_bumped(before, is_posted, cuts, turn)
+    invariant bidders.size == is_posted.size and are_listed(bidders, board.standings, cuts, turn, 0)
     invariant every worker in 0..turn {
       spec now = board.standings[worker]
       if now.is_displaced { now.choices == before[worker].choices + fallback(worker) }
     }
 
     if board.standings[turn].is_displaced { board.standings[turn].fall_back(fallback(turn)) }
-    list_bidder(turn, board.standings, edit bidders)
+    list_bidder(turn, board.standings, cuts, edit bidders)
 
     // A job that's given up goes back to those who have had their turn, and whoever takes it gives
     // up another. Nobody who has had a turn ever moves down their list, so each chain ends.
-    var vacancy = board.take_turn(turn, is_posted)
+    var vacancy = board.take_turn(turn, is_posted, cuts)
     while vacancy is some(job) {
       invariant are_holders(board.holders, board.standings)
       invariant board.follows_from(before, is_posted, turn + 1)
-      invariant board.is_fair(incumbents, is_posted, turn + 1, vacancy)
-      invariant board.has_bumped(before, is_posted, turn + 1)
+      invariant board.is_fair(incumbents, is_posted, cuts, turn + 1, vacancy)
+      invariant board.has_bumped(before, is_posted, cuts, turn + 1)
       invariant if vacancy is some(vacant) {
         vacant < board.holders.size and board.holders[vacant] is none
       }
@@ -170,7 +241,7 @@ pub fn settle(
     }
   }
 
-  board.standings
+  board
 }
 
 fn holders_by_job(standings: [Standing], job_count: Size) -> List<Worker?> {
@@ -187,12 +258,19 @@ fn holders_by_job(standings: [Standing], job_count: Size) -> List<Worker?> {
 }
 
 // Files a worker under each job that they want. They're junior to everyone who is there already.
-fn list_bidder(worker: Worker, standings: [Standing], edit bidders: List<List<Bidder>>) {
-  proved require are_listed(bidders, standings, worker, 0)
-  claim bidders.size == old bidders.size and are_listed(bidders, standings, worker + 1, 0)
+fn list_bidder(
+  worker: Worker,
+  standings: [Standing],
+  cuts: Cuts,
+  edit bidders: List<List<Bidder>>,
+) {
+  proved require are_listed(bidders, standings, cuts, worker, 0)
+  claim bidders.size == old bidders.size and are_listed(bidders, standings, cuts, worker + 1, 0)
 
-  for place, job in standings[worker].choices {
-    invariant bidders.size == old bidders.size and are_listed(bidders, standings, worker, place)
+  choices = standings[worker].choices
+  for place, job in choices[..uncut(cuts, worker, choices.size)] {
+    invariant bidders.size == old bidders.size
+      and are_listed(bidders, standings, cuts, worker, place)
 
     bidders[job].push(Bidder { worker, place })
   }
@@ -205,13 +283,14 @@ fn Board.may_take(self, worker: Worker, job: Job, is_posted: [Bool]) -> Bool {
 
 // Moves a worker to the best job that they may take, if it beats their own, and returns the one
 // that they gave up.
-fn Board.take_turn(edit self, worker: Worker, is_posted: [Bool]) -> Job? {
+fn Board.take_turn(edit self, worker: Worker, is_posted: [Bool], cuts: Cuts) -> Job? {
   standing = @standings[worker]
-  better = standing.choices[..standing.place]
+  better = standing.choices[..uncut(cuts, worker, standing.place)]
   place = try better.find_where(job => @may_take(worker, job, is_posted))
   if @holders[better[place]] is some(junior) {
     @standings[junior].place = @standings[junior].choices.size
     @standings[junior].is_displaced = true
+    @bumps.push(Bidder { worker, place })
   }
 
   @move(worker, place)

@@ -70,18 +70,18 @@ test "a bumped worker gets their job back if the senior moves on" {
   expect outcome([holding([1, 0]), displaced([0, 2]), holding([2]), holding([3, 1])]) == "1 0 2 3"
 }
 
-// The next three show today's answers to questions 1 and 2 in NOTES.md.
-test "a bumped worker may still bump if the senior moves on and leaves their job vacant" {
-  // Worker 0 takes job 1 until job 0 falls vacant. Had they not listed it, worker 3 would be safe.
+test "a bumped worker doesn't bump in turn if the senior moves on" {
+  // Worker 0 would take job 1 until job 0 fell vacant.
   others = [holding([3, 0]), holding([2, 1]), holding([2])]
-  expect outcome([spare([0, 1])] + others, posted: [1]) == "0 3 2 -"
+  expect outcome([spare([0, 1])] + others, posted: [1]) == "0 3 1 2"
   expect outcome([spare([0])] + others, posted: [1]) == "0 3 1 2"
 }
 
-test "an unposted job that a bumping senior leaves goes by seniority, and not back to its holder" {
-  // Worker 1 takes job 2 until job 0 falls vacant. Worker 2 couldn't have taken it from worker 4.
+test "an unposted job that a bumping senior would leave stays with its holder" {
+  // Worker 1 would take job 2 until job 0 fell vacant. Worker 2 couldn't have taken it from
+  // worker 4.
   before = [holding([1, 0]), displaced([0, 2]), spare([2]), holding([3, 1]), holding([2])]
-  expect outcome(before) == "1 0 2 3 -"
+  expect outcome(before) == "1 0 - 3 2"
 }
 
 test "a job that's bumped into isn't offered to seniors, even if its holder was leaving anyway" {

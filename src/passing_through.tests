@@ -98,6 +98,36 @@ test "a bump stands if someone whose choices were already cut short needs it" {
   expect awards(given) == "ann B, bo C, cy A, di spare, ed D"
 }
 
+test "someone who was cut short needs only the job that they were cut at" {
+  // Ann is cut at B, and then gets C only because Bo passes through it.
+  given = one_round(["ann A: C B D", "bo displaced: A C", "cy B: E", "di C", "ed D"], ["D"])
+  expect awards(given) == "ann B, bo A, cy E, di C, ed D"
+}
+
+test "a worker doesn't go back to their own job once it's cut off and taken" {
+  // Ann takes B, and moves on. If Cy took it back, Di wouldn't make room for Bo, nor Bo for Cy.
+  given = one_round(["ann spare: D A B", "bo A: C E", "cy B: E D", "di C: B", "ed D"], ["B"])
+  expect awards(given) == "ann A, bo C, cy E, di B, ed D"
+}
+
+test "the most senior worker who passes through is tried first" {
+  // Cy passes through D only because Ann passes through A.
+  given = one_round(["ann spare: C A", "bo A: B", "cy B: A D", "di C: E", "ed D"], ["A"])
+  expect awards(given) == "ann C, bo A, cy B, di E, ed D"
+}
+
+test "a senior who passes through only after a junior's cut is tried too" {
+  crew = ["ann spare: C B", "bo A: D E", "cy B: A C", "di C: B", "ed D: F", "flo E"]
+  expect awards(one_round(crew, ["B", "E"])) == "ann C, bo D, cy A, di B, ed F, flo E"
+}
+
+// NOTES.md asks the owner about this.
+test "a bump that was needed when it was tried stands, whatever is cut later" {
+  // Ann needs to take A until Cy is cut short. After that she'd get C without it, and Di keep B.
+  crew = ["ann spare: D C A", "bo A: B E", "cy displaced: A D", "di B", "ed C: F", "flo D"]
+  expect awards(one_round(crew, ["A"])) == "ann C, bo B, cy A, di spare, ed F, flo D"
+}
+
 test "an earlier bid is cut short too, but only for that round" {
   // Ann gets H on the 1st. It's abolished before the 10th, and so is A before the 20th.
   var given = one_round(["al A", "ann spare: A B H", "bo B", "cy C", "ed E"])

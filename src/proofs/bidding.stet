@@ -12,9 +12,19 @@ spec fn are_holders(holders: [Worker?], standings: [Standing]) -> Bool {
     }
 }
 
+spec fn is_cut_off(cuts: Cuts, worker: Worker, place: Int) -> Bool {
+  cuts.get(worker) is some(last) and place > last
+}
+
 // Each job has its bidders, the most senior first. So far, those are everyone who has had a turn,
-// and the next worker for their first few places.
-spec fn are_listed(lists: [List<Bidder>], standings: [Standing], turns: Int, places: Int) -> Bool {
+// and the next worker for their first few places. A choice that's cut off can be left out.
+spec fn are_listed(
+  lists: [List<Bidder>],
+  standings: [Standing],
+  cuts: Cuts,
+  turns: Int,
+  places: Int,
+) -> Bool {
   (every job, bidders in lists {
     (every bidder in bidders {
       (bidder.worker, bidder.place) < (turns, places)
@@ -26,7 +36,7 @@ spec fn are_listed(lists: [List<Bidder>], standings: [Standing], turns: Int, pla
       }
   })
     and every worker, standing in standings, place, job in standing.choices {
-      if (worker, place) < (turns, places) {
+      if (worker, place) < (turns, places) and not is_cut_off(cuts, worker, place) {
         job < lists.size
           and any bidder in lists[job] { bidder.worker == worker and bidder.place == place }
       }
@@ -53,12 +63,19 @@ spec fn Board.follows_from(self, before: [Standing], is_posted: [Bool], turns: I
 }
 
 // A senior who had the right to a junior's job, and has nothing better, has displaced them.
-spec fn Board.has_bumped(self, before: [Standing], is_posted: [Bool], turns: Int) -> Bool {
+spec fn Board.has_bumped(
+  self,
+  before: [Standing],
+  is_posted: [Bool],
+  cuts: Cuts,
+  turns: Int,
+) -> Bool {
   @standings.size == before.size
     and every worker in 0..before.size, senior in 0..min(worker, turns) {
       spec now = @standings[senior]
       every place, job in now.choices {
         if place <= now.place
+            and not is_cut_off(cuts, senior, place)
             and before[worker].job() == job
             and (is_posted.get(job) == true or now.is_displaced) {
           @standings[worker].is_displaced
@@ -72,12 +89,15 @@ spec fn Board.is_fair(
   self,
   incumbents: [Worker?],
   is_posted: [Bool],
+  cuts: Cuts,
   turns: Int,
   vacancy: Job?,
 ) -> Bool {
   turns <= @standings.size and every worker in 0..turns, place in 0..@standings[worker].place {
     spec job = @standings[worker].choices[place]
-    vacancy == job or @is_out_of_reach(worker, job, incumbents, is_posted)
+    vacancy == job
+      or is_cut_off(cuts, worker, place)
+      or @is_out_of_reach(worker, job, incumbents, is_posted)
   }
 }
 
