@@ -74,6 +74,47 @@ test "refused records exit with 1, say why and print no report" with scenarios {
   })
 }
 
+const qualified_on_coast = `"route": "coast", "first_day": "2010-01-04"`  // This is Ada's.
+const express_on_coast = `"Express", "routes": ["coast"]`
+
+fn misspell(records: Str, part: Str) -> Text {
+  records.replace(part, part.replace("coast", "Coast"))
+}
+
+fn with_routes(records: Str, routes: Str) -> Text {
+  records.replace(`"workers":`, "\"routes\": {routes}, \"workers\":")
+}
+
+fn with_dee_on_the_hill() -> Text {
+  qualification = `"qualifications": [{"route": "hill", "first_day": "2023-01-02"}]`
+  example.replace(`"id": "Dee",`, "\"id\": \"Dee\", {qualification},")
+}
+
+test "an unknown route is refused, with someone or something that names it" with scenarios {
+  both_misspelled = misspell(misspell(example, qualified_on_coast), express_on_coast)
+  (input, subject, route) = each(
+    (misspell(example, qualified_on_coast), "worker Ada", "Coast"),
+    (misspell(example, express_on_coast), "assignment Express", "Coast"),
+    (with_routes(both_misspelled, `["coast"]`), "worker Ada", "Coast"),
+    (with_dee_on_the_hill(), "worker Dee", "hill"),
+    (with_routes(with_dee_on_the_hill(), "[]"), "worker Dee", "hill"),
+    (with_routes(with_dee_on_the_hill(), `["hill"]`), "worker Ada", "coast"),
+  )
+
+  with_tool(() => {
+    advice = "If it's real, list it and every other route in `routes`"
+    stderr = "rebid: {subject}: the route \"{route}\" is unknown. {advice}\n"
+    expect run_command("", input: input) == CommandResult { exit_code: 1, stderr }
+  })
+}
+
+test "a route that's listed needn't be used" with scenarios {
+  with_tool(() => {
+    input = with_routes(with_dee_on_the_hill(), `["coast", "hill", "valley"]`)
+    expect run_command("", input: input) == CommandResult { stdout: example_report }
+  })
+}
+
 test "a missing file or a wrong option exits with 2" with scenarios {
   with_tool(() => {
     expect run_command("x")
