@@ -45,6 +45,7 @@ pub fn correct(given: Records) -> Report fails Problem {
   claim if succeeds { lists_everyone_by_seniority(result.workers, given) }
   claim if succeeds { is_nothing_held_twice(result.workers) }
   claim if succeeds { is_everyone_qualified(result.workers, given) }
+  claim if succeeds { depot.are_routes_known(given) }
   claim if succeeds { is_every_round_fair(result.workers, given) }
   claim if succeeds {
     do_moves_put_all_right(result.moves, result.workers, given.today.day_number())

@@ -80,6 +80,7 @@ fn random_depot(seed: u32) -> Records {
   var given = Records {
     today: jan(today),
     paid_through: jan(20),
+    routes: ["north", "south"],
     workers: [],
     assignments: [],
     rounds: [],
@@ -237,6 +238,26 @@ test "paying the back pay leaves nothing owed" (seed: u32) {
   }
 
   expect rebid.correct(given).total_back_pay == 0
+}
+
+test "a route that's misspelled in any one place never gets a report" (seed: u32) {
+  var given = random_depot(seed)
+  if each(false, true) { given.routes.clear() }
+  for at, worker in given.workers {
+    for line in 0..worker.qualifications.size {
+      var misspelled = copy given
+      misspelled.workers[at].qualifications[line].route += " "
+      expect rebid.correct(misspelled) fails _
+    }
+  }
+
+  for at, assignment in given.assignments {
+    for line in 0..assignment.routes.size {
+      var misspelled = copy given
+      misspelled.assignments[at].routes[line] += " "
+      expect rebid.correct(misspelled) fails _
+    }
+  }
 }
 
 // This needs no model, and no rule on how an amount is spread over its days.

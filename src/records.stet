@@ -11,6 +11,8 @@ pub type Amount = Money where it >= 0, "can't be negative"
 pub data Records is Json {
   today: Date,
   paid_through: Date,  // The end of the last pay period that has closed. Back pay stops here.
+  // Every route's name. If it's empty, a route has to be in both a qualification and an assignment.
+  routes: List<Text> = [],
   workers: List<Worker>,
   assignments: List<Assignment>,
   spare_board_earnings: List<Period> = [],  // What someone with no assignment earned.

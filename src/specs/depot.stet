@@ -19,6 +19,25 @@ pub spec fn Depot.is_read_from(self, given: Records) -> Bool {
     and are_read_from(@rounds, given.rounds, worker_ids, job_ids)
 }
 
+// Each route that a qualification or an assignment names is known.
+pub spec fn are_routes_known(given: Records) -> Bool {
+  (every worker in given.workers, qualification in worker.qualifications {
+    is_known_route(given, qualification.route)
+  })
+    and every assignment in given.assignments, route in assignment.routes {
+      is_known_route(given, route)
+    }
+}
+
+// It's listed. Or none are, and it's both needed by an assignment and in someone's qualifications.
+pub spec fn is_known_route(given: Records, route: Text) -> Bool {
+  if not given.routes.is_empty() { return given.routes.has(route) }
+  (any assignment in given.assignments { assignment.routes.has(route) })
+    and any worker in given.workers, qualification in worker.qualifications {
+      qualification.route == route
+    }
+}
+
 pub spec fn are_unique(ids: [Text]) -> Bool {
   every a in 0..ids.size, b in a + 1..ids.size { ids[a] != ids[b] }
 }
