@@ -8,7 +8,6 @@ SPEC.md is a brief, and a depot's agreement may settle these differently. Each g
 3. **What does someone want who is displaced in the replay, but filed no bid for that round?** Their latest earlier bid is used. Bids that were filed are taken at face value, though a worker with the right job might have bid differently. So a bid that leaves out their rightful job can move them from it to a worse one.
 4. **Is an overpaid period set against an underpaid one?** No, since that would charge the worker for the error. Each pay period is settled alone. Days within one period do offset each other, as there's one figure for its pay.
 5. **Is unpaid leave deducted?** No. In a period where someone was misplaced, they're owed the right assignment's earnings less their actual pay. In any other period they're owed nothing, whatever they were paid.
-6. **Should a route that no assignment needs be refused?** No, since a worker may be qualified on other routes. But then a misspelled one goes unnoticed: the worker counts as unqualified, and loses the job and its back pay. The alternative is to list the routes in the records, and refuse any other.
 
 ## Rules that must always hold
 1. Nobody holds two assignments at once, and no assignment has two holders.
@@ -19,6 +18,7 @@ SPEC.md is a brief, and a depot's agreement may settle these differently. Each g
 6. Whoever was misplaced gets all the pay that they lost. A missing figure is refused, and never taken as zero.
 7. After today's moves, everyone holds what they should.
 8. A choice that a worker passes through costs nobody anything, unless the bump was needed, as README.md defines those.
+9. No report is made from records with an unknown route.
 
 ## Other rules
 - Of two workers with the same seniority date, the one listed first is senior. The date only sets the order, and doesn't say when someone joined the depot.

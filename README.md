@@ -38,6 +38,7 @@ Dates look like `2026-01-05`, ranges include both ends, and amounts have at most
 |-|-|
 | `today` | The day of the moves |
 | `paid_through` | The end of the last closed pay period, where back pay stops |
+| `routes`? | The name of every route. One may go unused, or be listed twice |
 | `workers` | `id`, the corrected `seniority_date`, `first_day`? and `last_day`? at the depot, `starts_displaced`? if they came to the first round with the right to bump, and the three lists below |
 | … `qualifications`? | `route`, `first_day`, `last_day`? |
 | … `held`? | What they really held: `assignment`, `first_day`, `last_day`?. Go back to the day before the first round, or the start of its pay period if that's earlier. On any other day they were on the spare board |
@@ -45,6 +46,8 @@ Dates look like `2026-01-05`, ranges include both ends, and amounts have at most
 | `assignments` | `id`, the `routes` that it needs, `first_day`?, `last_day`? if it was abolished, and `earnings`?, as periods like those of `pay`. Each is what the job paid, or would have paid if it stood vacant, on the days of that period when it ran, and not a rate for a full period |
 | `spare_board_earnings`? | What someone with no assignment earned, as periods |
 | `rounds` | The `date` that its awards took effect, `bids`? from each worker's id to their ranked assignments, `posted`? assignments that were up for bid even if held, and `is_general`? if they all were |
+
+A misspelled route would cost someone their job, so an unknown one is refused. If `routes` lists any, each route in a qualification or an assignment has to be among them. Otherwise each has to be both needed by some assignment and in some worker's qualifications, whatever their dates. Names match exactly. Only the list can catch a misspelling that's made on both sides.
 
 Pay and earnings are needed only for the pay periods in which someone was misplaced. If one of those figures is missing, the records are refused.
 
@@ -58,6 +61,9 @@ Pay and earnings are needed only for the pay periods in which someone was mispla
 
 ## What's proved and what's tested
 These are proved of each report that `rebid.correct` returns, against the Records that it was given. The claims are at the top of [that function](rebid.stet), and their terms are in [src/specs](src/specs) and beside the code for rounds and pay.
+
+**The records**
+- Every route that they name is known, by the rule above.
 
 **Who should have held what**
 - Every worker is listed once, in order of the corrected dates, with ties as they were listed. That order is what "senior" means below.

@@ -48,7 +48,7 @@ pub data Assignment { id: Text, routes: List<Text>, running: Span, earnings: Tim
 pub data Round { day: Day, is_posted: List<Bool>, bids: Map<Worker, List<Job>> }
 
 pub fn Depot.new(given: Records) -> Depot fails Problem {
-  claim if succeeds { result.is_read_from(given) }
+  claim if succeeds { result.is_read_from(given) and are_routes_known(given) }
 
   if given.paid_through > given.today { refuse(:records, :paid_through_after_today) }
 
@@ -65,12 +65,14 @@ pub fn Depot.new(given: Records) -> Depot fails Problem {
 
   rounds = read_rounds(given.rounds, given.today, workers, jobs)
   first_round = rounds.first() else refuse(:records, :no_rounds)
+  spare_board_earnings = read_amounts(given.spare_board_earnings, :spare_board)
+  check_routes(given)
   Depot {
     replayed: Span { first: first_round.day, last: given.today.day_number() },
     paid_through: given.paid_through.day_number(),
     crew,
     assignments,
-    spare_board_earnings: read_amounts(given.spare_board_earnings, :spare_board),
+    spare_board_earnings,
     rounds,
   }
 }
@@ -205,6 +207,33 @@ fn read_qualifications(given: [records.Qualification], subject: Subject) -> Map<
   }
 
   Map.of_pairs(spans.map((route, on_route) => (route, Coverage(on_route))))
+}
+
+// A misspelled route would make someone count as unqualified, and cost them a job and its back pay.
+fn check_routes(given: Records) fails Problem {
+  claim succeeds == are_routes_known(given)
+
+  known = known_routes(given)
+  for worker in given.workers {
+    if worker.qualifications.first_where(line => not known.has(line.route)) is some(line) {
+      refuse(:worker(worker.id), :unknown_route(line.route))
+    }
+  }
+
+  for assignment in given.assignments {
+    if assignment.routes.first_where(route => not known.has(route)) is some(route) {
+      refuse(:assignment(assignment.id), :unknown_route(route))
+    }
+  }
+}
+
+fn known_routes(given: Records) -> Set<Text> {
+  claim every route: Text { result.has(route) == is_known_route(given, route) }
+
+  if not given.routes.is_empty() { return Set.of(given.routes) }
+  needed = given.assignments.flat_map(assignment => assignment.routes)
+  qualified = given.workers.flat_map(worker => worker.qualifications.map(line => line.route))
+  Set.of(needed).intersection(Set.of(qualified))
 }
 
 fn check_single_holders(crew: [Member], assignments: [Assignment]) {

@@ -33,6 +33,31 @@ test "an id has to name exactly one thing" {
     == "the round of 2026-01-01: there's no assignment Z"
 }
 
+test "a route has to be listed exactly, if any are" {
+  expect refusal(r => r.routes = ["main", "unused", "main"]) == "accepted"
+  expect refusal(r => r.routes = [each("Main", "main ", "")])
+    .starts_with(`worker ann: the route "main" is unknown`)
+  expect refusal(r => r.assignments[2].routes.push("valley"))
+    .starts_with(`assignment C: the route "valley" is unknown`)
+}
+
+test "if none are listed, a job has to need a route and someone has to qualify, on any dates" {
+  (is_needed, is_qualified, expected) = each(
+    (true, true, "accepted"),
+    (true, false, `assignment C: the route "hill" is unknown`),
+    (false, true, `worker bo: the route "hill" is unknown`),
+  )
+
+  expect refusal(r => {
+    r.routes.clear()
+    r.assignments[2].first_day = jan(500)
+    if is_needed { r.assignments[2].routes.push("hill") }
+    if is_qualified {
+      r.workers[1].qualifications.push(qualified("hill", -500, -400))
+    }
+  }).starts_with(expected)
+}
+
 test "there has to be a round, and each has its own day in the past" {
   expect refusal(r => r.rounds = []) == "the records: there's no round to replay"
   expect refusal(r => r.rounds.push(round(1))) == "the round of 2026-01-01: it's listed twice"

@@ -13,6 +13,7 @@ pub type Fault =
   | paid_through_after_today
   | unknown_worker(id: Text)
   | unknown_assignment(id: Text)
+  | unknown_route(name: Text)
   | backward_dates(first: Date, last: Date)
   | held_out_of_service(assignment: Text)
   | two_assignments(Date)
@@ -45,6 +46,8 @@ fn describe(fault: Fault) -> Text {
     :paid_through_after_today => "paid_through is after today"
     :unknown_worker(id) => "there's no worker {id}"
     :unknown_assignment(id) => "there's no assignment {id}"
+    :unknown_route(name) =>
+      "the route \"{name}\" is unknown. If it's real, list it and every other route in `routes`"
     :backward_dates(first, last) => "the dates {first} to {last} run backward"
     :held_out_of_service(id) => "held {id} while it wasn't running, or they weren't at the depot"
     :two_assignments(date) => "held two assignments on {date}"

@@ -247,7 +247,7 @@ test "a route that's misspelled in any one place never gets a report" (seed: u32
     for line in 0..worker.qualifications.size {
       var misspelled = copy given
       misspelled.workers[at].qualifications[line].route += " "
-      expect rebid.correct(misspelled) fails _
+      expect rebid.correct(misspelled) fails rebid.Problem { fault: :unknown_route(_), .. }
     }
   }
 
@@ -255,7 +255,7 @@ test "a route that's misspelled in any one place never gets a report" (seed: u32
     for line in 0..assignment.routes.size {
       var misspelled = copy given
       misspelled.assignments[at].routes[line] += " "
-      expect rebid.correct(misspelled) fails _
+      expect rebid.correct(misspelled) fails rebid.Problem { fault: :unknown_route(_), .. }
     }
   }
 }
@@ -269,6 +269,7 @@ test "someone who was kept out of a job for all of its life is owed all that it 
   given = Records {
     today: jan(today),
     paid_through: jan(20),
+    routes: ["main"],
     workers: [Worker { ..samples.worker("ann"), pay: unpaid(periods(edit rng)) }],
     assignments: [
       Assignment { id: "A", routes: [], first_day: jan(first), last_day: jan(last), earnings },

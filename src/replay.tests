@@ -68,9 +68,9 @@ test "someone who really held a job without its qualification loses it in the fi
   expect history(given) == "ann B1-30, bo"
 }
 
-test "a qualification for a route that no job needs is accepted, even if it's a misspelling" {
+test "a qualification for a route that no job needs qualifies for nothing" {
   var given = sample([worker("ann", "A")], [round(1, ["ann A B"])])
-  given.workers[0].qualifications[0].route = "Main"
+  given.workers[0].qualifications[0].route = "hill"
   expect history(given) == "ann"
 }
 

@@ -46,5 +46,12 @@ pub fn round(day: Int, bids: [Str] = []) -> Round {
 // 30th, and no pay period has closed since the 1st.
 pub fn sample(take workers: List<Worker>, take rounds: List<Round>) -> Records {
   assignments = ["A", "B", "C"].map(id => Assignment { id, routes: ["main"] })
-  Records { today: jan(30), paid_through: jan(0), workers, assignments, rounds }
+  Records {
+    today: jan(30),
+    paid_through: jan(0),
+    routes: ["main", "hill"],
+    workers,
+    assignments,
+    rounds,
+  }
 }
