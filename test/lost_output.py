@@ -1,5 +1,5 @@
 #!/usr/bin/env python3
-"""A report that can't be written mustn't look like a success."""
+"""A report or help that can't be written mustn't look like a success."""
 import os
 import subprocess
 import sys
@@ -11,9 +11,14 @@ if not os.path.exists("/dev/full"):
 
 records = """{"today": "2026-01-05", "paid_through": "2026-01-04", "workers": [],
   "assignments": [], "rounds": [{"date": "2026-01-05"}]}"""
-with open("/dev/full", "w") as full:
-    ran = subprocess.run(
-        [os.environ["PROGRAM"]], input=records, stdout=full, stderr=subprocess.PIPE, text=True
-    )
 
-assert ran.returncode == 3 and ran.stderr.startswith("rebid: output was lost"), ran
+
+def expect_lost(options, output):
+    command = [os.environ["PROGRAM"], *options]
+    ran = subprocess.run(command, input=records, stdout=output, stderr=subprocess.PIPE, text=True)
+    assert ran.returncode == 3 and ran.stderr.startswith("rebid: output was lost"), ran
+
+
+with open("/dev/full", "w") as full:
+    expect_lost([], full)
+    expect_lost(["--help"], full)
