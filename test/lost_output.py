@@ -19,6 +19,9 @@ def expect_lost(options, output):
     assert ran.returncode == 3 and ran.stderr.startswith("rebid: output was lost"), ran
 
 
+reader, closed_pipe = os.pipe()
+os.close(reader)
 with open("/dev/full", "w") as full:
-    expect_lost([], full)
-    expect_lost(["--help"], full)
+    for options in [], ["--all"], ["--json"], ["--help"], ["-h"]:
+        expect_lost(options, full)
+        expect_lost(options, closed_pipe)

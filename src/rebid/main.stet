@@ -25,6 +25,10 @@ fn complain(exit_code: u8, message: Str) -> u8 {
 }
 
 fn main() -> u8 {
+  // Lost output exits with 3. The buffered ways to print couldn't tell that it was lost.
+  claim (result == 3) == (io.write_stdout failed)
+  claim Console.print never called and Console.line never called and Stdout.write never called
+
   options = cli.read<Options>("rebid") catch e { return cli.report(e) }
   input = io.reader_or_stdin(options.file?.path()).read_all() catch e { return complain(2, "{e}") }
 
