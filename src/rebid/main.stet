@@ -24,12 +24,23 @@ fn complain(exit_code: u8, message: Str) -> u8 {
   io.report(exit_code, "rebid: {system.unquoted_line(message)}")
 }
 
+// Returns the exit code.
+fn print(output: Str) -> u8 {
+  io.write_stdout(output) catch e { return complain(3, "output was lost: {e}") }
+
+  0
+}
+
 fn main() -> u8 {
   // Lost output exits with 3. The buffered ways to print couldn't tell that it was lost.
   claim (result == 3) == (io.write_stdout failed)
   claim Console.print never called and Console.line never called and Stdout.write never called
 
-  options = cli.read<Options>("rebid") catch e { return cli.report(e) }
+  options = cli.read<Options>("rebid", prints_help: false) catch e {
+    if e.reason is :help { return print(e.help.map(line => "{line}\n").join("")) }
+    return cli.report(e)
+  }
+
   input = io.reader_or_stdin(options.file?.path()).read_all() catch e { return complain(2, "{e}") }
 
   // A misspelled field would otherwise be skipped, and change who gets paid.
@@ -41,7 +52,5 @@ fn main() -> u8 {
     tables.render(found, options.all)
   }
 
-  io.write_stdout(output) catch e { return complain(3, "output was lost: {e}") }
-
-  0
+  print(output)
 }

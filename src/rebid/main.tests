@@ -115,6 +115,15 @@ test "a route that's listed needn't be used" with scenarios {
   })
 }
 
+test "--help prints the usage" with scenarios {
+  with_tool(() => {
+    ran = run_command("--help")
+    expect ran.exit_code == 0 and ran.stderr == ""
+    expect ran.stdout.starts_with("usage: rebid [options] [FILE]\nReplays")
+    expect ran.stdout.ends_with("as JSON\n  -h, --help\n")
+  })
+}
+
 test "a missing file or a wrong option exits with 2" with scenarios {
   with_tool(() => {
     expect run_command("x")
