@@ -1,13 +1,7 @@
 # Notes
 
-## Open questions for the owner
-SPEC.md is a brief, and a depot's agreement may settle these differently. Each gives what the program does today.
-
-1. **Who is "eligible" for a job?** A qualified worker is eligible for one that's vacant or posted, or that falls vacant during the round. Only a displaced worker is also eligible for a job that a junior holds. So a junior can keep an unposted job, or bump into one, though a senior who wasn't displaced listed it. A bump also wins if the holder was leaving for a vacancy anyway, so a displaced junior gets a job that would have fallen vacant and gone to that senior. In a general round every job is posted, and seniority alone decides.
-2. **Should a bump be tried again once others have been cut short?** No, each worker is tried once in a round. So a bump that was needed when it was tried stands, even if a later cut means that it no longer is, and it can then cost someone their job. Nor is a worker tried again who passes through one of the choices that were left to them. This is rare, and src/passing_through.tests has a depot of six where the first happens.
-3. **What does someone want who is displaced in the replay, but filed no bid for that round?** Their latest earlier bid is used. Bids that were filed are taken at face value, though a worker with the right job might have bid differently. So a bid that leaves out their rightful job can move them from it to a worse one.
-4. **Is an overpaid period set against an underpaid one?** No, since that would charge the worker for the error. Each pay period is settled alone. Days within one period do offset each other, as there's one figure for its pay.
-5. **Is unpaid leave deducted?** No. In a period where someone was misplaced, they're owed the right assignment's earnings less their actual pay. In any other period they're owed nothing, whatever they were paid.
+## Open question for the owner
+**Should a bump be tried again once others have been cut short?** Today it isn't, since each worker is tried once in a round. So a bump that was needed when it was tried stands, even if a later cut means that it no longer is, and it can then cost someone their job. Nor is a worker tried again who passes through one of the choices that were left to them. This is rare, and src/passing_through.tests has a depot of six where the first happens.
 
 ## Rules that must always hold
 1. Nobody holds two assignments at once, and no assignment has two holders.
@@ -22,7 +16,10 @@ SPEC.md is a brief, and a depot's agreement may settle these differently. Each g
 
 ## Other rules
 - Of two workers with the same seniority date, the one listed first is senior. The date only sets the order, and doesn't say when someone joined the depot.
-- The replay starts from what was really held on the day before the first round. Anyone who may not hold that job on the round's day starts out displaced. `starts_displaced` counts only for someone who held no job on that day before.
+- A qualified worker is eligible for a job that's vacant or posted, or that falls vacant during the round. Only a displaced worker may take an unposted job from its holder. So a junior can keep an unposted job, or bump into one, though a senior who wasn't displaced listed it.
+- A bump that a displaced worker keeps wins even if the holder was leaving anyway, so the job isn't offered to a senior who bid for it.
+- A displaced worker who filed no bid for the round falls back on their latest one. Bids that were filed are taken at face value, so one that leaves out a worker's rightful job can move them from it to a worse one.
+- The replay starts from what was really held on the day before the first round. Anyone who may not hold that job on the round's day starts out displaced. `starts_displaced` counts only for someone who held no job on the eve of the first round.
 - Jobs are awarded only in rounds, so a bump between two bulletins has to be entered as a round of its own. Two rounds can't share a date, and none can be after today.
 - Someone who loses a job between rounds is on the spare board until the next one, even if they requalify first. Qualifications that touch or overlap count as one.
 - The right to bump lasts for one round. Someone who gets nothing goes to the spare board, and needs a new bid to leave it.
@@ -31,6 +28,8 @@ SPEC.md is a brief, and a depot's agreement may settle these differently. Each g
 - A worker whose choices are cut short above their own job holds it until they leave it or it's taken, and can't go back to it.
 - An earlier bid that's fallen back on is cut short like any other. A cut lasts for one round, so a later one falls back on the whole bid.
 - A choice that the bidder may not hold on the round's day is passed over, and one that's listed twice counts where it first appears.
+- Pay periods are never set against each other. Days within one period do offset each other, as there's one figure for its pay.
+- Unpaid leave isn't deducted, since the records don't give it. In a period where someone wasn't misplaced, they're owed nothing, whatever they were paid.
 - A period's earnings are spread evenly over its calendar days, leaving out any before the job was created or after it was abolished. A period with no other days is ignored. The running total is rounded down, so the shares add up to the cent. For exact figures on a job with rest days, give shorter periods.
 - Someone who has left the depot is still owed their back pay. Days before they joined or after they left earn nothing.
 - A real holding with no last day ends when the worker leaves or the job is abolished. Real holdings that overlap, or fall outside those dates, are refused.

@@ -55,9 +55,9 @@ Pay and earnings are needed only for the pay periods in which someone was mispla
 - **A round.** Workers choose in seniority order, among the jobs that they're qualified for. Anyone may take a job that's vacant, or posted and held by a junior. A job that's given up is offered by seniority in the same round. Someone who gets nothing from their bid keeps their job, unless it's taken.
 - **Bumping.** A worker is displaced when a senior takes their job, or when it's abolished or they lose a qualification for it. They may then take any junior's job that they bid for, which displaces the junior in turn.
 - **Passing through.** A worker passes through a job if they take it from its holder, and end the round with a better one. The round is then settled as if their choices had ended at the job that they end with, so that the bump costs nobody anything. That result counts only if they still get that job or a better one, and so does everyone whose choices were already cut short. **Otherwise the bump was needed, and it stands, with all that follows from it:** the holder may bump in turn, even if their own job ends up empty, or may lose it to someone who couldn't have taken it from them. Each worker is tried once in a round, the most senior first.
-- **Back pay.** For each pay period in which someone was misplaced, they're owed what they should have earned less what they were paid, and never less than nothing.
+- **Back pay.** For each pay period in which someone was misplaced, they're owed what they should have earned less what they were paid, and never less than nothing. **Unpaid leave isn't deducted,** since the records don't give it. Someone who took any in such a period is paid as if they had worked, so check their figure by hand.
 
-[NOTES.md](NOTES.md) has the finer rules, and the questions that a depot's agreement might answer differently.
+[NOTES.md](NOTES.md) has the finer rules.
 
 ## What's proved and what's tested
 These are proved of each report that `rebid.correct` returns, against the Records that it was given. The claims are at the top of [that function](rebid.stet), and their terms are in [src/specs](src/specs) and beside the code for rounds and pay.
