@@ -91,4 +91,4 @@ These are proved of each report that `rebid.correct` returns, against the Record
 - That a choice that's passed through costs nobody anything, unless the bump was needed. Examples check that, and so do crowded random rounds, both against the model and against the same round without that choice.
 - Which outcome a round has otherwise, if more than one meets the rules above. For example, only tests check that two people don't trade unposted jobs.
 
-Of the command, it's proved only that it exits with 3 just when a write of the report or the help fails. Reading JSON, the rest of the command and its text and JSON output are tested by examples. A script runs it on ten years of weekly rounds for 1,000 workers, which is 54 MB of records and takes about a second. A round is run again for each worker who passes through a job, so a second script has 250 of 1,000 do that, with every job in every bid, which takes a second or two. A third checks that long, old bids don't slow later rounds, and a fourth adds the library to a new project.
+Of the command, it's proved only that it exits with 3 just when a write of the report or the help fails. Reading JSON, the rest of the command and its text and JSON output are tested by examples. A script runs it on ten years of weekly rounds for 1,000 workers, which is 54 MB of records and takes about a second. A round is run again for each worker who passes through a job, so a second script has 250 of 1,000 do that, with every job in every bid, which takes about a second. A third checks that long, old bids don't slow later rounds, and a fourth adds the library to a new project.

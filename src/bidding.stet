@@ -220,11 +220,11 @@ fn take_turns(
     }
 
     if board.standings[turn].is_displaced { board.standings[turn].fall_back(fallback(turn)) }
+    var vacancy = board.take_turn(turn, is_posted, cuts)
     list_bidder(turn, board.standings, cuts, edit bidders)
 
     // A job that's given up goes back to those who have had their turn, and whoever takes it gives
     // up another. Nobody who has had a turn ever moves down their list, so each chain ends.
-    var vacancy = board.take_turn(turn, is_posted, cuts)
     while vacancy is some(job) {
       invariant are_holders(board.holders, board.standings)
       invariant board.follows_from(before, is_posted, turn + 1)
@@ -257,7 +257,8 @@ fn holders_by_job(standings: [Standing], job_count: Size) -> List<Worker?> {
   holders
 }
 
-// Files a worker under each job that they want. They're junior to everyone who is there already.
+// Files a worker under each job that they'd still move to. They're junior to everyone who is there
+// already.
 fn list_bidder(
   worker: Worker,
   standings: [Standing],
@@ -267,8 +268,8 @@ fn list_bidder(
   proved require are_listed(bidders, standings, cuts, worker, 0)
   claim bidders.size == old bidders.size and are_listed(bidders, standings, cuts, worker + 1, 0)
 
-  choices = standings[worker].choices
-  for place, job in choices[..uncut(cuts, worker, choices.size)] {
+  standing = standings[worker]
+  for place, job in standing.choices[..uncut(cuts, worker, standing.place)] {
     invariant bidders.size == old bidders.size
       and are_listed(bidders, standings, cuts, worker, place)
 

@@ -17,7 +17,8 @@ spec fn is_cut_off(cuts: Cuts, worker: Worker, place: Int) -> Bool {
 }
 
 // Each job has its bidders, the most senior first. So far, those are everyone who has had a turn,
-// and the next worker for their first few places. A choice that's cut off can be left out.
+// and the next worker for their first few places. A choice can be left out if it's cut off, or no
+// better than what they have.
 spec fn are_listed(
   lists: [List<Bidder>],
   standings: [Standing],
@@ -36,7 +37,9 @@ spec fn are_listed(
       }
   })
     and every worker, standing in standings, place, job in standing.choices {
-      if (worker, place) < (turns, places) and not is_cut_off(cuts, worker, place) {
+      if (worker, place) < (turns, places)
+          and place < standing.place
+          and not is_cut_off(cuts, worker, place) {
         job < lists.size
           and any bidder in lists[job] { bidder.worker == worker and bidder.place == place }
       }
