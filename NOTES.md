@@ -1,8 +1,5 @@
 # Notes
 
-## Open question for the owner
-**Should a bump be tried again once others have been cut short?** Today it isn't, since each worker is tried once in a round. So a bump that was needed when it was tried stands, even if a later cut means that it no longer is, and it can then cost someone their job. Nor is a worker tried again who passes through one of the choices that were left to them. This is rare, and src/passing_through.tests has a depot of six where the first happens.
-
 ## Rules that must always hold
 1. Nobody holds two assignments at once, and no assignment has two holders.
 2. Nobody holds an assignment on a day when they weren't qualified for it.
@@ -24,6 +21,7 @@
 - Someone who loses a job between rounds is on the spare board until the next one, even if they requalify first. Qualifications that touch or overlap count as one.
 - The right to bump lasts for one round. Someone who gets nothing goes to the spare board, and needs a new bid to leave it.
 - A worker's own job ranks just below their bid, unless the bid lists it. An earlier bid that's used for a displaced worker ranks below their own job.
+- Each worker is tried once in a round. So a bump that was needed when it was tried stands, even if a later cut makes it needless, and nobody is tried again for passing through one of the choices that were left to them.
 - Of the workers who pass through a job, the most senior who hasn't been tried is tried next, going by the latest result that counted. Someone who was cut short earlier has to get the job that they were cut at or a better one, even if they had done better in between.
 - A worker whose choices are cut short above their own job holds it until they leave it or it's taken, and can't go back to it.
 - An earlier bid that's fallen back on is cut short like any other. A cut lasts for one round, so a later one falls back on the whole bid.

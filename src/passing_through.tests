@@ -121,7 +121,6 @@ test "a senior who passes through only after a junior's cut is tried too" {
   expect awards(one_round(crew, ["B", "E"])) == "ann C, bo D, cy A, di B, ed F, flo E"
 }
 
-// NOTES.md asks the owner about this.
 test "a bump that was needed when it was tried stands, whatever is cut later" {
   // Ann needs to take A until Cy is cut short. After that she'd get C without it, and Di keep B.
   crew = ["ann spare: D C A", "bo A: B E", "cy displaced: A D", "di B", "ed C: F", "flo D"]
