@@ -1,15 +1,20 @@
 # Notes
 
+## Open question for the owner
+**Should someone who gave up a job for extended leave before the replay begins need `starts_displaced`?** Today they do, as for any job that was lost before the eve of the first round. Without it they come back spare, even if `held` shows a job that ended the day before their leave. With it they may bump, but that job isn't their own, so they need a bid that lists it. The records needn't go back that far, so the replay doesn't guess.
+
 ## Rules that must always hold
 1. Nobody holds two assignments at once, and no assignment has two holders.
 2. Nobody holds an assignment on a day when they weren't qualified for it.
 3. No junior worker keeps a job that an eligible senior preferred in that round, judged by the senior's whole bid.
 4. Nobody is put out of a job in a round except by a senior who has the right to take it.
 5. Nobody is charged for earning more through the error, even by a deduction from their back pay.
-6. Whoever was misplaced gets all the pay that they lost. A missing figure is refused, and never taken as zero.
+6. Whoever was misplaced gets all the pay that they lost. A missing figure that it depends on is refused, and never taken as zero.
 7. After today's moves, everyone holds what they should.
 8. A choice that a worker passes through costs nobody anything, unless the bump was needed, as README.md defines those.
 9. No report is made from records with an unknown route.
+10. Nobody holds a job on a day of extended leave, and the leave never uses up their right to bump.
+11. A day of leave is due exactly its percentage, and never makes anyone owe money.
 
 ## Other rules
 - Of two workers with the same seniority date, the one listed first is senior. The date only sets the order, and doesn't say when someone joined the depot.
@@ -19,7 +24,9 @@
 - The replay starts from what was really held on the day before the first round. Anyone who may not hold that job on the round's day starts out displaced. `starts_displaced` counts only for someone who held no job on the eve of the first round.
 - Jobs are awarded only in rounds, so a bump between two bulletins has to be entered as a round of its own. Two rounds can't share a date, and none can be after today.
 - Someone who loses a job between rounds is on the spare board until the next one, even if they requalify first. Qualifications that touch or overlap count as one.
-- The right to bump lasts for one round. Someone who gets nothing goes to the spare board, and needs a new bid to leave it.
+- The right to bump lasts for one round, the first at which the worker isn't on extended leave. Someone who gets nothing goes to the spare board, and needs a new bid to leave it.
+- Extended leave costs a worker their job even if it's over before the next round. They're on the spare board until that round, and their own job in it is the one that they last lost in the replay. Someone who was simply spare comes back spare.
+- A bid that's filed on extended leave wins nothing then, but can be the latest one that's fallen back on.
 - A worker's own job ranks just below their bid, unless the bid lists it. An earlier bid that's used for a displaced worker ranks below their own job.
 - Each worker is tried once in a round. So a bump that was needed when it was tried stands, even if a later cut makes it needless, and nobody is tried again for passing through one of the choices that were left to them.
 - Of the workers who pass through a job, the most senior who hasn't been tried is tried next, going by the latest result that counted. Someone who was cut short earlier has to get the job that they were cut at or a better one, even if they had done better in between.
@@ -27,8 +34,12 @@
 - An earlier bid that's fallen back on is cut short like any other. A cut lasts for one round, so a later one falls back on the whole bid.
 - A choice that the bidder may not hold on the round's day is passed over, and one that's listed twice counts where it first appears.
 - Pay periods are never set against each other. Days within one period do offset each other, as there's one figure for its pay.
-- Unpaid leave isn't deducted, since the records don't give it. In a period where someone wasn't misplaced, they're owed nothing, whatever they were paid.
+- In a period where someone wasn't misplaced, they're owed nothing, whatever they were paid. They can be misplaced on ordinary leave, even if it's unpaid, but never on extended leave.
+- A day of leave is due its percentage of that day's share of the earnings, even before the first round. Fractions of a cent are added up over the pay period, and its total is rounded down once.
+- A day at 0% needs no earnings figure, but a period with a misplaced day always needs its pay.
 - A period's earnings are spread evenly over its calendar days, leaving out any before the job was created or after it was abolished. A period with no other days is ignored. The running total is rounded down, so the shares add up to the cent. For exact figures on a job with rest days, give shorter periods.
 - Someone who has left the depot is still owed their back pay. Days before they joined or after they left earn nothing.
 - A real holding with no last day ends when the worker leaves or the job is abolished. Real holdings that overlap, or fall outside those dates, are refused.
+- Leave counts only on days when the worker is at the depot. But leave that runs backward, shares a day with other leave, or is both extended and paid is refused wherever its days fall.
+- A real holding that includes a day of extended leave is refused, even if the holding has no last day and the leave begins after today.
 - An unknown worker, assignment or JSON field, a repeated id, a negative amount, overlapping periods and a pay period that ends after `paid_through` are all refused.
