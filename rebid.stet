@@ -20,11 +20,13 @@ pub type Records = records.Records
 pub type Worker = records.Worker
 pub type Qualification = records.Qualification
 pub type Holding = records.Holding
+pub type Leave = records.Leave
 pub type Assignment = records.Assignment
 pub type Round = records.Round
 pub type Period = records.Period
 pub type Money = records.Money
 pub type Amount = records.Amount
+pub type Percent = records.Percent
 
 pub type Report = report.Report
 pub type Finding = report.Finding

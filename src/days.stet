@@ -157,6 +157,12 @@ pub fn Timeline.at<T: Plain + Equal>(self, day: Int) -> T? {
   if entry.span.has(day) { entry.value } else { none }
 }
 
+// Returns the first day that has a value, from `day` on.
+pub fn Timeline.next_day(self, day: Day) -> Day? {
+  entry = try @entries.get(@entries.partition_point(entry => entry.span.last < day))
+  max(entry.span.first, day)
+}
+
 // The pieces are in order, and have each day from `first` up to but not including `end` just once.
 pub spec fn are_tiles<T: Plain>(pieces: [Entry<T>], first: Int, end: Int) -> Bool {
   if pieces.size == 0 { return first == end }

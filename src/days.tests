@@ -55,4 +55,8 @@ test "a timeline agrees with a search of its entries on each day" (runs: List<Ru
 
   expect found == expected
   expect timeline.first_gap(asked.span()) == expected.first_where(pair => pair.1 is none)?.0
+  first = asked.span().first
+  expect timeline.next_day(first) == List
+    .filled_by(20, later => first + later)
+    .first_where(day => entries.any(entry => entry.span.has(day)))
 }

@@ -7,7 +7,7 @@ import time { Date }
 import ./bidding { Job, Worker }
 import ./days { Coverage, Day, Entry, Span, Timeline }
 import ./problem { Fault, Problem, Subject }
-import ./records { Amount, Records }
+import ./records { Amount, Percent, Records }
 
 pub type Depot {
   pub readonly replayed: Span,  // From the first round to today.
@@ -41,6 +41,10 @@ pub data Member {
   qualified: Map<Text, Coverage>,  // The key is a route.
   held: Timeline<Job>,
   pay: Timeline<Amount>,
+  // These have only days at the depot. The first has both kinds of leave, with the part that's
+  // paid.
+  leave: Timeline<Percent>,
+  extended_leave: Timeline<()>,
 }
 
 pub data Assignment { id: Text, routes: List<Text>, running: Span, earnings: Timeline<Amount> }
@@ -164,13 +168,43 @@ fn read_member(
     }
   })
 
-  Member {
+  member = Member {
     id: given.id,
     employed,
     starts_displaced: given.starts_displaced,
     qualified: read_qualifications(given.qualifications, subject),
     held: Timeline<Job>.of(holdings) catch clash { refuse(subject, :two_assignments(clash.date)) },
     pay: read_amounts(given.pay, subject),
+    leave: read_leave(given.leave, subject, leave => leave.percent_paid).within(employed),
+    extended_leave: read_leave(given.leave.filter(leave => leave.is_extended), subject, _ => ())
+      .within(employed),
+  }
+
+  check_jobs_are_given_up(member)
+  member
+}
+
+fn read_leave<T: Plain>(
+  given: [records.Leave],
+  subject: Subject,
+  value: pure fn(records.Leave) -> T,
+) -> Timeline<T> {
+  entries = given.map(leave => {
+    if leave.is_extended and leave.percent_paid > 0 {
+      refuse(subject, :paid_extended_leave(leave.first_day))
+    }
+
+    Entry { span: read_span(leave.first_day, leave.last_day, subject), value: value(leave) }
+  })
+
+  Timeline<T>.of(entries) catch clash { refuse(subject, :two_leaves(clash.date)) }
+}
+
+fn check_jobs_are_given_up(member: Member) {
+  for leave in member.extended_leave.entries {
+    if member.held.next_day(leave.span.first) is some(day) and day <= leave.span.last {
+      refuse(:worker(member.id), :held_on_extended_leave(Date.from_day_number(day)))
+    }
   }
 }
 

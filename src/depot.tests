@@ -1,4 +1,4 @@
-import ./samples { held, jan, period, qualified, round, sample, worker }
+import ./samples { extended_leave, held, jan, leave, period, qualified, round, sample, worker }
 
 // Returns the message for a sound depot's records after they've been changed.
 fn refusal(change: fn(edit Records)) -> Text {
@@ -100,4 +100,52 @@ test "periods can't overlap, and pay has to be for closed ones" {
   expect refusal(r => r.workers[0].pay = [period(0, 1, 10)])
     == "worker ann: a pay period ends on 2026-01-01, which is after paid_through"
   expect refusal(r => r.paid_through = jan(31)) == "the records: paid_through is after today"
+}
+
+test "leave has to make sense, even if it's for days away from the depot" {
+  (taken, expected): (List<records.Leave>, Str) = each(
+    ([leave(8, 8, 100), extended_leave(9), leave(5, 7)], "accepted"),
+    ([leave(7, 5)], "worker cy: the dates 2026-01-07 to 2026-01-05 run backward"),
+    ([leave(7, 9), leave(5, 7)], "worker cy: two entries of leave include 2026-01-07"),
+    ([extended_leave(9, 9), leave(5)], "worker cy: two entries of leave include 2026-01-09"),
+    (
+      [records.Leave { ..extended_leave(5), percent_paid: 1 }],
+      "worker cy: the leave from 2026-01-05 is extended, so it can't be paid",
+    ),
+  )
+
+  cy = records.Worker { ..worker("cy"), last_day: each(jan(1), jan(30)), leave: taken }
+  expect refusal(r => r.workers.push(cy)) == expected
+}
+
+test "a real holding can't include a day of extended leave" {
+  (holding, clash) = each(
+    (held("A", 1, 5), jan(5)),
+    (held("A", 6, 6), jan(6)),
+    (held("A", 9), jan(9)),
+    (held("A", 1), jan(5)),
+  )
+
+  expect refusal(r => {
+    r.workers[0].held = [holding]
+    r.workers[0].leave = [extended_leave(5, 9)]
+  }) == "worker ann: held an assignment on {clash}, while on extended leave"
+}
+
+test "a holding with no last day runs into extended leave, unless something ends it first" {
+  ann = records.Worker { ..worker("ann", "A"), leave: [extended_leave(31)] }
+  expect refusal(r => r.workers[0] = ann)
+    == "worker ann: held an assignment on 2026-01-31, while on extended leave"
+  expect refusal(r => r.workers[0] = records.Worker { ..ann, last_day: jan(30) }) == "accepted"
+  expect refusal(r => {
+    r.workers[0] = ann
+    r.assignments[0].last_day = jan(30)
+  }) == "accepted"
+}
+
+test "a real holding can touch extended leave, and run through ordinary leave" {
+  expect refusal(r => {
+    r.workers[0].held = [held("A", 1, 4), held("A", 10)]
+    r.workers[0].leave = [extended_leave(5, 9), leave(12)]
+  }) == "accepted"
 }

@@ -19,6 +19,9 @@ pub type Fault =
   | two_assignments(Date)
   | two_holders(Date)
   | two_amounts(Date)
+  | two_leaves(Date)
+  | paid_extended_leave(first: Date)
+  | held_on_extended_leave(Date)
   | unclosed_pay_period(last: Date)
   | no_pay(Date)
   | no_earnings(Date)
@@ -53,6 +56,9 @@ fn describe(fault: Fault) -> Text {
     :two_assignments(date) => "held two assignments on {date}"
     :two_holders(date) => "had two holders on {date}"
     :two_amounts(date) => "two periods include {date}"
+    :two_leaves(date) => "two entries of leave include {date}"
+    :paid_extended_leave(first) => "the leave from {first} is extended, so it can't be paid"
+    :held_on_extended_leave(date) => "held an assignment on {date}, while on extended leave"
     :unclosed_pay_period(last) => "a pay period ends on {last}, which is after paid_through"
     :no_pay(date) => "was misplaced on {date}, but no pay period includes that day"
     :no_earnings(date) => "back pay depends on its earnings for {date}, which aren't given"

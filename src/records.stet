@@ -7,6 +7,7 @@ import time { Date }
 
 pub type Money = Decimal(2)
 pub type Amount = Money where it >= 0, "can't be negative"
+pub type Percent = Int where 0 <= it <= 100
 
 pub data Records is Json {
   today: Date,
@@ -31,11 +32,19 @@ pub data Worker is Json {
   // whichever is earlier. On any other day they were on the spare board.
   held: List<Holding> = [],
   pay: List<Period> = [],  // What they were really paid, by pay period.
+  leave: List<Leave> = [],
 }
 
 pub data Qualification is Json { route: Text, first_day: Date, last_day: Date? = none }
 
 pub data Holding is Json { assignment: Text, first_day: Date, last_day: Date? = none }
+
+pub data Leave is Json {
+  first_day: Date,
+  last_day: Date? = none,
+  percent_paid: Percent = 0,  // Of what would otherwise be due for each day.
+  is_extended: Bool = false,  // They give up their job, and it's unpaid.
+}
 
 pub data Period is Json { first_day: Date, last_day: Date, amount: Amount }
 

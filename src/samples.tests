@@ -1,7 +1,9 @@
 // Builds small depots for the tests. Every date is in January 2026, and is given by its day.
 
 import time { Date }
-import ./records { Amount, Assignment, Holding, Period, Qualification, Records, Round, Worker }
+import ./records {
+  Amount, Assignment, Holding, Leave, Percent, Period, Qualification, Records, Round, Worker,
+}
 
 // Day 0 is the last day of December.
 pub fn jan(day: Int) -> Date {
@@ -25,6 +27,14 @@ pub fn qualified(route: Str, first: Int, last: Int? = none) -> Qualification {
 
 pub fn held(assignment: Str, first: Int, last: Int? = none) -> Holding {
   Holding { assignment, first_day: jan(first), last_day: last.map(day => jan(day)) }
+}
+
+pub fn leave(first: Int, last: Int? = none, percent_paid: Percent = 0) -> Leave {
+  Leave { first_day: jan(first), last_day: last.map(day => jan(day)), percent_paid }
+}
+
+pub fn extended_leave(first: Int, last: Int? = none) -> Leave {
+  Leave { ..leave(first, last), is_extended: true }
 }
 
 pub fn period(first: Int, last: Int, amount: Amount) -> Period {

@@ -115,6 +115,49 @@ test "a route that's listed needn't be used" with scenarios {
   })
 }
 
+// Takes entries such as `"first_day": "01-12", "percent_paid": 60`, whose dates are in 2026.
+fn with_leave(records: Str, id: Str, entries: [Str]) -> Text {
+  leave = entries.map(entry => "\{{entry.replace(`_day": "`, `_day": "2026-`)}}").join(", ")
+  records.replace("\"id\": \"{id}\",", "\"id\": \"{id}\", \"leave\": [{leave}],")
+}
+
+const three_days_extended = `"first_day": "01-26", "last_day": "01-28", "is_extended": true`
+
+test "leave that can't be right is refused" with scenarios {
+  (id, entries, message): (Str, List<Text>, Str) = each(
+    (
+      "Ada",
+      [`"first_day": "01-12", "last_day": "01-14"`, `"first_day": "01-14", "last_day": "01-16"`],
+      "worker Ada: two entries of leave include 2026-01-14",
+    ),
+    ("Ada", [`"first_day": "01-14", "last_day": "01-12"`], "worker Ada: the dates 2026-01-14 to"),
+    ("Ada", [`"first_day": "01-12", "percent_paid": 101`], `percent_paid": must be 0 to 100`),
+    ("Ada", [`"first_day": "01-12", "percent_paid": -1`], `percent_paid": must be 0 to 100`),
+    (
+      "Ada",
+      [`"first_day": "01-12", "percent_paid": 12.5`],
+      `percent_paid": must be a whole number`,
+    ),
+    ("Ada", [three_days_extended], "worker Ada: held an assignment on 2026-01-26"),
+    (
+      "Dee",
+      [three_days_extended + `, "percent_paid": 50`],
+      "worker Dee: the leave from 2026-01-26",
+    ),
+  )
+
+  with_tool(() => {
+    ran = run_command("", input: with_leave(example, id, entries.map(entry => entry[..])))
+    expect ran.exit_code == 1 and ran.stdout == "" and ran.stderr.contains(message)
+  })
+}
+
+test "unpaid extended leave from the spare board is accepted" with scenarios {
+  with_tool(() => {
+    expect run_command("", input: with_leave(example, "Dee", [three_days_extended])).exit_code == 0
+  })
+}
+
 test "--help prints the usage" with scenarios {
   with_tool(() => {
     ran = run_command("--help")
