@@ -115,6 +115,7 @@ fn finding(checked: Depot, member: Member, career: Timeline<Job>) -> Finding {
   pay_periods = back_pay.settle(checked, member, career, placements).map(settled => PayPeriod {
     first_day: date(settled.period.first),
     last_day: date(settled.period.last),
+    leave_days: member.leave.days_in(settled.period),
     due: settled.due,
     paid: settled.paid,
     owed: settled.owed(),

@@ -155,16 +155,31 @@ fn check_pay_is_known(depot: Depot, member: Member, placements: Timeline<Placeme
   }
 }
 
-// Returns what the worker should have earned in a pay period.
+// Returns what the worker should have been paid for a pay period.
 fn due(depot: Depot, member: Member, career: Timeline<Job>, period: Span) -> Amount {
   claim if succeeds and period.last <= depot.replayed.last {
     is_due(result.units, depot, member, career, period.first, period.last)
   }
 
   present = period.overlap(member.employed) else panic("they were misplaced in this period")
+
+  // Fractions of a cent are kept until the end, so that the total is rounded only once.
+  var hundredths: i128 = 0
+  for piece in member.leave.pieces(present) {
+    percent = piece.value else 100
+    if percent == 0 { continue }  // These days need no earnings figure.
+    hundredths += i128(full_pay(depot, member, career, piece.span).units) * percent
+  }
+
+  Money.units(Int.of(hundredths / 100)
+    else fail Problem { subject: :records, fault: :too_much_money })
+}
+
+// Returns what the worker should have earned on some of their days at the depot, without leave.
+fn full_pay(depot: Depot, member: Member, career: Timeline<Job>, present: Span) -> Amount {
   var places = List<Entry<Job?>>()
 
-  // The period may begin before the first round, and until then what they held was right.
+  // The days may begin before the first round, and until then what they held was right.
   if Span.of(present.first, min(present.last, depot.replayed.first - 1)) is some(earlier) {
     places.append(member.held.pieces(earlier))
   }
@@ -172,20 +187,6 @@ fn due(depot: Depot, member: Member, career: Timeline<Job>, period: Span) -> Amo
   if present.overlap(depot.replayed) is some(replayed) { places.append(career.pieces(replayed)) }
 
   amounts = places.map(place => earned_in(depot, place))
-  prove if period.last <= depot.replayed.last {
-    is_due(amounts.sum(amount => amount.units), depot, member, career, period.first, period.last)
-  } by {
-    places_add_up(depot, member, career, places, amounts, present.first, present.last + 1)
-    absence_adds_nothing(
-      depot,
-      member,
-      career,
-      period,
-      present,
-      amounts.sum(amount => amount.units),
-    )
-  }
-
   total(amounts)
 }
 

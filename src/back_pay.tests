@@ -1,6 +1,6 @@
 import ../rebid
 import ./records { Records }
-import ./samples { held, jan, period, round, sample, worker }
+import ./samples { held, jan, leave, period, round, sample, worker }
 
 // Ann should have had A from the 1st, which pays 100 a day, but had B, which pays 80. Bo had A in
 // place of B. Two pay periods of ten days have closed.
@@ -102,6 +102,37 @@ test "the largest amount is paid exactly, and a total beyond it is refused" {
   given.assignments[0].earnings = [period(1, 20, Money.units(Int.max_value()))]
   expect owed(given) == "ann 92233720368546158.07, bo 0.00"
   given.assignments[1].earnings = given.assignments[0].earnings
+  expect owed(given) == "the records: the amounts are too large to add up"
+}
+
+test "fractions of a cent are added up over a pay period, and rounded down once" {
+  var given = swapped()
+  given.assignments[0].earnings = [period(1, 20, 0.20)]
+  for edit pay in given.workers[0].pay { pay.amount = 0 }
+
+  // Each day earns a cent, so these make 8.99 cents in the first period and 9.01 in the second.
+  given.workers[0].leave = [leave(2, 2, 50), leave(4, 4, 50), leave(6, 6, 99), leave(20, none, 1)]
+  expect rebid.correct(given).workers[0].pay_periods.map(settled => settled.due) == [0.08, 0.09]
+}
+
+test "leave counts before the first round, but not after someone has left" {
+  var given = swapped()
+  given.rounds[0].date = jan(6)
+  given.workers[1].held = [held("A", 6)]
+  given.spare_board_earnings = [period(1, 10, 500)]
+  given.workers[0].last_day = jan(15)
+  given.workers[0].leave = [leave(14, none, 10), leave(-5, 2, 25)]
+  settled = rebid.correct(given).workers[0].pay_periods
+  expect settled.map(one => (one.leave_days, one.due)) == [(2, 780), (2, 320)]
+}
+
+test "the largest amount is paid exactly on leave too, and a total beyond it is refused" {
+  var given = swapped()
+  largest = Money.units(Int.max_value())
+  given.assignments[0].earnings = [period(1, 5, largest), period(6, 20, 0)]
+  given.workers[0].leave = [leave(1, 5, 100)]
+  expect rebid.correct(given).workers[0].pay_periods[0].due == largest
+  given.assignments[0].earnings[1].amount = 1
   expect owed(given) == "the records: the amounts are too large to add up"
 }
 

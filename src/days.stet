@@ -163,6 +163,11 @@ pub fn Timeline.next_day(self, day: Day) -> Day? {
   max(entry.span.first, day)
 }
 
+// Returns how many days in the span have a value.
+pub fn Timeline.days_in(self, span: Span) -> Int {
+  @within(span).entries.sum(entry => entry.span.size())
+}
+
 // The pieces are in order, and have each day from `first` up to but not including `end` just once.
 pub spec fn are_tiles<T: Plain>(pieces: [Entry<T>], first: Int, end: Int) -> Bool {
   if pieces.size == 0 { return first == end }

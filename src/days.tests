@@ -55,6 +55,7 @@ test "a timeline agrees with a search of its entries on each day" (runs: List<Ru
 
   expect found == expected
   expect timeline.first_gap(asked.span()) == expected.first_where(pair => pair.1 is none)?.0
+  expect timeline.days_in(asked.span()) == expected.count(pair => pair.1 is not none)
   first = asked.span().first
   expect timeline.next_day(first) == List
     .filled_by(20, later => first + later)

@@ -3,7 +3,7 @@
 
 import time { Date }
 import ./problem { Problem }
-import ./records { Assignment, Money, Period, Records, Round, Worker }
+import ./records { Assignment, Leave, Money, Period, Records, Round, Worker }
 import ./report { PayPeriod }
 
 // For each day, the assignment of each worker who has one.
@@ -15,6 +15,11 @@ pub fn is_within(day: Date, first: Date?, last: Date?) -> Bool {
 
 fn assignment_named(given: Records, id: Str) -> Assignment {
   given.assignments.first_where(assignment => assignment.id == id) else panic("ids are known")
+}
+
+fn leave_on(worker: Worker, day: Date) -> Leave? {
+  if not is_within(day, worker.first_day, worker.last_day) { return none }
+  worker.leave.first_where(leave => is_within(day, leave.first_day, leave.last_day))
 }
 
 pub fn can_work(given: Records, worker: Worker, id: Str, day: Date) -> Bool {
@@ -193,6 +198,8 @@ fn days_at_depot(worker: Worker, pay: Period) -> List<Date> {
     .filter(day => is_within(day, worker.first_day, worker.last_day))
 }
 
+fn percent_paid(worker: Worker, day: Date) -> Int { leave_on(worker, day)?.percent_paid else 100 }
+
 fn misplaced_periods(given: Records, diary: Diary, worker: Worker) -> List<Period> {
   worker.pay
     .filter(pay => days_at_depot(worker, pay).any(day => is_misplaced(given, diary, worker, day)))
@@ -213,7 +220,7 @@ pub fn missing_figures(given: Records, diary: Diary, worker: Worker) -> List<Pro
   for pay in misplaced_periods(given, diary, worker) {
     for day in days_at_depot(worker, pay) {
       job = should_hold(given, diary, worker, day)
-      if cents_earned(given, job, day) is none {
+      if percent_paid(worker, day) > 0 and cents_earned(given, job, day) is none {
         missing.push(Problem {
           subject: if job is some(id) { :assignment(id) } else { :spare_board },
           fault: :no_earnings(day),
@@ -227,14 +234,18 @@ pub fn missing_figures(given: Records, diary: Diary, worker: Worker) -> List<Pro
 
 pub fn pay_periods(given: Records, diary: Diary, worker: Worker) -> List<PayPeriod> {
   misplaced_periods(given, diary, worker).map(pay => {
-    due = days_at_depot(worker, pay).sum(day => {
-      cents_earned(given, should_hold(given, diary, worker, day), day)
+    paid_days = days_at_depot(worker, pay).filter(day => percent_paid(worker, day) > 0)
+    hundredths = paid_days.sum(day => {
+      cents = cents_earned(given, should_hold(given, diary, worker, day), day)
         else panic("no figure is missing")
+      cents * percent_paid(worker, day)
     })
 
+    due = hundredths / 100
     PayPeriod {
       first_day: pay.first_day,
       last_day: pay.last_day,
+      leave_days: days_at_depot(worker, pay).count(day => leave_on(worker, day) is not none),
       due: Money.units(due),
       paid: pay.amount,
       owed: Money.units(max(due - pay.amount.units, 0)),

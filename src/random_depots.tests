@@ -3,7 +3,7 @@
 import random { Rng }
 import ./model
 import ../rebid
-import ./records { Assignment, Money, Period, Records, Round, Worker }
+import ./records { Assignment, Leave, Money, Period, Records, Round, Worker }
 import ./report { Move }
 import ./samples { held, jan, period, qualified }
 
@@ -26,6 +26,21 @@ fn periods(edit rng: Rng) -> List<Period> {
 
 fn unpaid(figures: [Period]) -> List<Period> {
   figures.map(figure => Period { ..figure, amount: 0 })
+}
+
+// Entries often touch, come in any order, and may lie outside the replay or have no end.
+fn random_leave(edit rng: Rng) -> List<Leave> {
+  var made = List<Leave>(), first = rng.below(20) - 3
+  for _ in 0..1 + rng.below(3) {
+    last = first + rng.below(8)
+    percent_paid = if one_in(edit rng, 3) { 0 } else { rng.below(101) }
+    made.push(samples.leave(first, last, percent_paid))
+    first = last + 1 + rng.below(3)
+  }
+
+  if one_in(edit rng, 5) { made[made.size - 1].last_day = none }
+  rng.shuffle(edit made)
+  made
 }
 
 fn random_worker(edit rng: Rng, id: Str) -> Worker {
@@ -88,6 +103,12 @@ fn random_depot(seed: u32) -> Records {
 
   given.spare_board_earnings = periods(edit rng)
   for n in 0..2 + rng.below(6) { given.workers.push(random_worker(edit rng, "w{n}")) }
+  if not one_in(edit rng, 3) {
+    for edit worker in given.workers {
+      if one_in(edit rng, 2) { worker.leave = random_leave(edit rng) }
+    }
+  }
+
   for n in 0..1 + rng.below(6) { given.assignments.push(random_assignment(edit rng, "a{n}")) }
   for day in start..=today {
     if day == start or one_in(edit rng, 5) { given.rounds.push(random_round(edit rng, day, given)) }
@@ -238,6 +259,22 @@ test "paying the back pay leaves nothing owed" (seed: u32) {
   }
 
   expect rebid.correct(given).total_back_pay == 0
+}
+
+test "ordinary leave moves nobody, and can only lower what's due" (seed: u32) {
+  given = flawed_depot(seed, each(Flaw.wrong_order, Flaw.any_holdings))
+  var without = copy given
+  for edit worker in without.workers { worker.leave.retain(leave => leave.is_extended) }
+  found = rebid.correct(given)
+  working = rebid.correct(without)
+  expect found.moves == working.moves
+  for rank, finding in found.workers {
+    expect finding.history == working.workers[rank].history
+    expect finding.pay_periods.size == working.workers[rank].pay_periods.size
+    for at, settled in finding.pay_periods {
+      expect settled.due <= working.workers[rank].pay_periods[at].due
+    }
+  }
 }
 
 test "a route that's misspelled in any one place never gets a report" (seed: u32) {

@@ -21,7 +21,14 @@ pub data Finding {
 
 pub data Stretch { first_day: Date, last_day: Date, should_have_held: Text?, held: Text? }
 
-pub data PayPeriod { first_day: Date, last_day: Date, due: Amount, paid: Amount, owed: Amount }
+pub data PayPeriod {
+  first_day: Date,
+  last_day: Date,
+  leave_days: Int = 0,  // Of either kind.
+  due: Amount,
+  paid: Amount,
+  owed: Amount,
+}
 
 pub data Move { worker: Text, from: Text?, to: Text? }
 

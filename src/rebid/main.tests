@@ -158,6 +158,82 @@ test "unpaid extended leave from the spare board is accepted" with scenarios {
   })
 }
 
+fn corrected(records: Str) -> Report { rebid.correct(json.decode_strict<Records>(records)) }
+
+// Shows the leave days, what's due and what's owed for each of a worker's pay periods.
+fn figures(found: Report, rank: Int) -> List<Text> {
+  found.workers[rank].pay_periods.map(period => "{period.leave_days} {period.due} {period.owed}")
+}
+
+fn has_examples_jobs(found: Report) -> Bool {
+  plain = corrected(example)
+  found.moves == plain.moves
+    and found.workers.map(one => one.history) == plain.workers.map(one => one.history)
+}
+
+// Each of these is in the example just once.
+const adas_first_pay = `2800.00},`
+const adas_second_pay = `"2026-02-01", "amount": 2300.00`
+const dees_second_pay = `{"first_day": "2026-01-19", "last_day": "2026-02-01", "amount": 1900.00}`
+
+test "unpaid leave isn't owed, and pay for it isn't taken back" {
+  unpaid_week = `"first_day": "01-12", "last_day": "01-18"`
+  docked = example.replace(adas_first_pay, "1400.00},")
+  found = corrected(with_leave(docked, "Ada", [unpaid_week]))
+  expect figures(found, 0) == ["7 1700.00 300.00", "0 3450.00 1150.00"]
+  expect found.workers[0].back_pay == 1450 and has_examples_jobs(found)
+  expect corrected(docked).workers[0].back_pay == 3150
+
+  paid_anyway = corrected(with_leave(example, "Ada", [unpaid_week]))
+  expect figures(paid_anyway, 0) == ["7 1700.00 0.00", "0 3450.00 1150.00"]
+  expect paid_anyway.workers[0].back_pay == 1150
+}
+
+test "paid leave is due its percentage, and the text gains a column for it" with scenarios {
+  input = with_leave(
+    example
+      .replace(adas_first_pay, "2480.00},")
+      .replace(adas_second_pay, adas_second_pay.replace("2300", "2100")),
+    "Ada",
+    [`"first_day": "01-15", "last_day": "01-21", "percent_paid": 60`],
+  )
+  expect corrected(input).total_back_pay == 1985.70 and has_examples_jobs(corrected(input))
+  with_tool(() => {
+    expect run_command("--json", input: input).stdout.contains(`"leave_days": 4,`)
+    expect run_command("", input: input).stdout.contains("""
+      Worker  From        To          Leave days       Due      Paid      Owed
+      Ada     2026-01-05  2026-01-18           4  3,011.42  2,480.00    531.42
+      Ada     2026-01-19  2026-02-01           3  3,154.28  2,100.00  1,054.28
+      Ben     2026-01-05  2026-01-18           0  3,000.00  3,400.00      0.00
+      """)
+  })
+}
+
+test "leave in a period that isn't listed doesn't change the text" with scenarios {
+  with_tool(() => {
+    input = with_leave(example, "Dee", [`"first_day": "01-05", "last_day": "01-18"`])
+    expect run_command("", input: input) == CommandResult { stdout: example_report }
+  })
+}
+
+test "a day at 0% needs no earnings, but its period still needs its pay" {
+  away = `"first_day": "01-19", "last_day": "02-10"`
+  no_earnings =
+    example.replace(`{"first_day": "2026-01-05", "last_day": "2026-02-01", "amount": 4600.00}`, "")
+  unpaid = no_earnings.replace("1900.00", "0.00")
+  found = corrected(with_leave(unpaid, "Dee", [away]))
+  expect figures(found, 3) == ["14 0.00 0.00"] and has_examples_jobs(found)
+
+  expect corrected(with_leave(unpaid, "Dee", [away + `, "percent_paid": 50`])) fails rebid.Problem {
+    subject: :assignment("Yard"),
+    fault: :no_earnings(_),
+  }
+
+  expect corrected(with_leave(no_earnings.replace(",\n        " + dees_second_pay, ""), "Dee", [
+    away,
+  ])) fails rebid.Problem { subject: :worker("Dee"), fault: :no_pay(_) }
+}
+
 test "--help prints the usage" with scenarios {
   with_tool(() => {
     ran = run_command("--help")

@@ -35,21 +35,26 @@ fn history(found: Report, shows_all: Bool) -> Table {
 }
 
 fn pay_periods(found: Report) -> Table {
+  has_leave = found.workers.any(finding => finding.pay_periods.any(period => period.leave_days > 0))
   var rows = List<List<Text>>()
   for finding in found.workers {
     for period in finding.pay_periods {
-      rows.push([
+      var row: List<Text> = [
         finding.worker,
         "{period.first_day}",
         "{period.last_day}",
         money(period.due),
         money(period.paid),
         money(period.owed),
-      ])
+      ]
+      if has_leave { row.insert(3, "{period.leave_days}") }
+      rows.push(row)
     }
   }
 
-  Table { header: ["Worker", "From", "To", "Due", "Paid", "Owed"], rows, amount_columns: 3 }
+  var header: List<Text> = ["Worker", "From", "To", "Due", "Paid", "Owed"]
+  if has_leave { header.insert(3, "Leave days") }
+  Table { amount_columns: header.size - 3, header, rows }
 }
 
 fn back_pay(found: Report) -> Table {
