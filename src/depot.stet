@@ -47,6 +47,8 @@ pub data Member {
   extended_leave: Timeline<()>,
 }
 
+pub fn Member.is_on_extended_leave(self, day: Int) -> Bool { @extended_leave.at(day) is not none }
+
 pub data Assignment { id: Text, routes: List<Text>, running: Span, earnings: Timeline<Amount> }
 
 pub data Round { day: Day, is_posted: List<Bool>, bids: Map<Worker, List<Job>> }

@@ -22,9 +22,14 @@ fn leave_on(worker: Worker, day: Date) -> Leave? {
   worker.leave.first_where(leave => is_within(day, leave.first_day, leave.last_day))
 }
 
+pub fn is_on_extended_leave(worker: Worker, day: Date) -> Bool {
+  leave_on(worker, day)?.is_extended == true
+}
+
 pub fn can_work(given: Records, worker: Worker, id: Str, day: Date) -> Bool {
   assignment = assignment_named(given, id)
   is_within(day, worker.first_day, worker.last_day)
+    and not is_on_extended_leave(worker, day)
     and is_within(day, assignment.first_day, assignment.last_day)
     and assignment.routes.all(
       route => worker.qualifications.any(
@@ -64,7 +69,9 @@ pub fn replay(given: Records, crew: [Worker], start: Date) -> Diary {
 
     if given.rounds.first_where(round => round.date == day) is some(round) {
       run_round(given, crew, round, lost, edit jobs)
-      lost.clear()
+      lost.retain(
+        (id, _) => crew.any(worker => worker.id == id and is_on_extended_leave(worker, day))
+      )
     }
 
     diary[day] = jobs

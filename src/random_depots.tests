@@ -5,7 +5,7 @@ import ./model
 import ../rebid
 import ./records { Assignment, Leave, Money, Period, Records, Round, Worker }
 import ./report { Move }
-import ./samples { held, jan, period, qualified }
+import ./samples { extended_leave, held, jan, leave, period, qualified }
 
 const start = 3  // The first round falls inside the first pay period.
 const today = 24
@@ -34,7 +34,13 @@ fn random_leave(edit rng: Rng) -> List<Leave> {
   for _ in 0..1 + rng.below(3) {
     last = first + rng.below(8)
     percent_paid = if one_in(edit rng, 3) { 0 } else { rng.below(101) }
-    made.push(samples.leave(first, last, percent_paid))
+    made.push(
+      if one_in(edit rng, 2) {
+        extended_leave(first, last)
+      } else {
+        leave(first, last, percent_paid)
+      }
+    )
     first = last + 1 + rng.below(3)
   }
 
@@ -89,6 +95,10 @@ fn random_round(edit rng: Rng, day: Int, given: Records) -> Round {
   made
 }
 
+fn takes_extended_leave(worker: Worker, first: Int, last: Int) -> Bool {
+  jan(first).through(jan(last)).any(day => model.is_on_extended_leave(worker, day))
+}
+
 // The real holdings are what the order of `workers` gave, and the seniority dates are unrelated.
 fn random_depot(seed: u32) -> Records {
   var rng = random.new(seed)
@@ -118,7 +128,8 @@ fn random_depot(seed: u32) -> Records {
   var openings = given.assignments.filter(assignment => assignment.first_day is none)
   rng.shuffle(edit openings)
   for edit worker in given.workers {
-    if worker.first_day is none and not one_in(edit rng, 4) and openings.pop() is some(job) {
+    is_present = worker.first_day is none and not takes_extended_leave(worker, -9, start - 1)
+    if is_present and not one_in(edit rng, 4) and openings.pop() is some(job) {
       worker.held.push(held(job.id, -9, start - 1))
     }
   }
@@ -152,7 +163,9 @@ fn scramble_holdings(edit rng: Rng, edit given: Records) {
       is_free = jan(first)
         .through(jan(last else today + 2))
         .all(day => model.really_held(given, worker, day) is none)
-      if is_in_service and is_free {
+      if is_in_service
+          and is_free
+          and not takes_extended_leave(worker, first, last else (2 * today)) {
         given.workers[chosen].held.push(held(assignment.id, first, last))
       }
     }
@@ -264,7 +277,7 @@ test "paying the back pay leaves nothing owed" (seed: u32) {
 test "ordinary leave moves nobody, and can only lower what's due" (seed: u32) {
   given = flawed_depot(seed, each(Flaw.wrong_order, Flaw.any_holdings))
   var without = copy given
-  for edit worker in without.workers { worker.leave.retain(leave => leave.is_extended) }
+  for edit worker in without.workers { worker.leave.retain(entry => entry.is_extended) }
   found = rebid.correct(given)
   working = rebid.correct(without)
   expect found.moves == working.moves
@@ -327,7 +340,7 @@ test "the random depots often have something to put right" {
 }
 
 test "the depots with missing figures often lack each kind, and often need none of them" {
-  outcomes = List.filled_by(200, seed => {
+  outcomes = List.filled_by(1000, seed => {
     _ = rebid.correct(flawed_depot(u32(seed), :missing_figures)) catch problem {
       return match problem.subject {
         :worker(_) => "pay"
@@ -339,6 +352,7 @@ test "the depots with missing figures often lack each kind, and often need none 
     "accepted"
   })
 
-  outcome = each("pay", "earnings", "spare board", "accepted")
-  expect outcomes.count(found => found == outcome) >= 5
+  for outcome in ["pay", "earnings", "spare board", "accepted"] {
+    expect outcomes.count(found => found == outcome) >= 25
+  }
 }

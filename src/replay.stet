@@ -44,7 +44,7 @@ pub fn replay(depot: Depot) -> List<Timeline<Job>> {
     standings = run_round(depot, round, seats, latest_bids)
     spec bulletin = Bulletin { seats, earlier_bids: latest_bids, after: standings }
     spec served = careers
-    seats = serve_term(depot, standings, Span { first: round.day, last }, edit careers)
+    serve_term(depot, standings, Span { first: round.day, last }, edit seats, edit careers)
     proof next_round_is_by_the_rules(depot, bulletins, bulletin)
     proof next_term_is_served(depot, bulletins, bulletin, served, careers)
     spec bulletins = bulletins + [bulletin]
@@ -93,6 +93,11 @@ fn may_hold_through(depot: Depot, worker: Worker, job: Job, day: Day) -> Day? {
   assignment = depot.assignments[job]
   if not member.employed.has(day) or not assignment.running.has(day) { return none }
   var last = min(member.employed.last, assignment.running.last)
+  if member.extended_leave.next_day(day) is some(away) {
+    if away == day { return none }
+    last = min(last, away - 1)
+  }
+
   for route in assignment.routes {
     qualified = try member.qualified.get(route)
     last = min(last, try qualified.through(day))
@@ -203,15 +208,18 @@ fn preferences(seat: Seat, bid: read List<Job>?) -> List<Job> {
   if bid is some(filed) { filed + own } else { own }
 }
 
-// Records a round's awards for the days until the next round, and returns what each worker brings
-// to that one. A job ends early if it's abolished, or its holder leaves or loses a qualification.
+// Records a round's awards for the days until the next round, and sets what each worker brings to
+// that one. A job ends early if it's abolished, or its holder leaves, loses a qualification or
+// begins extended leave.
 fn serve_term(
   depot: Depot,
   standings: [Standing],
   term: Span,
+  edit seats: List<Seat>,
   edit careers: List<Timeline<Job>>,
-) -> List<Seat> {
+) {
   require standings.size == depot.crew.size and careers.size == depot.crew.size
+  require seats.size == depot.crew.size
   claim careers.size == old careers.size
   claim every worker in 0..depot.crew.size, day: Int, job: Job {
     careers[worker].has(day, job)
@@ -221,18 +229,20 @@ fn serve_term(
           and keeps(depot, worker, job, term.first, day)))
   }
 
-  claim result.size == depot.crew.size and every worker in 0..depot.crew.size {
-    is_next_seat(depot, worker, standings[worker].job(), term.first, term.last + 1, result[worker])
+  claim seats.size == depot.crew.size and every worker in 0..depot.crew.size {
+    is_next_seat(depot, worker, standings[worker].job(), term.first, term.last + 1, seats[worker])
   }
 
-  var seats = List.filled(depot.crew.size, Seat.spare)
   for worker, standing in standings {
-    job = standing.job() else continue
+    job = standing.job() else {
+      // A right to bump waits out extended leave. Otherwise it lasts for one round.
+      if not depot.crew[worker].is_on_extended_leave(term.first) { seats[worker] = :spare }
+      continue
+    }
+
     last = may_hold_through(depot, worker, job, term.first)
       else panic("a worker's choices are jobs that they may hold")
     careers[worker].extend(Span { first: term.first, last: min(last, term.last) }, job)
     seats[worker] = if last > term.last { :holding(job) } else { :displaced(job) }
   }
-
-  seats
 }
