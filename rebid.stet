@@ -99,11 +99,16 @@ fn finding(checked: Depot, member: Member, career: Timeline<Job>) -> Finding {
     last_day: date(entry.span.last),
     should_have_held: assignment_id(checked, entry.value.rightful),
     held: assignment_id(checked, entry.value.actual),
+    is_on_extended_leave: entry.value.is_on_extended_leave,
   })
 
   prove every day in checked.replayed.first..=checked.replayed.last {
     if member.employed.has(day) {
-      placements.has(day, Placement { rightful: career.at(day), actual: member.held.at(day) })
+      placements.has(day, Placement {
+        rightful: career.at(day),
+        actual: member.held.at(day),
+        is_on_extended_leave: member.is_on_extended_leave(day),
+      })
     }
   }
 

@@ -2,7 +2,7 @@
 
 import ../rebid
 import ./records { Assignment, Records, Worker }
-import ./report { Move }
+import ./report { Move, Stretch }
 import ./samples { extended_leave, held, jan, leave, round, sample, worker }
 
 // Jobs A and B have rounds on the 5th, the 19th and the 33rd, which is today.
@@ -24,6 +24,14 @@ fn awards(given: Records, day: Int) -> Text {
       "{found.worker} {stretch.should_have_held else "-"}"
     })
     .join(", ")
+}
+
+fn stretch(first: Int, last: Int, job: Str? = none) -> Stretch {
+  Stretch { first_day: jan(first), last_day: jan(last), should_have_held: job, held: job }
+}
+
+fn on_leave(first: Int, last: Int) -> Stretch {
+  Stretch { ..stretch(first, last), is_on_extended_leave: true }
 }
 
 // Ann gives up A on the 5th, and everyone really held what they should have.
@@ -53,6 +61,14 @@ test "the job is vacant from the first day, and its holder bumps in the first ro
   expect found.moves.is_empty()
 }
 
+test "a stretch ends where extended leave begins or ends, and ordinary leave splits none" {
+  var given = ann_away()
+  given.workers[0].leave =
+    each([extended_leave(5, 25)], [leave(26, 28), extended_leave(10, 25), extended_leave(5, 9)])
+  expect rebid.correct(given).workers[0].history
+    == [on_leave(5, 25), stretch(26, 32), stretch(33, 33, "A")]
+}
+
 test "someone who is still on leave gets no job and no move" {
   var given = ann_away()
   given.workers[0].leave = [extended_leave(5, each(33, none))]
@@ -60,7 +76,8 @@ test "someone who is still on leave gets no job and no move" {
   expect awards(given, 33) == "ann -, bo A, cy B"
 
   found = rebid.correct(given)
-  expect found.workers[0].history.size == 1 and found.moves.all(move => move.worker != "ann")
+  expect found.workers[0].history == [on_leave(5, 33)]
+  expect found.moves.all(move => move.worker != "ann")
 }
 
 test "someone who can't take their job back falls back on a bid that they filed on leave" {

@@ -4,13 +4,13 @@ import ./bidding { Job, Worker }
 import ./days { Span, Timeline }
 import ./depot { Depot, Member }
 
-// For each of these, none is the spare board.
-pub data Placement { rightful: Job?, actual: Job? }
+// For each job, none is the spare board or extended leave.
+pub data Placement { rightful: Job?, actual: Job?, is_on_extended_leave: Bool }
 
 pub fn Placement.is_wrong(self) -> Bool { @rightful != @actual }
 
 // The placements cover just the days from `first` up to but not including `end` on which the worker
-// was at the depot, and say what the career and the real holdings have on each.
+// was at the depot, and say what the career, the real holdings and the leave have on each.
 pub spec fn are_compared(
   placements: Timeline<Placement>,
   member: Member,
@@ -23,7 +23,8 @@ pub spec fn are_compared(
       == (first <= day < end
         and member.employed.has(day)
         and placed.rightful == career.at(day)
-        and placed.actual == member.held.at(day))
+        and placed.actual == member.held.at(day)
+        and placed.is_on_extended_leave == member.is_on_extended_leave(day))
   }
 }
 
@@ -34,20 +35,30 @@ pub fn compare(member: Member, career: Timeline<Job>, replayed: Span) -> Timelin
   var placements = Timeline<Placement>.new()
   present = replayed.overlap(member.employed) else return placements
   spec var next: Int = present.first
-  rightful_pieces = career.pieces(present)
-  for outer, rightful in rightful_pieces {
-    invariant next
-      == if outer == 0 { present.first } else { rightful_pieces[outer - 1].span.last + 1 }
+  leave_pieces = member.extended_leave.pieces(present)
+  for outer, leave in leave_pieces {
+    invariant next == if outer == 0 { present.first } else { leave_pieces[outer - 1].span.last + 1 }
     invariant are_compared(placements, member, career, replayed.first, next)
 
-    actual_pieces = member.held.pieces(rightful.span)
-    for inner, actual in actual_pieces {
+    rightful_pieces = career.pieces(leave.span)
+    for middle, rightful in rightful_pieces {
       invariant next
-        == if inner == 0 { rightful.span.first } else { actual_pieces[inner - 1].span.last + 1 }
+        == if middle == 0 { leave.span.first } else { rightful_pieces[middle - 1].span.last + 1 }
       invariant are_compared(placements, member, career, replayed.first, next)
 
-      spec next = actual.span.last + 1
-      placements.extend(actual.span, Placement { rightful: rightful.value, actual: actual.value })
+      actual_pieces = member.held.pieces(rightful.span)
+      for inner, actual in actual_pieces {
+        invariant next
+          == if inner == 0 { rightful.span.first } else { actual_pieces[inner - 1].span.last + 1 }
+        invariant are_compared(placements, member, career, replayed.first, next)
+
+        spec next = actual.span.last + 1
+        placements.extend(actual.span, Placement {
+          rightful: rightful.value,
+          actual: actual.value,
+          is_on_extended_leave: leave.value is not none,
+        })
+      }
     }
   }
 

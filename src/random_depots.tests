@@ -228,8 +228,14 @@ test "the report agrees with the model, and only a missing figure is refused" (s
       for day in stretch.first_day.through(stretch.last_day) {
         expect stretch.should_have_held == model.should_hold(given, diary, worker, day)
         expect stretch.held == model.really_held(given, worker, day)
+        expect stretch.is_on_extended_leave == model.is_on_extended_leave(worker, day)
       }
     }
+
+    // A new stretch begins only where something changes.
+    states =
+      finding.history.map(days => (days.should_have_held, days.held, days.is_on_extended_leave))
+    for at in 1..states.size { expect states[at - 1] != states[at] }
 
     from = model.really_held(given, worker, jan(today))
     to = model.should_hold(given, diary, worker, jan(today))

@@ -19,7 +19,13 @@ pub data Finding {
   pay_periods: List<PayPeriod>,  // Just those in which they were misplaced.
 }
 
-pub data Stretch { first_day: Date, last_day: Date, should_have_held: Text?, held: Text? }
+pub data Stretch {
+  first_day: Date,
+  last_day: Date,
+  should_have_held: Text?,
+  held: Text?,
+  is_on_extended_leave: Bool = false,  // Both jobs are then none, though they aren't spare.
+}
 
 pub data PayPeriod {
   first_day: Date,

@@ -234,6 +234,26 @@ test "a day at 0% needs no earnings, but its period still needs its pay" {
   ])) fails rebid.Problem { subject: :worker("Dee"), fault: :no_pay(_) }
 }
 
+test "extended leave is a stretch of its own, on which nobody is misplaced" with scenarios {
+  with_tool(() => {
+    input = with_leave(example, "Dee", [three_days_extended])
+    expect not run_command("", input: input).stdout.contains("(on leave)")
+    expect run_command("--json", input: input).stdout.count(`"is_on_extended_leave": true`) == 1
+    expect run_command("--all", input: input).stdout.contains("""
+      Dee     2026-01-19  2026-01-25  Yard              (spare board)
+      Dee     2026-01-26  2026-01-28  (on leave)        (on leave)
+      Dee     2026-01-29  2026-02-04  (spare board)     (spare board)
+      """)
+  })
+}
+
+test "a report that was saved before there was leave still reads" {
+  saved = json.encode(corrected(example))
+    .replace(`"leave_days":0,`, "")
+    .replace(`,"is_on_extended_leave":false`, "")
+  expect not saved.contains("leave") and json.decode<Report>(saved) == corrected(example)
+}
+
 test "--help prints the usage" with scenarios {
   with_tool(() => {
     ran = run_command("--help")

@@ -25,8 +25,8 @@ fn history(found: Report, shows_all: Bool) -> Table {
         finding.worker,
         "{stretch.first_day}",
         "{stretch.last_day}",
-        place(stretch.should_have_held),
-        place(stretch.held),
+        place(stretch.should_have_held, stretch.is_on_extended_leave),
+        place(stretch.held, stretch.is_on_extended_leave),
       ])
     }
   }
@@ -73,7 +73,9 @@ fn moves(found: Report) -> Table {
   Table { header: ["Worker", "From", "To"], rows }
 }
 
-fn place(assignment: Text?) -> Text { assignment else "(spare board)" }
+fn place(assignment: Text?, is_on_leave: Bool = false) -> Text {
+  if is_on_leave { "(on leave)" } else { assignment else "(spare board)" }
+}
 
 fn money(amount: Amount) -> Text { amount.text().with_commas() }
 
