@@ -162,6 +162,7 @@ fn due(depot: Depot, member: Member, career: Timeline<Job>, period: Span) -> Amo
   }
 
   present = period.overlap(member.employed) else panic("they were misplaced in this period")
+  if member.leave.during(present).is_empty() { return full_pay(depot, member, career, present) }
 
   // Fractions of a cent are kept until the end, so that the total is rounded only once.
   var hundredths: i128 = 0

@@ -165,7 +165,8 @@ pub fn Timeline.next_day(self, day: Day) -> Day? {
 
 // Returns how many days in the span have a value.
 pub fn Timeline.days_in(self, span: Span) -> Int {
-  @within(span).entries.sum(entry => entry.span.size())
+  @during(span)
+    .sum(entry => min(entry.span.last, span.last) - max(entry.span.first, span.first) + 1)
 }
 
 // The pieces are in order, and have each day from `first` up to but not including `end` just once.

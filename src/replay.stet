@@ -127,6 +127,10 @@ fn run_round(
 ) -> List<Standing> {
   proved require seats.size == depot.crew.size and latest_bids.size == depot.crew.size
   proved require every bid in latest_bids, job in bid { job < depot.assignments.size }
+  proved require every worker, seat in seats {
+    if seat is :holding(job) { may_hold(depot, worker, job, round.day) }
+  }
+
   claim is_fair_round(depot, round, seats, latest_bids, result)
   claim result.size == depot.crew.size and bidding.have_own_jobs(result)
   claim are_awards_sound(depot, round, seats, result)
@@ -155,6 +159,7 @@ fn fallback(depot: Depot, round: Round, worker: Worker, earlier_bid: [Job]) -> L
 }
 
 fn enter_round(depot: Depot, round: Round, worker: Worker, seat: Seat) -> Standing {
+  proved require if seat is :holding(job) { may_hold(depot, worker, job, round.day) }
   claim is_entered(depot, round, worker, seat, result)
   claim every job in result.choices { may_hold(depot, worker, job, round.day) }
   claim result.is_displaced == (seat is :displaced(_))
@@ -165,7 +170,19 @@ fn enter_round(depot: Depot, round: Round, worker: Worker, seat: Seat) -> Standi
     }
   }
 
-  wanted = preferences(seat, round.bids.get(worker))
+  // Most people file no bid, and any job that they bring has been looked up already.
+  filed = round.bids.get(worker)
+  if filed is none {
+    if seat is :holding(own) {
+      return Standing { choices: [own], place: 0, is_displaced: false }
+    }
+
+    if seat is :spare {
+      return Standing { choices: [], place: 0, is_displaced: false }
+    }
+  }
+
+  wanted = preferences(seat, filed)
   var choices = List<Job>()
   for at, job in wanted {
     invariant choices == wanted[..at].filter(other => may_hold(depot, worker, other, round.day))
@@ -236,7 +253,9 @@ fn serve_term(
   for worker, standing in standings {
     job = standing.job() else {
       // A right to bump waits out extended leave. Otherwise it lasts for one round.
-      if not depot.crew[worker].is_on_extended_leave(term.first) { seats[worker] = :spare }
+      is_waiting =
+        seats[worker] is :displaced(_) and depot.crew[worker].is_on_extended_leave(term.first)
+      if not is_waiting { seats[worker] = :spare }
       continue
     }
 
