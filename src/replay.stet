@@ -155,6 +155,9 @@ fn fallback(depot: Depot, round: Round, worker: Worker, earlier_bid: [Job]) -> L
   claim terminates
 
   if round.bids.has(worker) { return [] }
+
+  // Otherwise a long bid would be searched in vain in every round of a long leave.
+  if depot.crew[worker].is_on_extended_leave(round.day) { return [] }
   earlier_bid.filter(job => may_hold_through(depot, worker, job, round.day) is not none)
 }
 

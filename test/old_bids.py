@@ -17,7 +17,7 @@ def date(week):
     return str(datetime.date(2016, 1, 4) + datetime.timedelta(weeks=week))
 
 
-def cpu_seconds(first_bid, later_rounds):
+def cpu_seconds(first_bid, later_rounds, leave=()):
     records = {
         "today": date(WEEKS),
         "paid_through": date(-1),
@@ -26,6 +26,7 @@ def cpu_seconds(first_bid, later_rounds):
                 "id": f"w{w}",
                 "seniority_date": date(w - CREW),
                 "qualifications": [{"route": "main", "first_day": date(0)}],
+                "leave": leave,
             }
             for w in range(CREW)
         ],
@@ -58,3 +59,10 @@ for kind, contents in KINDS_OF_ROUND.items():
     apart = long_bids_alone + cpu_seconds(lambda w: [EVERY_JOB[w], "j0"], rounds)
     together = cpu_seconds(lambda _: EVERY_JOB, rounds)
     assert together < 5 * apart, f"{kind}: {together:.2f} s together, and {apart:.2f} s apart"
+
+# Someone on extended leave is displaced in every round, but can't use their bid until they're back.
+rounds = [{"date": date(week)} for week in range(1, WEEKS)]
+leave = [{"first_day": date(1), "is_extended": True}]
+apart = long_bids_alone + cpu_seconds(lambda w: [EVERY_JOB[w], "j0"], rounds, leave)
+together = cpu_seconds(lambda _: EVERY_JOB, rounds, leave)
+assert together < 5 * apart, f"on leave: {together:.2f} s together, and {apart:.2f} s apart"
