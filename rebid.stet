@@ -107,7 +107,7 @@ fn finding(checked: Depot, member: Member, career: Timeline<Job>) -> Finding {
       placements.has(day, Placement {
         rightful: career.at(day),
         actual: member.held.at(day),
-        is_on_extended_leave: member.is_on_extended_leave(day),
+        is_on_extended_leave: member.extended_leave.covers(day),
       })
     }
   }

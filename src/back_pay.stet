@@ -50,15 +50,23 @@ pub spec fn rightful_job(depot: Depot, member: Member, career: Timeline<Job>, da
   if day < depot.replayed.first { member.held.at(day) } else { career.at(day) }
 }
 
-// What the worker should have earned on one day, in cents, or none if the records don't say.
-pub spec fn cents_due_on(depot: Depot, member: Member, career: Timeline<Job>, day: Int) -> Int? {
+// What the worker should have been paid for one day, in hundredths of a cent, or none if the
+// records don't say.
+pub spec fn hundredths_due_on(
+  depot: Depot,
+  member: Member,
+  career: Timeline<Job>,
+  day: Int,
+) -> Int? {
   opaque
   if not member.employed.first <= day <= member.employed.last { return 0 }
-  cents_in(depot, rightful_job(depot, member, career, day), day)
+  percent = member.leave.at(day) else 100
+  if percent == 0 { return 0 }
+  percent * (try cents_in(depot, rightful_job(depot, member, career, day), day))
 }
 
-// The amount is the sum of what the worker should have earned on each day from `first` to `last`,
-// and none of those figures is missing.
+// The amount is the sum of what was due on each day from `first` to `last`, rounded down once, and
+// none of those figures is missing.
 pub spec fn is_due(
   cents: Int,
   depot: Depot,
@@ -67,8 +75,11 @@ pub spec fn is_due(
   first: Int,
   last: Int,
 ) -> Bool {
-  cents == range_list(first, last + 1).sum(day => cents_due_on(depot, member, career, day) else 0)
-    and every day in first..=last { cents_due_on(depot, member, career, day) is not none }
+  cents
+      == range_list(first, last + 1)
+          .sum(day => hundredths_due_on(depot, member, career, day) else 0)
+        / 100
+    and every day in first..=last { hundredths_due_on(depot, member, career, day) is not none }
 }
 
 // Returns the worker's settlements in date order.
@@ -78,6 +89,8 @@ pub fn settle(
   career: Timeline<Job>,
   placements: Timeline<Placement>,
 ) -> List<Settlement> fails Problem {
+  proved require every pay in member.pay.entries { pay.span.last <= depot.replayed.last }
+
   // No misplaced day is left out, unless its pay period is still open.
   claim if succeeds {
     every day: Int {
@@ -94,12 +107,10 @@ pub fn settle(
     }
   }
 
-  // What was due is what the rightful jobs earned, day by day.
+  // What was due is what the rightful jobs earned, day by day, or its percentage on leave.
   claim if succeeds {
     every settled in result {
-      if settled.period.last <= depot.replayed.last {
-        is_due(settled.due.units, depot, member, career, settled.period.first, settled.period.last)
-      }
+      is_due(settled.due.units, depot, member, career, settled.period.first, settled.period.last)
     }
   }
 
@@ -157,27 +168,54 @@ fn check_pay_is_known(depot: Depot, member: Member, placements: Timeline<Placeme
 
 // Returns what the worker should have been paid for a pay period.
 fn due(depot: Depot, member: Member, career: Timeline<Job>, period: Span) -> Amount {
-  claim if succeeds and period.last <= depot.replayed.last {
+  proved require period.last <= depot.replayed.last
+  claim if succeeds {
     is_due(result.units, depot, member, career, period.first, period.last)
   }
 
   present = period.overlap(member.employed) else panic("they were misplaced in this period")
-  if member.leave.during(present).is_empty() { return full_pay(depot, member, career, present) }
+  if member.leave.during(present).is_empty() {
+    pay = full_pay(depot, member, career, present)
+    proof piece_adds_up(depot, member, career, present.first, 0, present, 100, pay.units)
+    proof absence_adds_nothing(depot, member, career, period, present, 100 * pay.units)
+    return pay
+  }
 
   // Fractions of a cent are kept until the end, so that the total is rounded only once.
   var hundredths: i128 = 0
-  for piece in member.leave.pieces(present) {
+  pieces = member.leave.pieces(present)
+  for at, piece in pieces {
+    invariant are_hundredths_due(
+      hundredths,
+      depot,
+      member,
+      career,
+      present.first,
+      if at == 0 { present.first - 1 } else { pieces[at - 1].span.last },
+    )
+
+    // Days at 0% need no earnings figure.
     percent = piece.value else 100
-    if percent == 0 { continue }  // These days need no earnings figure.
-    hundredths += i128(full_pay(depot, member, career, piece.span).units) * percent
+    cents = if percent == 0 { 0 } else { full_pay(depot, member, career, piece.span).units }
+    proof piece_adds_up(
+      depot, member, career, present.first, hundredths, piece.span, percent, cents,
+    )
+    hundredths += i128(cents) * percent
   }
 
+  proof absence_adds_nothing(depot, member, career, period, present, hundredths)
   Money.units(Int.of(hundredths / 100)
     else fail Problem { subject: :records, fault: :too_much_money })
 }
 
 // Returns what the worker should have earned on some of their days at the depot, without leave.
 fn full_pay(depot: Depot, member: Member, career: Timeline<Job>, present: Span) -> Amount {
+  proved require member.employed.has(present.first) and member.employed.has(present.last)
+  proved require present.last <= depot.replayed.last
+  claim if succeeds {
+    is_full_pay(result.units, depot, member, career, present.first, present.last)
+  }
+
   var places = List<Entry<Job?>>()
 
   // The days may begin before the first round, and until then what they held was right.
@@ -188,6 +226,7 @@ fn full_pay(depot: Depot, member: Member, career: Timeline<Job>, present: Span) 
   if present.overlap(depot.replayed) is some(replayed) { places.append(career.pieces(replayed)) }
 
   amounts = places.map(place => earned_in(depot, place))
+  proof places_add_up(depot, member, career, places, amounts, present.first, present.last + 1)
   total(amounts)
 }
 

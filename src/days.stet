@@ -102,6 +102,10 @@ pub spec fn Timeline.has<T: Plain + Equal>(self, day: Int, value: T) -> Bool {
   }
 }
 
+pub spec fn Timeline.covers(self, day: Int) -> Bool {
+  any entry in @entries { entry.span.first <= day <= entry.span.last }
+}
+
 // Adds days at the end. They join the last entry if they carry straight on from it.
 pub fn Timeline.extend<T: Plain + Equal>(edit self, span: Span, value: T) {
   require @ends_before(span.first)
@@ -159,14 +163,50 @@ pub fn Timeline.at<T: Plain + Equal>(self, day: Int) -> T? {
 
 // Returns the first day that has a value, from `day` on.
 pub fn Timeline.next_day(self, day: Day) -> Day? {
+  claim if result is some(found) { day <= found and @covers(found) }
+  claim every other: Int {
+    if day <= other and @covers(other) { result is some(found) and found <= other }
+  }
+
   entry = try @entries.get(@entries.partition_point(entry => entry.span.last < day))
   max(entry.span.first, day)
 }
 
 // Returns how many days in the span have a value.
 pub fn Timeline.days_in(self, span: Span) -> Int {
+  claim result == range_list(span.first, span.last + 1).count(day => @covers(day))
+
+  proof entries_add_up(self, @during(span), span.first, span.last)
   @during(span)
     .sum(entry => min(entry.span.last, span.last) - max(entry.span.first, span.first) + 1)
+}
+
+// If some entries have all the days from `first` to `last` that have a value, their sizes add up.
+proof fn entries_add_up<T: Plain>(
+  timeline: Timeline<T>,
+  entries: [Entry<T>],
+  first: Int,
+  last: Int,
+) {
+  require every a in 0..entries.size, b in a + 1..entries.size {
+    entries[a].span.last < entries[b].span.first
+  }
+
+  require every entry in entries { max(entry.span.first, first) <= min(entry.span.last, last) }
+  require every day in first..=last {
+    timeline.covers(day) == any entry in entries { entry.span.first <= day <= entry.span.last }
+  }
+
+  claim entries.sum(entry => min(entry.span.last, last) - max(entry.span.first, first) + 1)
+    == range_list(first, last + 1).count(day => timeline.covers(day))
+
+  if entries.last() is some(entry) {
+    from = max(entry.span.first, first)
+    end = min(entry.span.last, last) + 1
+    entries_add_up(timeline, entries[..entries.size - 1], first, from - 1)
+    prove range_list(from, end).count(day => timeline.covers(day)) == end - from
+    prove range_list(end, last + 1).count(day => timeline.covers(day)) == 0
+  }
 }
 
 // The pieces are in order, and have each day from `first` up to but not including `end` just once.

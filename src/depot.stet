@@ -41,13 +41,17 @@ pub data Member {
   qualified: Map<Text, Coverage>,  // The key is a route.
   held: Timeline<Job>,
   pay: Timeline<Amount>,
-  // These have only days at the depot. The first has both kinds of leave, with the part that's
-  // paid.
+  // Both kinds, on just their days at the depot, with the part that's paid.
   leave: Timeline<Percent>,
-  extended_leave: Timeline<()>,
+  // Just those entries, so that a round needn't search the rest.
+  extended_leave: Timeline<Percent>,
 }
 
-pub fn Member.is_on_extended_leave(self, day: Int) -> Bool { @extended_leave.at(day) is not none }
+pub fn Member.is_on_extended_leave(self, day: Int) -> Bool {
+  claim result == @extended_leave.covers(day)
+
+  @extended_leave.at(day) is not none
+}
 
 pub data Assignment { id: Text, routes: List<Text>, running: Span, earnings: Timeline<Amount> }
 
@@ -177,32 +181,46 @@ fn read_member(
     qualified: read_qualifications(given.qualifications, subject),
     held: Timeline<Job>.of(holdings) catch clash { refuse(subject, :two_assignments(clash.date)) },
     pay: read_amounts(given.pay, subject),
-    leave: read_leave(given.leave, subject, leave => leave.percent_paid).within(employed),
-    extended_leave: read_leave(given.leave.filter(leave => leave.is_extended), subject, _ => ())
-      .within(employed),
+    leave: read_leave(given.leave, employed, subject),
+    extended_leave: read_extended_leave(given.leave, employed, subject),
   }
 
   check_jobs_are_given_up(member)
   member
 }
 
-fn read_leave<T: Plain>(
-  given: [records.Leave],
-  subject: Subject,
-  value: pure fn(records.Leave) -> T,
-) -> Timeline<T> {
-  entries = given.map(leave => {
-    if leave.is_extended and leave.percent_paid > 0 {
-      refuse(subject, :paid_extended_leave(leave.first_day))
-    }
+fn read_leave(given: [records.Leave], employed: Span, subject: Subject) -> Timeline<Percent> {
+  claim if succeeds { has_leave(result, given, employed) }
 
-    Entry { span: read_span(leave.first_day, leave.last_day, subject), value: value(leave) }
+  entries = given.map(leave => Entry {
+    span: read_span(leave.first_day, leave.last_day, subject),
+    value: leave.percent_paid,
   })
 
-  Timeline<T>.of(entries) catch clash { refuse(subject, :two_leaves(clash.date)) }
+  all = Timeline<Percent>.of(entries) catch clash { refuse(subject, :two_leaves(clash.date)) }
+  all.within(employed)
 }
 
-fn check_jobs_are_given_up(member: Member) {
+fn read_extended_leave(
+  given: [records.Leave],
+  employed: Span,
+  subject: Subject,
+) -> Timeline<Percent> {
+  claim if succeeds {
+    is_extended_leave_unpaid(given) and has_extended_leave(result, given, employed)
+  }
+
+  extended = given.filter(leave => leave.is_extended)
+  if extended.first_where(leave => leave.percent_paid > 0) is some(leave) {
+    refuse(subject, :paid_extended_leave(leave.first_day))
+  }
+
+  read_leave(extended, employed, subject)
+}
+
+fn check_jobs_are_given_up(member: Member) fails Problem {
+  claim if succeeds { member.gives_up_jobs() }
+
   for leave in member.extended_leave.entries {
     if member.held.next_day(leave.span.first) is some(day) and day <= leave.span.last {
       refuse(:worker(member.id), :held_on_extended_leave(Date.from_day_number(day)))

@@ -24,7 +24,7 @@ pub spec fn are_compared(
         and member.employed.has(day)
         and placed.rightful == career.at(day)
         and placed.actual == member.held.at(day)
-        and placed.is_on_extended_leave == member.is_on_extended_leave(day))
+        and placed.is_on_extended_leave == member.extended_leave.covers(day))
   }
 }
 

@@ -250,7 +250,15 @@ fn serve_term(
   }
 
   claim seats.size == depot.crew.size and every worker in 0..depot.crew.size {
-    is_next_seat(depot, worker, standings[worker].job(), term.first, term.last + 1, seats[worker])
+    is_next_seat(
+      depot,
+      worker,
+      (old seats)[worker],
+      standings[worker].job(),
+      term.first,
+      term.last + 1,
+      seats[worker],
+    )
   }
 
   for worker, standing in standings {

@@ -14,6 +14,38 @@ spec fn is_earned_in(amount: Amount, depot: Depot, place: Entry<Job?>) -> Bool {
     }
 }
 
+// What the worker would have earned on one day without leave, or none if the records don't say.
+spec fn full_cents_on(depot: Depot, member: Member, career: Timeline<Job>, day: Int) -> Int? {
+  opaque
+  if not member.employed.first <= day <= member.employed.last { return 0 }
+  cents_in(depot, rightful_job(depot, member, career, day), day)
+}
+
+spec fn is_full_pay(
+  cents: Int,
+  depot: Depot,
+  member: Member,
+  career: Timeline<Job>,
+  first: Int,
+  last: Int,
+) -> Bool {
+  cents == range_list(first, last + 1).sum(day => full_cents_on(depot, member, career, day) else 0)
+    and every day in first..=last { full_cents_on(depot, member, career, day) is not none }
+}
+
+spec fn are_hundredths_due(
+  hundredths: Int,
+  depot: Depot,
+  member: Member,
+  career: Timeline<Job>,
+  first: Int,
+  last: Int,
+) -> Bool {
+  hundredths == range_list(first, last + 1)
+      .sum(day => hundredths_due_on(depot, member, career, day) else 0)
+    and every day in first..=last { hundredths_due_on(depot, member, career, day) is not none }
+}
+
 // Within one period, the days' earnings add up to a difference of running totals.
 proof fn days_add_up(earnings: Timeline<Amount>, period: Entry<Amount>, first: Int, last: Int) {
   require earnings.entries.has(period)
@@ -58,7 +90,7 @@ proof fn shares_add_up(
   }
 }
 
-// If the places have each day from `first` up to `end`, their earnings add up to what's due.
+// If the places have each day from `first` up to `end`, their earnings add up to full pay.
 proof fn places_add_up(
   depot: Depot,
   member: Member,
@@ -75,7 +107,7 @@ proof fn places_add_up(
   }
 
   claim first <= end
-  claim is_due(amounts.sum(amount => amount.units), depot, member, career, first, end - 1)
+  claim is_full_pay(amounts.sum(amount => amount.units), depot, member, career, first, end - 1)
 
   if places.last() is some(place) {
     places_add_up(
@@ -88,15 +120,46 @@ proof fn places_add_up(
       place.span.first,
     )
     prove every day in place.span.first..end {
-      cents_due_on(depot, member, career, day) == cents_in(depot, place.value, day)
+      full_cents_on(depot, member, career, day) == cents_in(depot, place.value, day)
     }
 
     sum_same(
       range_list(place.span.first, end),
-      day => cents_due_on(depot, member, career, day) else 0,
+      day => full_cents_on(depot, member, career, day) else 0,
       day => cents_in(depot, place.value, day) else 0,
     )
   }
+}
+
+// A run of days at one percentage adds that much of its full pay to what was due before it.
+proof fn piece_adds_up(
+  depot: Depot,
+  member: Member,
+  career: Timeline<Job>,
+  first: Int,
+  earlier: Int,
+  span: Span,
+  percent: Int,
+  cents: Int,
+) {
+  require first <= span.first,
+    are_hundredths_due(earlier, depot, member, career, first, span.first - 1)
+  require every day in span.first..=span.last { (member.leave.at(day) else 100) == percent }
+  require percent == 0 or is_full_pay(cents, depot, member, career, span.first, span.last)
+  claim are_hundredths_due(earlier + cents * percent, depot, member, career, first, span.last)
+
+  run = range_list(span.first, span.last + 1)
+  prove every day in span.first..=span.last {
+    hundredths_due_on(depot, member, career, day)
+      == percent * (full_cents_on(depot, member, career, day) else 0)
+  }
+
+  sum_scaled(
+    run,
+    percent,
+    day => full_cents_on(depot, member, career, day) else 0,
+    day => hundredths_due_on(depot, member, career, day) else 0,
+  )
 }
 
 // Days before someone joined or after they left earn nothing.
@@ -106,20 +169,20 @@ proof fn absence_adds_nothing(
   career: Timeline<Job>,
   period: Span,
   present: Span,
-  cents: Int,
+  hundredths: Int,
 ) {
   require period.overlap(member.employed) == present
-  require is_due(cents, depot, member, career, present.first, present.last)
-  claim is_due(cents, depot, member, career, period.first, period.last)
+  require are_hundredths_due(hundredths, depot, member, career, present.first, present.last)
+  claim are_hundredths_due(hundredths, depot, member, career, period.first, period.last)
 
   prove every day in period.first..=period.last {
-    present.has(day) or cents_due_on(depot, member, career, day) == 0
+    present.has(day) or hundredths_due_on(depot, member, career, day) == 0
   }
 
   prove range_list(period.first, present.first)
-      .sum(day => cents_due_on(depot, member, career, day) else 0)
+      .sum(day => hundredths_due_on(depot, member, career, day) else 0)
     == 0
   prove range_list(present.last + 1, period.last + 1)
-      .sum(day => cents_due_on(depot, member, career, day) else 0)
+      .sum(day => hundredths_due_on(depot, member, career, day) else 0)
     == 0
 }

@@ -77,6 +77,7 @@ proof fn may_work_is_may_hold(checked: Depot, given: Records, worker: Int, job: 
       replay.may_hold(checked, worker, job, day)
         == (depot.is_within(day, listed.first_day, listed.last_day)
           and depot.is_within(day, assignment.first_day, assignment.last_day)
+          and not depot.is_on_extended_leave(listed.leave, day)
           and every route in assignment.routes {
             depot.is_qualified(listed.qualifications, route, day)
           })

@@ -132,6 +132,47 @@ pub spec fn Member.is_read_from(self, given: records.Worker, assignments: [Assig
     and has_qualifications(@qualified, given.qualifications)
     and has_holdings(@held, given.held, @employed, assignments)
     and has_periods(@pay, given.pay)
+    and has_leave(@leave, given.leave, @employed)
+    and has_extended_leave(@extended_leave, given.leave, @employed)
+    and is_extended_leave_unpaid(given.leave)
+    and @gives_up_jobs()
+}
+
+// Leave counts only on days at the depot.
+pub spec fn has_leave(taken: Timeline<Percent>, given: [records.Leave], employed: Span) -> Bool {
+  every day: Day, percent: Percent {
+    taken.has(day, percent)
+      == (employed.has(day) and any leave in given {
+        is_within(day, leave.first_day, leave.last_day) and leave.percent_paid == percent
+      })
+  }
+}
+
+pub spec fn has_extended_leave(
+  taken: Timeline<Percent>,
+  given: [records.Leave],
+  employed: Span,
+) -> Bool {
+  every day: Day {
+    taken.covers(day) == (employed.has(day) and is_on_extended_leave(given, day))
+  }
+}
+
+pub spec fn is_on_extended_leave(given: [records.Leave], day: Int) -> Bool {
+  any leave in given {
+    leave.is_extended and is_within(day, leave.first_day, leave.last_day)
+  }
+}
+
+pub spec fn is_extended_leave_unpaid(given: [records.Leave]) -> Bool {
+  every leave in given {
+    if leave.is_extended { leave.percent_paid == 0 }
+  }
+}
+
+// No real holding includes a day of extended leave.
+pub spec fn Member.gives_up_jobs(self) -> Bool {
+  every day: Int { not (@extended_leave.covers(day) and @held.covers(day)) }
 }
 
 pub spec fn is_qualified(given: [records.Qualification], route: Str, day: Int) -> Bool {

@@ -38,7 +38,7 @@ spec fn is_finding(found: Finding, checked: Depot, member: Member, career: Timel
 }
 
 // The history has each day of the replay that the worker was at the depot just once, in order, with
-// what they should have held and what they really held.
+// what they should have held, what they really held and whether they were on extended leave.
 spec fn is_history(
   history: [Stretch],
   checked: Depot,
@@ -61,6 +61,7 @@ spec fn is_history(
             and member.employed.has(day)
             and is_name(stretch.should_have_held, checked, career.at(day))
             and is_name(stretch.held, checked, member.held.at(day))
+            and stretch.is_on_extended_leave == member.extended_leave.covers(day)
         }
       }
     }
@@ -81,8 +82,8 @@ spec fn is_misplaced(checked: Depot, member: Member, career: Timeline<Job>, day:
     and career.at(day) != member.held.at(day)
 }
 
-// These are just the worker's pay periods that have a misplaced day, once each, with what was paid
-// and what was due. They include every misplaced day through `paid_through`.
+// These are just the worker's pay periods that have a misplaced day, once each, with their days of
+// leave, what was paid and what was due. They include every misplaced day through `paid_through`.
 spec fn are_pay_periods(
   periods: [PayPeriod],
   checked: Depot,
@@ -107,6 +108,7 @@ spec fn are_pay_periods(
         and (any pay in member.pay.entries {
           pay.span.first == first and pay.span.last == last and pay.value == period.paid
         })
+        and period.leave_days == range_list(first, last + 1).count(day => member.leave.covers(day))
         and back_pay.is_due(period.due.units, checked, member, career, first, last)
     }
 }

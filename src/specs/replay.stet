@@ -2,16 +2,21 @@
 
 part of replay
 
-// On this day the worker is at the depot and qualified on every route, and the assignment is
-// running.
+// On this day the worker is at the depot, not on extended leave and qualified on every route, and
+// the assignment is running.
 pub spec fn may_hold(depot: Depot, worker: Int, job: Int, day: Int) -> Bool {
   member = depot.crew.get(worker) else return false
   assignment = depot.assignments.get(job) else return false
   member.employed.first <= day <= member.employed.last
+    and not member.extended_leave.covers(day)
     and assignment.running.first <= day <= assignment.running.last
     and every route in assignment.routes {
       member.qualified.get(route) is some(qualified) and qualified.has(day)
     }
+}
+
+pub spec fn is_away(depot: Depot, worker: Int, day: Int) -> Bool {
+  depot.crew.get(worker) is some(member) and member.extended_leave.covers(day)
 }
 
 // Nobody has a job on a day when they may not hold it.
@@ -133,14 +138,16 @@ pub spec fn are_seats(depot: Depot, earlier: [Bulletin], seats: [Seat]) -> Bool 
   round = depot.rounds.get(earlier.size) else return false
   seats.size == depot.crew.size and every worker, seat in seats {
     if earlier.last() is some(previous) {
-      is_next_seat(
-        depot,
-        worker,
-        previous.award(worker),
-        depot.rounds[earlier.size - 1].day,
-        round.day,
-        seat,
-      )
+      previous.seats.size == seats.size
+        and is_next_seat(
+          depot,
+          worker,
+          previous.seats[worker],
+          previous.award(worker),
+          depot.rounds[earlier.size - 1].day,
+          round.day,
+          seat,
+        )
     } else {
       is_opening_seat(depot, worker, seat)
     }
@@ -165,16 +172,21 @@ pub spec fn is_opening_seat(depot: Depot, worker: Int, seat: Seat) -> Bool {
 }
 
 // An award is brought to the next round, unless it's lost on the way, which gives the right to
-// bump.
+// bump. A right that was brought to a round on extended leave is brought to the next one too.
 pub spec fn is_next_seat(
   depot: Depot,
   worker: Int,
+  brought: Seat,
   award: Job?,
   awarded_on: Int,
   next_round: Int,
   seat: Seat,
 ) -> Bool {
-  job = award else return seat == :spare
+  job = award else {
+    is_waiting = brought is :displaced(_) and is_away(depot, worker, awarded_on)
+    return seat == if is_waiting { brought } else { :spare }
+  }
+
   seat
     == if keeps(depot, worker, job, awarded_on, next_round) {
       :holding(job)

@@ -23,14 +23,15 @@ spec fn is_nothing_held_twice(findings: [Finding]) -> Bool {
   }
 }
 
-// On this day the worker is at the depot and qualified on every route, and the assignment is
-// running.
+// On this day the worker is at the depot, not on extended leave and qualified on every route, and
+// the assignment is running.
 spec fn may_work(given: Records, worker_id: Text, job_id: Text, day: Int) -> Bool {
   any worker in given.workers, assignment in given.assignments {
     worker.id == worker_id
       and assignment.id == job_id
       and depot.is_within(day, worker.first_day, worker.last_day)
       and depot.is_within(day, assignment.first_day, assignment.last_day)
+      and not depot.is_on_extended_leave(worker.leave, day)
       and every route in assignment.routes { depot.is_qualified(worker.qualifications, route, day) }
   }
 }
