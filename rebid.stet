@@ -47,6 +47,7 @@ pub fn correct(given: Records) -> Report fails Problem {
   claim if succeeds { lists_everyone_by_seniority(result.workers, given) }
   claim if succeeds { is_nothing_held_twice(result.workers) }
   claim if succeeds { is_everyone_qualified(result.workers, given) }
+  claim if succeeds { is_nobody_placed_on_leave(result.workers, given) }
   claim if succeeds { depot.are_routes_known(given) }
   claim if succeeds { is_every_round_fair(result.workers, given) }
   claim if succeeds {
@@ -73,6 +74,7 @@ pub fn correct(given: Records) -> Report fails Problem {
   proof findings_list_everyone(workers, checked, careers, given)
   proof findings_are_exclusive(workers, checked, careers)
   proof findings_are_qualified(workers, checked, careers, given)
+  proof findings_show_leave(workers, checked, careers, given)
   proof findings_are_fair(workers, checked, careers, given)
 
   needed = placement.moves_today(checked, careers)

@@ -107,6 +107,45 @@ proof fn findings_are_qualified(
   }
 }
 
+proof fn away_is_away(checked: Depot, given: Records, worker: Int, day: Day) {
+  require checked.is_read_from(given), 0 <= worker < checked.crew.size
+  claim is_away(given, checked.crew[worker].id, day) == replay.is_away(checked, worker, day)
+
+  member = checked.crew[worker]
+  prove every listed in given.workers {
+    if listed.id == member.id {
+      member.extended_leave.covers(day)
+        == (depot.is_within(day, listed.first_day, listed.last_day)
+          and depot.is_on_extended_leave(listed.leave, day))
+    }
+  } by {
+    member_is_read_from(checked, given, worker, listed)
+  }
+}
+
+proof fn findings_show_leave(
+  findings: [Finding],
+  checked: Depot,
+  careers: [Timeline<Job>],
+  given: Records,
+) {
+  require checked.is_read_from(given)
+  require are_findings(findings, checked, careers), replay.are_qualified(checked, careers)
+  claim is_nobody_placed_on_leave(findings, given)
+
+  prove every worker, found in findings, stretch in found.history, day: Int {
+    if includes(stretch, day) {
+      stretch.is_on_extended_leave == is_away(given, found.worker, day)
+        and if stretch.is_on_extended_leave {
+          stretch.should_have_held is none and stretch.held is none
+        }
+    }
+  } by {
+    away_is_away(checked, given, worker, day)
+    prove checked.crew[worker].gives_up_jobs()
+  }
+}
+
 proof fn really_held_is_held(checked: Depot, given: Records, worker: Int, job: Job, day: Int) {
   require checked.is_read_from(given), has_unique_ids(checked)
   require 0 <= worker < checked.crew.size, job < checked.assignments.size, day <= days.latest
@@ -232,6 +271,10 @@ proof fn round_is_fair(
   )
   require is_same_round(findings, given, round, checked, careers, at),
     replay.respects_seniority(checked, careers, at)
+  require if has_unused_right(findings[worker], given, round) {
+    replay.has_unused_right(checked, careers, at, worker)
+  }
+
   claim is_bid_honored(findings, given, round, worker)
   claim is_job_safe(findings, given, round, worker)
 
@@ -272,6 +315,88 @@ proof fn lost_job_is_lost(
   }
 }
 
+proof fn displaced_is_displaced(
+  findings: [Finding],
+  given: Records,
+  checked: Depot,
+  careers: [Timeline<Job>],
+  worker: Int,
+  day: Day,
+) {
+  require checked.is_read_from(given), has_unique_ids(checked)
+  require are_findings(findings, checked, careers), 0 <= worker < findings.size
+  require is_displaced_on(findings[worker], given, day)
+  claim checked.replayed.first <= day and replay.is_displaced_on(checked, careers, worker, day)
+
+  found = findings[worker]
+  member = checked.crew[worker]
+  prove any other in given.rounds { other.date.day_number() == checked.rounds[0].day }
+  prove if is_first_rounds_day(given, day) { day == checked.replayed.first }
+  prove every job in 0..checked.assignments.size {
+    spec id = checked.assignments[job].id
+    may_work(given, member.id, id, day) == replay.may_hold(checked, worker, job, day)
+      and really_held(given, member.id, id, day - 1) == member.held.has(day - 1, job)
+  } by {
+    may_work_is_may_hold(checked, given, worker, job, day)
+    really_held_is_held(checked, given, worker, job, day - 1)
+  }
+
+  prove every id: Text {
+    if should_hold(found, day - 1, id) {
+      checked.replayed.first < day
+        and careers[worker].at(day - 1) is some(job)
+        and job < checked.assignments.size
+        and checked.assignments[job].id == id
+    }
+  } by {
+    history_is_career(found, checked, member, careers[worker], day - 1, id)
+  }
+
+  prove every id: Text {
+    if really_held(given, member.id, id, day - 1) { is_job_id(checked, id) }
+  }
+
+  prove if member.held.at(day - 1) is some(job) { job < checked.assignments.size }
+  prove every listed in given.workers {
+    if listed.id == member.id { listed.starts_displaced == member.starts_displaced }
+  } by {
+    member_is_read_from(checked, given, worker, listed)
+  }
+}
+
+proof fn unused_right_is_unused(
+  findings: [Finding],
+  given: Records,
+  round: records.Round,
+  checked: Depot,
+  careers: [Timeline<Job>],
+  at: Int,
+  worker: Int,
+) {
+  require checked.is_read_from(given), has_unique_ids(checked)
+  require are_findings(findings, checked, careers), 0 <= worker < findings.size
+  require 0 <= at < checked.rounds.size, checked.rounds[at].day == round.date.day_number()
+  claim if has_unused_right(findings[worker], given, round) {
+    replay.has_unused_right(checked, careers, at, worker)
+  }
+
+  prove every since: Day {
+    if is_displaced_on(findings[worker], given, since) {
+      checked.replayed.first <= since and replay.is_displaced_on(checked, careers, worker, since)
+    }
+  } by {
+    displaced_is_displaced(findings, given, checked, careers, worker, since)
+  }
+
+  prove every earlier in 0..at {
+    spec day = checked.rounds[earlier].day
+    (any other in given.rounds { other.date.day_number() == day })
+      and is_away(given, findings[worker].worker, day) == replay.is_away(checked, worker, day)
+  } by {
+    away_is_away(checked, given, worker, checked.rounds[earlier].day)
+  }
+}
+
 proof fn findings_are_fair(
   findings: [Finding],
   checked: Depot,
@@ -291,6 +416,7 @@ proof fn findings_are_fair(
     }
   } by {
     rounds_correspond(findings, given, round, checked, careers, at)
+    unused_right_is_unused(findings, given, round, checked, careers, at, worker)
     round_is_fair(findings, given, round, checked, careers, at, worker)
   }
 }

@@ -81,6 +81,33 @@ proof fn seats_match_careers(
   }
 }
 
+// Nothing is awarded in a round on leave, so the seat is passed on from each to the next.
+proof fn right_is_kept(
+  depot: Depot,
+  bulletins: [Bulletin],
+  careers: [Timeline<Job>],
+  at: Int,
+  worker: Int,
+  since: Day,
+) {
+  require bulletins.size == depot.rounds.size, 0 <= at < bulletins.size
+  require are_by_the_rules(depot, bulletins), are_served(depot, bulletins, careers)
+  require has_right_since(depot, careers, at, worker, since)
+  decreases at
+  claim bulletins[at].seats.get(worker) is some(:displaced(_))
+
+  prove is_by_the_rules(depot, bulletins[..at], bulletins[at])
+
+  if at > 0 {
+    prove is_by_the_rules(depot, bulletins[..at - 1], bulletins[at - 1])
+    if since > depot.rounds[at - 1].day {
+      term_has_its_awards(depot, bulletins, careers, at - 1, since - 1)
+    } else {
+      right_is_kept(depot, bulletins, careers, at - 1, worker, since)
+    }
+  }
+}
+
 proof fn round_respects_seniority(
   depot: Depot,
   bulletins: [Bulletin],
@@ -102,5 +129,15 @@ proof fn round_respects_seniority(
 
   prove every worker in 0..careers.size {
     if has_lost_job(depot, careers, at, worker) { bulletin.after[worker].is_displaced }
+  }
+
+  prove every worker in 0..careers.size, since: Day {
+    if has_right_since(depot, careers, at, worker, since) { bulletin.after[worker].is_displaced }
+  } by {
+    right_is_kept(depot, bulletins, careers, at, worker, since)
+  }
+
+  prove every worker in 0..careers.size {
+    if has_unused_right(depot, careers, at, worker) { bulletin.after[worker].is_displaced }
   }
 }

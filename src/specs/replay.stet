@@ -316,7 +316,8 @@ pub spec fn respects_seniority(depot: Depot, careers: [Timeline<Job>], at: Int) 
                       comes_with(depot, careers, at, incumbent, job)
                     })
                       and round.is_posted.get(job) == false
-                      and not has_lost_job(depot, careers, at, worker)))
+                      and not has_lost_job(depot, careers, at, worker)
+                      and not has_unused_right(depot, careers, at, worker)))
               }
           }
         }
@@ -331,5 +332,40 @@ pub spec fn has_lost_job(depot: Depot, careers: [Timeline<Job>], at: Int, worker
   any own: Job {
     comes_with(depot, careers, at, worker, own)
       and (not may_hold(depot, worker, own, round.day) or career.at(round.day) is none)
+  }
+}
+
+// The worker was displaced on some day, and has been on extended leave for any round that there
+// was from then until this one.
+pub spec fn has_unused_right(depot: Depot, careers: [Timeline<Job>], at: Int, worker: Int) -> Bool {
+  opaque
+  any since: Day { has_right_since(depot, careers, at, worker, since) }
+}
+
+pub spec fn has_right_since(
+  depot: Depot,
+  careers: [Timeline<Job>],
+  at: Int,
+  worker: Int,
+  since: Day,
+) -> Bool {
+  round = depot.rounds.get(at) else return false
+  depot.replayed.first <= since <= round.day
+    and is_displaced_on(depot, careers, worker, since)
+    and every earlier in 0..at {
+      if since <= depot.rounds[earlier].day { is_away(depot, worker, depot.rounds[earlier].day) }
+    }
+}
+
+// The worker had a job the day before that they may no longer hold, or starts out displaced.
+pub spec fn is_displaced_on(depot: Depot, careers: [Timeline<Job>], worker: Int, day: Day) -> Bool {
+  member = depot.crew.get(worker) else return false
+  career = careers.get(worker) else return false
+  is_first = day == depot.replayed.first
+  own = if is_first { member.held.at(day - 1) } else { career.at(day - 1) }
+  if own is some(job) {
+    not may_hold(depot, worker, job, day)
+  } else {
+    is_first and member.starts_displaced
   }
 }

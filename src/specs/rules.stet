@@ -43,6 +43,29 @@ spec fn is_everyone_qualified(findings: [Finding], given: Records) -> Bool {
   }
 }
 
+// The history shows just the days of extended leave as such, with no job on either side. So nobody
+// is misplaced on one, or moved.
+spec fn is_nobody_placed_on_leave(findings: [Finding], given: Records) -> Bool {
+  opaque
+  every found in findings, stretch in found.history, day: Int {
+    if includes(stretch, day) {
+      stretch.is_on_extended_leave == is_away(given, found.worker, day)
+        and if stretch.is_on_extended_leave {
+          stretch.should_have_held is none and stretch.held is none
+        }
+    }
+  }
+}
+
+// On this day the worker is on extended leave from the depot.
+spec fn is_away(given: Records, worker_id: Text, day: Int) -> Bool {
+  any worker in given.workers {
+    worker.id == worker_id
+      and depot.is_within(day, worker.first_day, worker.last_day)
+      and depot.is_on_extended_leave(worker.leave, day)
+  }
+}
+
 spec fn is_every_round_fair(findings: [Finding], given: Records) -> Bool {
   opaque
   every round in given.rounds, worker in 0..findings.size {
@@ -51,7 +74,7 @@ spec fn is_every_round_fair(findings: [Finding], given: Records) -> Bool {
 }
 
 // A bidder gets each job that they may hold, or one that they ranked above it, unless it goes to a
-// senior, or it was a junior's and wasn't posted and the bidder hadn't lost their own.
+// senior, or it was a junior's and wasn't posted and the bidder had no right to bump.
 spec fn is_bid_honored(
   findings: [Finding],
   given: Records,
@@ -72,7 +95,8 @@ spec fn is_bid_honored(
               })
                 and not round.is_general
                 and not round.posted.has(id)
-                and not has_lost_job(found, given, round)))
+                and not has_lost_job(found, given, round)
+                and not has_unused_right(found, given, round)))
         }
     }
   }
@@ -105,6 +129,40 @@ spec fn has_lost_job(found: Finding, given: Records, round: records.Round) -> Bo
       and (not may_work(given, found.worker, own, day)
         or every id: Text { not should_hold(found, day, id) })
   }
+}
+
+// The worker was displaced on some day, and has been on extended leave for any round that there
+// was from then until this one.
+spec fn has_unused_right(found: Finding, given: Records, round: records.Round) -> Bool {
+  opaque
+  any since: Day {
+    since <= round.date.day_number()
+      and is_displaced_on(found, given, since)
+      and every other in given.rounds {
+        if since <= other.date.day_number() < round.date.day_number() {
+          is_away(given, found.worker, other.date.day_number())
+        }
+      }
+  }
+}
+
+// The worker had a job the day before that they may no longer hold, or starts out displaced.
+spec fn is_displaced_on(found: Finding, given: Records, day: Int) -> Bool {
+  (any own: Text {
+    should_hold(found, day - 1, own) and not may_work(given, found.worker, own, day)
+  })
+    or (is_first_rounds_day(given, day)
+      and ((any own: Text {
+        really_held(given, found.worker, own, day - 1)
+          and not may_work(given, found.worker, own, day)
+      })
+        or ((any worker in given.workers { worker.id == found.worker and worker.starts_displaced })
+          and every own: Text { not really_held(given, found.worker, own, day - 1) })))
+}
+
+spec fn is_first_rounds_day(given: Records, day: Int) -> Bool {
+  (any round in given.rounds { round.date.day_number() == day })
+    and every round in given.rounds { round.date.day_number() >= day }
 }
 
 // The worker had the job on the day before the round: really if it's the first round, and otherwise
