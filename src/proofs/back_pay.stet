@@ -175,10 +175,6 @@ proof fn absence_adds_nothing(
   require are_hundredths_due(hundredths, depot, member, career, present.first, present.last)
   claim are_hundredths_due(hundredths, depot, member, career, period.first, period.last)
 
-  prove every day in period.first..=period.last {
-    present.has(day) or hundredths_due_on(depot, member, career, day) == 0
-  }
-
   prove range_list(period.first, present.first)
       .sum(day => hundredths_due_on(depot, member, career, day) else 0)
     == 0

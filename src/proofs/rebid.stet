@@ -330,7 +330,6 @@ proof fn displaced_is_displaced(
 
   found = findings[worker]
   member = checked.crew[worker]
-  prove any other in given.rounds { other.date.day_number() == checked.rounds[0].day }
   prove if is_first_rounds_day(given, day) { day == checked.replayed.first }
   prove every job in 0..checked.assignments.size {
     spec id = checked.assignments[job].id

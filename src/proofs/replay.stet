@@ -99,7 +99,6 @@ proof fn right_is_kept(
   prove is_by_the_rules(depot, bulletins[..at], bulletins[at])
 
   if at > 0 {
-    prove is_by_the_rules(depot, bulletins[..at - 1], bulletins[at - 1])
     if since > depot.rounds[at - 1].day {
       term_has_its_awards(depot, bulletins, careers, at - 1, since - 1)
     } else {
