@@ -1,7 +1,7 @@
 # Notes
 
 ## Open question for the owner
-**Should someone who gave up a job for extended leave before the replay begins need `starts_displaced`?** Today they do, as for any job that was lost before the eve of the first round. Without it they come back spare, even if `held` shows a job that ended the day before their leave. With it they may bump, but that job isn't their own, so they need a bid that lists it. The records needn't go back that far, so the replay doesn't guess.
+**Should someone who gave up a job for extended leave before the replay begins need `starts_displaced`?** Today they do, as for any job that they no longer held on the eve of the first round. Without it they come back spare, even if `held` shows a job that ended the day before their leave. With it they may bump, but that job isn't their own, so they need a bid that lists it. The records needn't go back that far, so the replay doesn't guess.
 
 ## Rules that must always hold
 1. Nobody holds two assignments at once, and no assignment has two holders.
@@ -42,4 +42,4 @@
 - A real holding with no last day ends when the worker leaves or the job is abolished. Real holdings that overlap, or fall outside those dates, are refused.
 - Leave counts only on days when the worker is at the depot. But leave that runs backward, shares a day with other leave, or is both extended and paid is refused wherever its days fall.
 - A real holding that includes a day of extended leave is refused, even if the holding has no last day and the leave begins after today.
-- An unknown worker, assignment or JSON field, a repeated id, a negative amount, overlapping periods and a pay period that ends after `paid_through` are all refused.
+- An unknown worker, assignment or JSON field, a repeated id, a negative amount, a percentage with a decimal point (even 60.0), overlapping periods and a pay period that ends after `paid_through` are all refused.

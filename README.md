@@ -22,7 +22,7 @@ In that example Ada was hired in 2009, but the depot had her down for 2019. The 
     Cruz    Freight        (spare board)
     Dee     (spare board)  Yard
 
-With no file it reads standard input. `--all` also lists the days on which people held the right job, and `--json` prints the whole report as JSON, with null for the spare board. It exits with 1 if the records are refused, 2 for a wrong option or an unreadable file, and 3 if output was lost.
+With no file it reads standard input. `--all` also lists the days on which people held the right job, and `--json` prints the whole report as JSON, with null for the spare board or extended leave. It exits with 1 if the records are refused, 2 for a wrong option or an unreadable file, and 3 if output was lost.
 
 Before you trust a correction, run the same records with the old date. If they're complete, and the depot bids by the rules below, nobody will be misplaced.
 
@@ -39,23 +39,27 @@ Dates look like `2026-01-05`, ranges include both ends, and amounts have at most
 | `today` | The day of the moves |
 | `paid_through` | The end of the last closed pay period, where back pay stops |
 | `routes`? | The name of every route. One may go unused, or be listed twice |
-| `workers` | `id`, the corrected `seniority_date`, `first_day`? and `last_day`? at the depot, `starts_displaced`? if they came to the first round with the right to bump, and the three lists below |
+| `workers` | `id`, the corrected `seniority_date`, `first_day`? and `last_day`? at the depot, `starts_displaced`? if they came to the first round with the right to bump, and the four lists below |
 | … `qualifications`? | `route`, `first_day`, `last_day`? |
-| … `held`? | What they really held: `assignment`, `first_day`, `last_day`?. Go back to the day before the first round, or the start of its pay period if that's earlier. On any other day they were on the spare board |
-| … `pay`? | What they were really paid for each pay period: `first_day`, `last_day`, `amount` |
+| … `held`? | What they really held: `assignment`, `first_day`, `last_day`?. Go back to the day before the first round, or the start of its pay period if that's earlier. On any other day they were on the spare board, or on extended leave |
+| … `pay`? | What they were really paid for each pay period: `first_day`, `last_day`, `amount`. Leave out any benefit that doesn't depend on the job |
+| … `leave`? | In any order: `first_day`, `last_day`? if it has ended, `percent_paid`?, a whole number from 0 to 100 that's 0 if left out, and `is_extended`? if they gave up their job |
 | `assignments` | `id`, the `routes` that it needs, `first_day`?, `last_day`? if it was abolished, and `earnings`?, as periods like those of `pay`. Each is what the job paid, or would have paid if it stood vacant, on the days of that period when it ran, and not a rate for a full period |
 | `spare_board_earnings`? | What someone with no assignment earned, as periods |
 | `rounds` | The `date` that its awards took effect, `bids`? from each worker's id to their ranked assignments, `posted`? assignments that were up for bid even if held, and `is_general`? if they all were |
 
 A misspelled route would cost someone their job, so an unknown one is refused. If `routes` lists any, each route in a qualification or an assignment has to be among them. Otherwise each has to be both needed by some assignment and in some worker's qualifications, whatever their dates. Names match exactly. Only the list can catch a misspelling that's made on both sides.
 
-Pay and earnings are needed only for the pay periods in which someone was misplaced. If one of those figures is missing, the records are refused.
+Pay and earnings are needed only for the pay periods in which someone was misplaced. A day of leave at 0% needs no earnings. If any other of those figures is missing, the records are refused.
 
 ## How it decides
 - **A round.** Workers choose in seniority order, among the jobs that they're qualified for. Anyone may take a job that's vacant, or posted and held by a junior. A job that's given up is offered by seniority in the same round. Someone who gets nothing from their bid keeps their job, unless it's taken.
-- **Bumping.** A worker is displaced when a senior takes their job, or when it's abolished or they lose a qualification for it. They may then take any junior's job that they bid for, which displaces the junior in turn.
+- **Bumping.** A worker is displaced when a senior takes their job, or when it's abolished, they lose a qualification for it or they give it up for extended leave. They may then take any junior's job that they bid for, which displaces the junior in turn.
 - **Passing through.** A worker passes through a job if they take it from its holder, and end the round with a better one. The round is then settled as if their choices had ended at the job that they end with, so that the bump costs nobody anything. That result counts only if they still get that job or a better one, and so does everyone whose choices were already cut short. **Otherwise the bump was needed, and it stands, with all that follows from it:** the holder may bump in turn, even if their own job ends up empty, or may lose it to someone who couldn't have taken it from them. Each worker is tried once in a round, the most senior first.
-- **Back pay.** For each pay period in which someone was misplaced, they're owed what they should have earned less what they were paid, and never less than nothing. **Unpaid leave isn't deducted,** since the records don't give it. Someone who took any in such a period is paid as if they had worked, so check their figure by hand.
+- **Back pay.** For each pay period in which someone was misplaced, they're owed what they should have earned less what they were paid, and never less than nothing.
+- **Pay on leave.** A day of leave is due its `percent_paid` of what would otherwise be due, in the rightful job or on the spare board. The period's total is rounded down once. **Leave a benefit that doesn't depend on the job out of `pay`,** such as a flat sickness benefit, or it will be counted against what they're owed. Each pay period in the report has its `leave_days`, and the text has a column for them if there are any.
+- **Ordinary leave** changes only the pay. The worker holds, bids, is bumped and moves as usual.
+- **Extended leave** is unpaid, and the worker holds no job and can win none. Their job is vacant from its first day, so the real holding has to end before then. They aren't misplaced on those days, which the history marks with `is_on_extended_leave`, and `--all` shows as "(on leave)". They come back to the spare board, and any right to bump waits for their first round back. **If they gave up a job for leave that began before the first round's day, set `starts_displaced`,** or they'll come back with no such right.
 
 [NOTES.md](NOTES.md) has the finer rules.
 
@@ -70,25 +74,28 @@ These are proved of each report that `rebid.correct` returns, against the Record
 - A worker's history has each day from the first round to today that they were at the depot, just once, with the replay's job and the one that they really held.
 - Nobody should have held two assignments on one day, and no assignment should have had two holders.
 - Nobody should have held an assignment on a day when they weren't qualified on all of its routes, weren't at the depot, or it wasn't running.
+- The history marks just the days of extended leave as such, and has no job on them, rightful or real.
 - In each round, a bidder gets each job that they could hold, or one that they ranked higher. That goes by their whole bid, even if their choices were cut short. The only exceptions are that it goes to a senior, or that a junior came to the round with it, it wasn't posted and the bidder wasn't displaced. It may then go to another junior, who bumps its holder.
 - Someone who comes to a round with a job that they may still hold keeps it, unless they get one that they bid for or it goes to a senior.
 - A worker is displaced during a round only if a senior wanted their job, and either that senior was displaced too, or the job was posted and the senior ranked it above their own. That senior may end the round with a better job.
 - A worker is always displaced if their job ends up with a senior, and either it was posted or that senior was displaced.
-- An award is held until the next round, or until the first day on which the worker may not hold it. They bring it to that round, or else come displaced. The first round starts from what was really held, and someone who files no bid falls back on their latest earlier one, below their own job.
+- Extended leave never uses up a right to bump. Someone who lost a job between rounds, or starts displaced, is still displaced in the first round at which they aren't on it.
+- An award is held until the next round, or until the first day on which the worker may not hold it. They bring it to that round, or else come displaced. Someone who is on extended leave for a round brings the same to the next: the job that they lost, or nothing if they were spare. The first round starts from what was really held, and someone who files no bid falls back on their latest earlier one, below their own job.
 
 **Moves**
 - Whoever is in the wrong place today moves once, from there to the right one, and nobody else moves.
 
 **Back pay**
-- The pay periods in the report are just the worker's own that have a misplaced day, once each, with what was really paid. They include every misplaced day through `paid_through`.
-- What was due for one is the sum, over its days at the depot, of what the rightful job or the spare board earned that day. All of a job's earnings for a period count toward the days when it ran. None of those figures was missing.
+- The pay periods in the report are just the worker's own that have a misplaced day, once each, with what was really paid and the number of days of leave. They include every misplaced day through `paid_through`.
+- What was due for one is the sum, over its days at the depot, of what the rightful job or the spare board earned that day, or of its percentage on a day of leave, rounded down once. All of a job's earnings for a period count toward the days when it ran. None of those figures was missing, except for a day at 0%.
 - What's owed for it is exactly its shortfall, or nothing if there's none. A worker's back pay is the sum of those, and the total is the sum for all workers.
 
 **Where the proofs stop.** They say nothing about a call that's refused or that panics, so these are only tested:
-- That sound records are accepted, and that a missing figure is refused only if it's needed, with the right name and day. Random depots check that against a day-by-day model, which also checks every figure of the report. Their real holdings come from a replay in the wrong order, or from no rule at all.
+- That sound records are accepted, and that a missing figure is refused only if it's needed, with the right name and day. Random depots check that against a day-by-day model, which also checks every figure of the report. They have both kinds of leave, and their real holdings come from a replay in the wrong order, or from no rule at all.
 - That records which contradict themselves are refused, with the right message. That's tested by examples.
+- That a stretch of history ends only where something changes, so that ordinary leave splits none.
 - That no records cause a panic. Indexes and a few assumptions, such as that a round starts with one holder for each job, are checked at run time. Each round is proved to end.
 - That a choice that's passed through costs nobody anything, unless the bump was needed. Examples check that, and so do crowded random rounds, both against the model and against the same round without that choice.
 - Which outcome a round has otherwise, if more than one meets the rules above. For example, only tests check that two people don't trade unposted jobs.
 
-Of the command, it's proved only that it exits with 3 just when a write of the report or the help fails. Reading JSON, the rest of the command and its text and JSON output are tested by examples. A script runs it on ten years of weekly rounds for 1,000 workers, which is 54 MB of records and takes about a second. A round is run again for each worker who passes through a job, so a second script has 250 of 1,000 do that, with every job in every bid, which takes about a second. A third checks that long, old bids don't slow later rounds, and a fourth adds the library to a new project.
+Of the command, it's proved only that it exits with 3 just when a write of the report or the help fails. Reading JSON, the rest of the command and its text and JSON output are tested by examples. A script runs it on ten years of weekly rounds for 1,000 workers, which is 54 MB of records and takes about a second. A round is run again for each worker who passes through a job, so a second script has 250 of 1,000 do that, with every job in every bid, which takes about a second. A third checks that long, old bids don't slow later rounds, a fourth gives 1,000 workers nearly 300 entries of leave each, and a fifth adds the library to a new project.

@@ -29,7 +29,7 @@ pub data Worker is Json {
   starts_displaced: Bool = false,
   qualifications: List<Qualification> = [],
   // What they really held, from the day before the first round or the start of its pay period,
-  // whichever is earlier. On any other day they were on the spare board.
+  // whichever is earlier. On any other day they were on the spare board, or on extended leave.
   held: List<Holding> = [],
   pay: List<Period> = [],  // What they were really paid, by pay period.
   leave: List<Leave> = [],

@@ -1,4 +1,5 @@
-// What the library gives back. Wherever an assignment is optional, none is the spare board.
+// What the library gives back. Wherever an assignment is optional, none is the spare board,
+// unless it's in a stretch of extended leave.
 
 import json { Json }
 import time { Date }
@@ -24,7 +25,7 @@ pub data Stretch {
   last_day: Date,
   should_have_held: Text?,
   held: Text?,
-  is_on_extended_leave: Bool = false,  // Both jobs are then none, though they aren't spare.
+  is_on_extended_leave: Bool = false,  // Both jobs are then none.
 }
 
 pub data PayPeriod {
