@@ -1,8 +1,5 @@
 # Notes
 
-## Open question for the owner
-**Should someone who gave up a job for extended leave before the replay begins need `starts_displaced`?** Today they do, as for any job that they no longer held on the eve of the first round. Without it they come back spare, even if `held` shows a job that ended the day before their leave. With it they may bump, but that job isn't their own, so they need a bid that lists it. The records needn't go back that far, so the replay doesn't guess.
-
 ## Rules that must always hold
 1. Nobody holds two assignments at once, and no assignment has two holders.
 2. Nobody holds an assignment on a day when they weren't qualified for it.
@@ -22,6 +19,7 @@
 - A bump that a displaced worker keeps wins even if the holder was leaving anyway, so the job isn't offered to a senior who bid for it.
 - A displaced worker who filed no bid for the round falls back on their latest one. Bids that were filed are taken at face value, so one that leaves out a worker's rightful job can move them from it to a worse one.
 - The replay starts from what was really held on the day before the first round. Anyone who may not hold that job on the round's day starts out displaced. `starts_displaced` counts only for someone who held no job on the eve of the first round.
+- Someone who gave up a job for extended leave before the replay begins needs `starts_displaced`. Without it they come back spare, even if `held` shows a job that ended the day before their leave. With it they may bump, but that job isn't their own, so they need a bid that lists it.
 - Jobs are awarded only in rounds, so a bump between two bulletins has to be entered as a round of its own. Two rounds can't share a date, and none can be after today.
 - Someone who loses a job between rounds is on the spare board until the next one, even if they requalify first. Qualifications that touch or overlap count as one.
 - The right to bump lasts for one round, the first at which the worker isn't on extended leave. Someone who gets nothing goes to the spare board, and needs a new bid to leave it.

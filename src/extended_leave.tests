@@ -142,7 +142,6 @@ test "leave from before someone joined doesn't keep their right to bump" {
   expect awards(given, 33) == "sam -, di A"
 }
 
-// NOTES.md asks the owner about this.
 test "a job that was given up before the replay counts only through starts_displaced" {
   var given = sam_away()
   given.workers[0].held = [held("B", -10, 0)]
