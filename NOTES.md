@@ -1,17 +1,22 @@
 # Notes
 
+## Open question for the owner
+**Is it right that a stand-in has to be qualified on the job's routes?** The ticket that added stand-ins doesn't say so, but a stand-in holds the job, so rule 2 applies. Someone who isn't qualified for a job today is passed over for it, even if they're its present holder, and can still get another. So a job can go to someone more senior, or to nobody while people are spare. Jobs are still filled in order, so an earlier one can take the only person who is qualified for a later one.
+
 ## Rules that must always hold
-1. Nobody holds two assignments at once, and no assignment has two holders.
-2. Nobody holds an assignment on a day when they weren't qualified for it.
+1. Nobody holds two assignments at once, even as a stand-in, and no assignment has two holders.
+2. Nobody holds an assignment on a day when they weren't qualified for it, even as a stand-in.
 3. No junior worker keeps a job that an eligible senior preferred in that round, judged by the senior's whole bid.
 4. Nobody is put out of a job in a round except by a senior who has the right to take it.
 5. Nobody is charged for earning more through the error, even by a deduction from their back pay.
 6. Whoever was misplaced gets all the pay that they lost. A missing figure that it depends on is refused, and never taken as zero.
-7. After today's moves, everyone holds what they should.
+7. After today's moves, everyone holds what they should. Standing in is a step after that.
 8. A choice that a worker passes through costs nobody anything, unless the bump was needed, as README.md defines those.
 9. No report is made from records with an unknown route.
 10. Nobody holds a job on a day of extended leave, and the leave never uses up their right to bump.
 11. A day of leave is due exactly its percentage, and never makes anyone owe money.
+12. Every job that the moves leave empty is listed once in `stand_ins`, and no other is.
+13. Standing in changes no history, back pay or move.
 
 ## Other rules
 - Of two workers with the same seniority date, the one listed first is senior. The date only sets the order, and doesn't say when someone joined the depot.
@@ -31,6 +36,9 @@
 - A worker whose choices are cut short above their own job holds it until they leave it or it's taken, and can't go back to it.
 - An earlier bid that's fallen back on is cut short like any other. A cut lasts for one round, so a later one falls back on the whole bid.
 - A choice that the bidder may not hold on the round's day is passed over, and one that's listed twice counts where it first appears.
+- A stand-in is chosen by today's facts alone, as the next round's date isn't known. Like any holder, they lose the job early if it's abolished, or they leave, lose a qualification or begin extended leave. The report names no successor.
+- A job that the moves leave empty is listed even if today is its last day. One that nobody really holds today isn't, even if it's running.
+- A report that was saved before there were stand-ins reads as having none.
 - Pay periods are never set against each other. Days within one period do offset each other, as there's one figure for its pay.
 - In a period where someone wasn't misplaced, they're owed nothing, whatever they were paid. They can be misplaced on ordinary leave, even if it's unpaid, but never on extended leave.
 - A day of leave is due its percentage of that day's share of the earnings, even before the first round. Fractions of a cent are added up over the pay period, and its total is rounded down once.
