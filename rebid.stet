@@ -15,6 +15,7 @@ import ./src/problem
 import ./src/records
 import ./src/replay
 import ./src/report
+import ./src/standing_in
 
 pub type Records = records.Records
 pub type Worker = records.Worker
@@ -33,6 +34,7 @@ pub type Finding = report.Finding
 pub type Stretch = report.Stretch
 pub type PayPeriod = report.PayPeriod
 pub type Move = report.Move
+pub type StandIn = report.StandIn
 
 pub type Problem = problem.Problem
 pub type Subject = problem.Subject
@@ -86,8 +88,22 @@ pub fn correct(given: Records) -> Report fails Problem {
 
   proof absentees_hold_nothing(checked, careers, given)
   proof moves_match_findings(moves, needed, workers, checked, careers)
+
+  chosen = standing_in.choose(checked, careers)
+  stand_ins = chosen.map(entry => StandIn {
+    assignment: checked.assignments[entry.job].id,
+    worker: entry.worker.map(worker => checked.crew[worker].id),
+  })
+
   total_back_pay = back_pay.total(workers.map(worker => worker.back_pay))
-  Report { today: given.today, paid_through: given.paid_through, total_back_pay, workers, moves }
+  Report {
+    today: given.today,
+    paid_through: given.paid_through,
+    total_back_pay,
+    workers,
+    moves,
+    stand_ins,
+  }
 }
 
 fn finding(checked: Depot, member: Member, career: Timeline<Job>) -> Finding {

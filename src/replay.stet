@@ -81,7 +81,7 @@ fn remember_bids(round: Round, edit latest_bids: List<List<Job>>) {
 
 // Returns the last day of the unbroken run from `day` on which the worker may hold the assignment,
 // or none if they may not on that day.
-fn may_hold_through(depot: Depot, worker: Worker, job: Job, day: Day) -> Day? {
+pub fn may_hold_through(depot: Depot, worker: Worker, job: Job, day: Day) -> Day? {
   claim (result is not none) == may_hold(depot, worker, job, day)
   claim if result is some(last) {
     day <= last

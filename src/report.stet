@@ -9,8 +9,9 @@ pub data Report {
   today: Date,
   paid_through: Date,
   total_back_pay: Amount,
-  workers: List<Finding>,  // Everyone, in seniority order.
-  moves: List<Move>,       // These are to be made together.
+  workers: List<Finding>,         // Everyone, in seniority order.
+  moves: List<Move>,              // These are to be made together.
+  stand_ins: List<StandIn> = [],  // One for each job that the moves leave empty.
 }
 
 pub data Finding {
@@ -39,8 +40,12 @@ pub data PayPeriod {
 
 pub data Move { worker: Text, from: Text?, to: Text? }
 
+// The worker holds the assignment from after the moves until the next round. None is nobody.
+pub data StandIn { assignment: Text, worker: Text? }
+
 pub Report is Json
 pub Finding is Json
 pub PayPeriod is Json
 pub Stretch is Json { writes_null = true }
 pub Move is Json { writes_null = true }
+pub StandIn is Json { writes_null = true }

@@ -254,6 +254,11 @@ test "a report that was saved before there was leave still reads" {
   expect not saved.contains("leave") and json.decode<Report>(saved) == corrected(example)
 }
 
+test "a report that was saved before there were stand-ins still reads" {
+  saved = json.encode(corrected(example)).replace(`,"stand_ins":[]`, "")
+  expect not saved.contains("stand_ins") and json.decode<Report>(saved) == corrected(example)
+}
+
 test "--help prints the usage" with scenarios {
   with_tool(() => {
     ran = run_command("--help")

@@ -1,0 +1,163 @@
+import time
+import ../rebid
+import ./records { Assignment, Records }
+import ./report { Move }
+import ./samples { extended_leave, held, jan, leave, qualified, round, sample, worker }
+
+fn job(id: Str, take routes: List<Text> = []) -> Assignment { Assignment { id, routes } }
+
+fn hired(id: Str, seniority_date: Str, take holdings: List<records.Holding>) -> records.Worker {
+  records.Worker { ..worker(id), seniority_date: date(seniority_date), held: holdings }
+}
+
+fn date(text: Str) -> time.Date { time.Date.read(text) else panic("that's a date") }
+
+// Today is the 7th. Ann moves from B to A, bo from A to C and cy from C to the spare board, where
+// di is already.
+fn b_left_empty() -> Records {
+  crew = [
+    hired("ann", "2010-01-01", [held("B", 1)]),
+    hired("bo", "2011-01-01", [held("C", 1, 4), held("A", 5)]),
+    hired("cy", "2012-01-01", [held("C", 5)]),
+    hired("di", "2013-01-01", []),
+  ]
+
+  Records {
+    ..sample(crew, [round(5, ["ann A", "bo A", "cy C"])]),
+    today: jan(7),
+    paid_through: jan(4),
+    assignments: [job("A"), job("B"), job("C")],
+  }
+}
+
+// Ed is the most junior, and moves from D to the spare board.
+fn b_and_d_left_empty() -> Records {
+  var given = b_left_empty()
+  given.assignments.push(job("D"))
+  given.workers.push(hired("ed", "2014-01-01", [held("D", 5)]))
+  given
+}
+
+// Eve is the most senior, and moves from E to F. Nobody has ever held G.
+fn e_and_b_left_empty() -> Records {
+  var given = b_left_empty()
+  given.assignments = ["E", "A", "B", "C", "F", "G"].map(id => job(id))
+  given.workers.push(hired("eve", "2009-01-01", [held("F", 1, 4), held("E", 5)]))
+  given
+}
+
+// These are positions in `workers`.
+const cy = 2
+const di = 3
+const ed = 4
+
+// Shows the entries, as in "B di, D -".
+fn stand_ins(given: Records) -> Text {
+  rebid.correct(given).stand_ins
+    .map(entry => "{entry.assignment} {entry.worker else "-"}")
+    .join(", ")
+}
+
+test "a job that the moves leave empty gets the most junior on the spare board" {
+  expect stand_ins(b_left_empty()) == "B di"
+  expect rebid.correct(b_left_empty()).moves == [
+    Move { worker: "ann", from: "B", to: "A" },
+    Move { worker: "bo", from: "A", to: "C" },
+    Move { worker: "cy", from: "C", to: none },
+  ]
+}
+
+test "the corrected dates say who is junior, and then the order of the list" {
+  var given = b_left_empty()
+  given.workers[di].seniority_date = date("2011-06-01")
+  expect stand_ins(given) == "B cy"
+  given.workers[di].seniority_date = given.workers[cy].seniority_date
+  expect stand_ins(given) == "B di"
+}
+
+test "someone who is on either kind of leave today is passed over" {
+  var given = b_left_empty()
+  given.workers[di].leave = [each(leave(7, 7, 100), extended_leave(7, 7))]
+  expect stand_ins(given) == "B cy"
+  given.workers[di].leave = [each(leave(5, 6), extended_leave(5, 6), extended_leave(8))]
+  expect stand_ins(given) == "B di"
+}
+
+test "a stand-in has to be at the depot today" {
+  var given = b_left_empty()
+  (first, last, expected) = each((1, 6, "B cy"), (8, 30, "B cy"), (7, 7, "B di"))
+  given.workers[di].first_day = jan(first)
+  given.workers[di].last_day = jan(last)
+  expect stand_ins(given) == expected
+}
+
+test "a job is listed even if there's nobody for it" {
+  var given = b_left_empty()
+  for away in [cy, di] { given.workers[away].leave = [leave(7, 7)] }
+  expect stand_ins(given) == "B -"
+  expect rebid.correct(given).moves == rebid.correct(b_left_empty()).moves
+}
+
+test "a holder who moves to the spare board stays on, and their move is still listed" {
+  var given = b_and_d_left_empty()
+  expect stand_ins(given) == "B di, D ed"
+  expect rebid.correct(given).moves.has(Move { worker: "ed", from: "D", to: none })
+  given.workers[ed].leave = [leave(7, 7)]
+  expect stand_ins(given) == "B di, D cy"
+}
+
+test "jobs are filled in the order that they're listed, and one that was vacant isn't" {
+  var given = e_and_b_left_empty()
+  expect stand_ins(given) == "E di, B cy"
+
+  var e_last = copy given
+  e_last.assignments.push(e_last.assignments.remove(0))
+  expect stand_ins(e_last) == "B di, E cy"
+
+  given.workers[di].leave = [leave(7, 7)]
+  expect stand_ins(given) == "E cy, B -"
+}
+
+test "a job is listed on its last day, and not after it" {
+  var given = b_left_empty()
+  given.assignments[1].last_day = jan(7)
+  expect stand_ins(given) == "B di"
+  given.assignments[1].last_day = jan(6)
+  expect stand_ins(given) == ""
+}
+
+// NOTES.md asks the owner about the rest of these.
+test "a stand-in has to be qualified today on all of the job's routes" {
+  var given = b_left_empty()
+  given.assignments[1].routes = ["main", "hill"]
+  expect stand_ins(given) == "B -"
+  given.workers[cy].qualifications.push(qualified("hill", 1))
+  expect stand_ins(given) == "B cy"
+
+  (first, last, expected) = each((1, 6, "B cy"), (8, 30, "B cy"), (7, 7, "B di"))
+  given.workers[di].qualifications.push(qualified("hill", first, last))
+  expect stand_ins(given) == expected
+}
+
+test "someone who isn't qualified for one job is still left for the next" {
+  var given = e_and_b_left_empty()
+  given.assignments[0].routes = ["hill"]
+  expect stand_ins(given) == "E -, B di"
+  given.workers[cy].qualifications.push(qualified("hill", 1))
+  expect stand_ins(given) == "E cy, B di"
+}
+
+test "a holder who isn't qualified doesn't stay on, but can cover another job" {
+  var given = b_and_d_left_empty()
+  given.assignments[3].routes = ["hill"]
+  given.workers[ed].qualifications.push(qualified("hill", 1, 6))
+  given.workers[cy].qualifications.push(qualified("hill", 1))
+  expect stand_ins(given) == "B ed, D cy"
+}
+
+test "an earlier job can take the only person who is qualified for a later one" {
+  var given = e_and_b_left_empty()
+  given.assignments[2].routes = ["hill"]
+  given.workers[di].qualifications.push(qualified("hill", 1))
+  expect stand_ins(given) == "E di, B -"
+}
