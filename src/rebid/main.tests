@@ -254,6 +254,48 @@ test "a report that was saved before there was leave still reads" {
   expect not saved.contains("leave") and json.decode<Report>(saved) == corrected(example)
 }
 
+const short_handed: Str = embed "../../examples/stand_in.json"
+
+test "with no job left empty, the JSON still has stand_ins" with scenarios {
+  with_tool(() => {
+    expect run_command("depot.json --json").stdout.contains(`"stand_ins": []`)
+  })
+}
+
+test "the text ends with the stand-ins, if there are any" with scenarios {
+  with_tool(() => {
+    expect run_command("", input: short_handed).stdout.ends_with("""
+      Cy      C     (spare board)
+
+      Stand-ins until the next round
+      Assignment  Stand-in
+      B           Di
+
+      """)
+  })
+}
+
+test "having nobody to stand in isn't an error" with scenarios {
+  day_off = `"first_day": "01-07", "last_day": "01-07"`
+  input = with_leave(with_leave(short_handed, "Cy", [day_off]), "Di", [day_off])
+  with_tool(() => {
+    usual = run_command("", input: short_handed).stdout
+    expect run_command("", input: input)
+      == CommandResult { stdout: usual.replace("B           Di", "B           (nobody)") }
+    printed = json.parse(run_command("--json", input: input).stdout)
+    expect printed.at("stand_ins").json().replace(" ", "").replace("\n", "")
+      == `[{"assignment":"B","worker":null}]`
+  })
+}
+
+test "a stand-in's id can't forge a line of the report" with scenarios {
+  with_tool(() => {
+    usual = run_command("", input: short_handed).stdout
+    printed = run_command("", input: short_handed.replace("Di", `Di\n\u001b[2J`)).stdout
+    expect printed.lines().size == usual.lines().size and not printed.has(0x1b)
+  })
+}
+
 test "a report that was saved before there were stand-ins still reads" {
   saved = json.encode(corrected(example)).replace(`,"stand_ins":[]`, "")
   expect not saved.contains("stand_ins") and json.decode<Report>(saved) == corrected(example)

@@ -6,12 +6,17 @@ import unicode { Align }
 
 // The history has just the days on which someone was misplaced, unless `shows_all` is set.
 pub fn render(found: Report, shows_all: Bool = false) -> Text {
-  [
+  var sections: List<Text> = [
     section("Who should have held what", history(found, shows_all), "Nobody was misplaced."),
     section("Pay periods with a misplacement", pay_periods(found), "There are none."),
     section("Back pay through {found.paid_through}", back_pay(found), "None is owed."),
     section("Moves to make together on {found.today}", moves(found), "None is needed."),
-  ].join("\n")
+  ]
+  if not found.stand_ins.is_empty() {
+    sections.push(section("Stand-ins until the next round", stand_ins(found)))
+  }
+
+  sections.join("\n")
 }
 
 data Table { header: List<Text>, rows: List<List<Text>>, amount_columns: Size = 0 }
@@ -73,13 +78,19 @@ fn moves(found: Report) -> Table {
   Table { header: ["Worker", "From", "To"], rows }
 }
 
+fn stand_ins(found: Report) -> Table {
+  var rows = List<List<Text>>()
+  for entry in found.stand_ins { rows.push([entry.assignment, entry.worker else "(nobody)"]) }
+  Table { header: ["Assignment", "Stand-in"], rows }
+}
+
 fn place(assignment: Text?, is_on_leave: Bool = false) -> Text {
   if is_on_leave { "(on leave)" } else { assignment else "(spare board)" }
 }
 
 fn money(amount: Amount) -> Text { amount.text().with_commas() }
 
-fn section(title: Str, contents: Table, if_empty: Str) -> Text {
+fn section(title: Str, contents: Table, if_empty: Str = "") -> Text {
   if contents.rows.is_empty() { return "{title}\n{if_empty}\n" }
 
   // Ids come from the records, and mustn't be able to start a line or control the terminal.
