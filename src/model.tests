@@ -4,7 +4,7 @@
 import time { Date }
 import ./problem { Problem }
 import ./records { Assignment, Leave, Money, Period, Records, Round, Worker }
-import ./report { PayPeriod }
+import ./report { PayPeriod, StandIn }
 
 // For each day, the assignment of each worker who has one.
 pub type Diary = Map<Date, Map<Text, Text>>
@@ -258,4 +258,41 @@ pub fn pay_periods(given: Records, diary: Diary, worker: Worker) -> List<PayPeri
       owed: Money.units(max(due - pay.amount.units, 0)),
     }
   })
+}
+
+pub fn is_on_leave(worker: Worker, day: Date) -> Bool { leave_on(worker, day) is not none }
+
+// The crew is in order of seniority.
+pub fn stand_ins(given: Records, crew: [Worker], diary: Diary) -> List<StandIn> {
+  today = given.today
+  left_empty = given.assignments
+    .map(assignment => assignment.id)
+    .filter(id => crew.any(worker => really_held(given, worker, today) == id))
+    .filter(id => not crew.any(worker => should_hold(given, diary, worker, today) == id))
+  spare = crew.filter(
+    worker => is_within(today, worker.first_day, worker.last_day)
+      and should_hold(given, diary, worker, today) is none
+      and not is_on_leave(worker, today)
+  )
+
+  var named = Map<Text, Text>()
+  for id in left_empty {
+    for worker in spare {
+      if really_held(given, worker, today) == id and can_work(given, worker, id, today) {
+        named[id] = worker.id
+      }
+    }
+  }
+
+  for id in left_empty {
+    for worker in spare.reversed() {
+      if not named.has(id)
+          and not named.values().has(worker.id)
+          and can_work(given, worker, id, today) {
+        named[id] = worker.id
+      }
+    }
+  }
+
+  left_empty.map(id => StandIn { assignment: id, worker: named.get(id) })
 }

@@ -243,6 +243,7 @@ test "the report agrees with the model, and only a missing figure is refused" (s
   }
 
   expect found.moves == moves
+  expect found.stand_ins == model.stand_ins(given, crew, diary)
 }
 
 test "after the moves, everyone is qualified and no job has two holders" (seed: u32) {
@@ -258,11 +259,40 @@ test "after the moves, everyone is qualified and no job has two holders" (seed: 
   }
 }
 
+// This needs no replay: it carries out the report, as the depot would.
+test "after the moves and the stand-ins, a job is lost only if nobody could take it" (seed: u32) {
+  given = flawed_depot(seed, each(Flaw.wrong_order, Flaw.any_holdings))
+  found = rebid.correct(given)
+  before = Map.of(given.workers, one => (one.id, model.really_held(given, one, given.today)))
+  var after = copy before
+  for move in found.moves { after[move.worker] = move.to }
+  for entry in found.stand_ins {
+    expect before.values().has(entry.assignment) and not after.values().has(entry.assignment)
+    id = entry.worker else continue
+    worker = given.workers.first_where(other => other.id == id) else panic("it's in the records")
+    expect after[id] is none and not model.is_on_leave(worker, given.today)
+    expect model.can_work(given, worker, entry.assignment, given.today)
+    after[id] = entry.assignment
+  }
+
+  for _, place in before {
+    job = place else continue
+    if after.values().has(job) { continue }
+    expect found.stand_ins.count(entry => entry.assignment == job) == 1
+    for worker in given.workers {
+      expect after[worker.id] is not none
+        or model.is_on_leave(worker, given.today)
+        or not model.can_work(given, worker, job, given.today)
+    }
+  }
+}
+
 test "if the order was right all along, nobody moves or is paid" (seed: u32) {
   var given = random_depot(seed)
   for rank in 0..given.workers.size { given.workers[rank].seniority_date = jan(rank - 100) }
   found = rebid.correct(given)
   expect found.moves.is_empty() and found.total_back_pay == 0
+  expect found.stand_ins.is_empty()
 }
 
 test "paying the back pay leaves nothing owed" (seed: u32) {
@@ -343,6 +373,18 @@ test "the random depots often have something to put right" {
   reports = List.filled_by(100, seed => rebid.correct(random_depot(u32(seed))))
   expect reports.count(found => found.total_back_pay > 0) >= 30
   expect reports.count(found => found.moves.size >= 2) >= 30
+}
+
+test "the random depots often have each kind of stand-in" {
+  kinds = List
+    .filled_by(300, seed => rebid.correct(flawed_depot(u32(seed), :any_holdings)))
+    .flat_map(found => found.stand_ins.map(entry => {
+      id = entry.worker else return "nobody"
+      stays = found.moves.any(move => move.worker == id and move.from == entry.assignment)
+      if stays { "holder" } else { "junior" }
+    }))
+
+  for kind in ["holder", "junior", "nobody"] { expect kinds.count(found => found == kind) >= 30 }
 }
 
 test "the depots with missing figures often lack each kind, and often need none of them" {
