@@ -73,4 +73,5 @@ assert [w["back_pay"] for w in report["workers"]] == [FORTNIGHTS] * (CREW - 1) +
 assert report["moves"] == [
     {"worker": f"w{w}", "from": f"j{real_job(w)}", "to": f"j{w}"} for w in range(CREW)
 ]
+assert report["stand_ins"] == []
 assert f"(total)  {FORTNIGHTS * (CREW - 1):,}.00\n" in run()
