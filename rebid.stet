@@ -3,7 +3,7 @@
 
 pub module
 
-part src/specs/rebid, src/specs/rules, src/proofs/rebid
+part src/specs/rebid, src/specs/rules, src/specs/stand_ins, src/proofs/rebid, src/proofs/stand_ins
 
 import time { Date }
 import ./src/back_pay
@@ -42,7 +42,7 @@ pub type Fault = problem.Fault
 
 // Replays the bidding with the corrected seniority, and reports what has to be put right.
 pub fn correct(given: Records) -> Report fails Problem {
-  // This says what the whole report is, by way of the replay.
+  // This says what the findings are, by way of the replay.
   claim if succeeds { is_true_replay(result, given) }
 
   // These speak only of the records and the report, so they hold even if the first has a slip.
@@ -54,6 +54,18 @@ pub fn correct(given: Records) -> Report fails Problem {
   claim if succeeds { is_every_round_fair(result.workers, given) }
   claim if succeeds {
     do_moves_put_all_right(result.moves, result.workers, given.today.day_number())
+  }
+
+  claim if succeeds {
+    are_empty_jobs_listed(result.stand_ins, result.workers, given)
+  }
+
+  claim if succeeds {
+    are_stand_ins_in_turn(result.stand_ins, result.workers, given)
+  }
+
+  claim if succeeds {
+    are_stand_ins_harmless(result.stand_ins, result.workers, given)
   }
 
   claim if succeeds {
@@ -95,6 +107,9 @@ pub fn correct(given: Records) -> Report fails Problem {
     worker: entry.worker.map(worker => checked.crew[worker].id),
   })
 
+  proof todays_correspond(workers, given, checked, careers)
+  proof stand_ins_list_empty_jobs(stand_ins, chosen, workers, checked, careers, given)
+  proof stand_ins_follow_the_rules(stand_ins, chosen, workers, checked, careers, given)
   total_back_pay = back_pay.total(workers.map(worker => worker.back_pay))
   Report {
     today: given.today,

@@ -59,6 +59,7 @@ pub data Round { day: Day, is_posted: List<Bool>, bids: Map<Worker, List<Job>> }
 
 pub fn Depot.new(given: Records) -> Depot fails Problem {
   claim if succeeds { result.is_read_from(given) and are_routes_known(given) }
+  claim if succeeds { have_single_holders(result.crew) }
 
   if given.paid_through > given.today { refuse(:records, :paid_through_after_today) }
 
@@ -291,14 +292,34 @@ fn known_routes(given: Records) -> Set<Text> {
 }
 
 fn check_single_holders(crew: [Member], assignments: [Assignment]) {
+  claim if succeeds { have_single_holders(crew) }
+
   var holders = List.filled(assignments.size, List<Entry<Worker>>())
   for worker, member in crew {
-    for holding in member.held.entries {
+    invariant holders.size == assignments.size
+    invariant every other in 0..worker, entry in crew[other].held.entries {
+      is_filed(holders, other, entry)
+    }
+
+    for at, holding in member.held.entries {
+      invariant holders.size == assignments.size
+      invariant every other in 0..worker, entry in crew[other].held.entries {
+        is_filed(holders, other, entry)
+      }
+
+      invariant every earlier in 0..at { is_filed(holders, worker, member.held.entries[earlier]) }
+
       holders[holding.value].push(Entry { span: holding.span, value: worker })
     }
   }
 
   for job, assignment in assignments {
+    invariant every earlier in 0..job, one in holders[earlier], other in holders[earlier] {
+      one.value == other.value
+        or one.span.last < other.span.first
+        or other.span.last < one.span.first
+    }
+
     _ = Timeline<Worker>.of(holders[job]) catch clash {
       refuse(:assignment(assignment.id), :two_holders(clash.date))
     }

@@ -175,6 +175,20 @@ pub spec fn Member.gives_up_jobs(self) -> Bool {
   every day: Int { not (@extended_leave.covers(day) and @held.covers(day)) }
 }
 
+// No assignment is really held by two people on one day.
+pub spec fn have_single_holders(crew: [Member]) -> Bool {
+  opaque
+  every a in 0..crew.size, b in 0..crew.size, day: Int, job: Job {
+    if crew[a].held.has(day, job) and crew[b].held.has(day, job) { a == b }
+  }
+}
+
+// The worker's holding is among those of its job.
+spec fn is_filed(holders: [List<Entry<Worker>>], worker: Int, holding: Entry<Job>) -> Bool {
+  holding.value < holders.size
+    and any entry in holders[holding.value] { entry.span == holding.span and entry.value == worker }
+}
+
 pub spec fn is_qualified(given: [records.Qualification], route: Str, day: Int) -> Bool {
   any listed in given {
     listed.route == route and is_within(day, listed.first_day, listed.last_day)
