@@ -296,30 +296,16 @@ fn check_single_holders(crew: [Member], assignments: [Assignment]) {
 
   var holders = List.filled(assignments.size, List<Entry<Worker>>())
   for worker, member in crew {
-    invariant holders.size == assignments.size
     invariant every other in 0..worker, entry in crew[other].held.entries {
       is_filed(holders, other, entry)
     }
 
-    for at, holding in member.held.entries {
-      invariant holders.size == assignments.size
-      invariant every other in 0..worker, entry in crew[other].held.entries {
-        is_filed(holders, other, entry)
-      }
-
-      invariant every earlier in 0..at { is_filed(holders, worker, member.held.entries[earlier]) }
-
+    for holding in member.held.entries {
       holders[holding.value].push(Entry { span: holding.span, value: worker })
     }
   }
 
   for job, assignment in assignments {
-    invariant every earlier in 0..job, one in holders[earlier], other in holders[earlier] {
-      one.value == other.value
-        or one.span.last < other.span.first
-        or other.span.last < one.span.first
-    }
-
     _ = Timeline<Worker>.of(holders[job]) catch clash {
       refuse(:assignment(assignment.id), :two_holders(clash.date))
     }

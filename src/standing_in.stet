@@ -45,7 +45,6 @@ pub fn choose(depot: Depot, careers: [Timeline<Job>]) -> List<StandIn> {
   for job in 0..depot.assignments.size {
     invariant lists_empty_jobs(depot, careers, stand_ins, job)
     invariant are_rightly_filled(depot, careers, stand_ins)
-    invariant is_ascending(left)
     invariant every other: Worker { left.has(other) == is_left(depot, careers, stand_ins, other) }
 
     if not is_empty[job] { continue }

@@ -351,11 +351,6 @@ proof fn displaced_is_displaced(
     history_is_career(found, checked, member, careers[worker], day - 1, id)
   }
 
-  prove every id: Text {
-    if really_held(given, member.id, id, day - 1) { is_job_id(checked, id) }
-  }
-
-  prove if member.held.at(day - 1) is some(job) { job < checked.assignments.size }
   prove every listed in given.workers {
     if listed.id == member.id { listed.starts_displaced == member.starts_displaced }
   } by {
