@@ -1,6 +1,6 @@
 # rebid
 
-Replays a train crew depot's job bidding after a seniority date is corrected. It reports who should have held what, the pay that each person lost, and the moves needed today. It's a library, with a small command that drives it.
+Replays a train crew depot's job bidding after a seniority date is corrected. It reports who should have held what, the pay that each person lost, the moves needed today, and a stand-in for each job that they leave empty. It's a library, with a small command that drives it.
 
 ## The command
 
@@ -22,7 +22,13 @@ In that example Ada was hired in 2009, but the depot had her down for 2019. The 
     Cruz    Freight        (spare board)
     Dee     (spare board)  Yard
 
-With no file it reads standard input. `--all` also lists the days on which people held the right job, and `--json` prints the whole report as JSON, with null for the spare board or extended leave. It exits with 1 if the records are refused, 2 for a wrong option or an unreadable file, and 3 if output was lost.
+If the moves leave a job with nobody on it, as in [examples/stand_in.json](examples/stand_in.json), there's one more section:
+
+    Stand-ins until the next round
+    Assignment  Stand-in
+    B           Di
+
+With no file it reads standard input. `--all` also lists the days on which people held the right job, and `--json` prints the whole report as JSON, with null for the spare board or extended leave. The JSON always has `stand_ins`, a list of `assignment` and `worker`. It exits with 1 if the records are refused, 2 for a wrong option or an unreadable file, and 3 if output was lost.
 
 Before you trust a correction, run the same records with the old date. If they're complete, and the depot bids by the rules below, nobody will be misplaced.
 
@@ -60,6 +66,8 @@ Pay and earnings are needed only for the pay periods in which someone was mispla
 - **Pay on leave.** A day of leave is due its `percent_paid` of what would otherwise be due, in the rightful job or on the spare board. The period's total is rounded down once. **Leave a benefit that doesn't depend on the job out of `pay`,** such as a flat sickness benefit, or it will be counted against what they're owed. Each pay period in the report has its `leave_days`, and the text has a column for them if there are any.
 - **Ordinary leave** changes only the pay. The worker holds, bids, is bumped and moves as usual.
 - **Extended leave** is unpaid, and the worker holds no job and can win none. Their job is vacant from its first day, so the real holding has to end before then. They aren't misplaced on those days, which the history marks with `is_on_extended_leave`, and `--all` shows as "(on leave)". They come back to the spare board, and any right to bump waits for their first round back. **If they gave up a job for leave that began before the first round's day, set `starts_displaced`,** or they'll come back with no such right.
+- **Stand-ins.** Each job that someone really holds today, and that nobody holds once the moves are made, is listed in the order of `assignments`. Its stand-in holds it from straight after the moves until the next round. They have to be at the depot today, on neither kind of leave, on the spare board after the moves, **and qualified for the job today.** First, each present holder who meets all that stays on. Then each remaining job, in order, gets the most junior who does and is still left. If there's nobody, `worker` is null and the text shows "(nobody)", which isn't an error.
+- **Standing in is no part of the replay.** It changes no history, back pay or move, so a stand-in's move to the spare board is still listed. If later records have those days in `held`, they count as misplaced.
 
 [NOTES.md](NOTES.md) has the finer rules.
 
@@ -85,17 +93,23 @@ These are proved of each report that `rebid.correct` returns, against the Record
 **Moves**
 - Whoever is in the wrong place today moves once, from there to the right one, and nobody else moves.
 
+**Stand-ins**
+- Every job that the moves leave empty is listed once, in the order of `assignments`, and no other is.
+- A stand-in has just one job. Today they're qualified for it, at the depot and on neither kind of leave, and they're spare after the moves.
+- A present holder who meets all that stays on. Any other job gets the most junior who does, leaving out those who stay on or have an earlier job.
+- A job gets nobody only if everyone who could take it stands in on another.
+
 **Back pay**
 - The pay periods in the report are just the worker's own that have a misplaced day, once each, with what was really paid and the number of days of leave. They include every misplaced day through `paid_through`.
 - What was due for one is the sum, over its days at the depot, of what the rightful job or the spare board earned that day, or of its percentage on a day of leave, rounded down once. All of a job's earnings for a period count toward the days when it ran. None of those figures was missing, except for a day at 0%.
 - What's owed for it is exactly its shortfall, or nothing if there's none. A worker's back pay is the sum of those, and the total is the sum for all workers.
 
 **Where the proofs stop.** They say nothing about a call that's refused or that panics, so these are only tested:
-- That sound records are accepted, and that a missing figure is refused only if it's needed, with the right name and day. Random depots check that against a day-by-day model, which also checks every figure of the report. They have both kinds of leave, and their real holdings come from a replay in the wrong order, or from no rule at all.
+- That sound records are accepted, and that a missing figure is refused only if it's needed, with the right name and day. Random depots check that against a day-by-day model, which also checks every figure and stand-in of the report. They have both kinds of leave, and their real holdings come from a replay in the wrong order, or from no rule at all.
 - That records which contradict themselves are refused, with the right message. That's tested by examples.
 - That a stretch of history ends only where something changes, so that ordinary leave splits none.
 - That no records cause a panic. Indexes and a few assumptions, such as that a round starts with one holder for each job, are checked at run time. Each round is proved to end.
 - That a choice that's passed through costs nobody anything, unless the bump was needed. Examples check that, and so do crowded random rounds, both against the model and against the same round without that choice.
 - Which outcome a round has otherwise, if more than one meets the rules above. For example, only tests check that two people don't trade unposted jobs.
 
-Of the command, it's proved only that it exits with 3 just when a write of the report or the help fails. Reading JSON, the rest of the command and its text and JSON output are tested by examples. A script runs it on ten years of weekly rounds for 1,000 workers, which is 54 MB of records and takes about a second. A round is run again for each worker who passes through a job, so a second script has 250 of 1,000 do that, with every job in every bid, which takes about a second. A third checks that long, old bids don't slow later rounds, a fourth gives 1,000 workers nearly 300 entries of leave each, and a fifth adds the library to a new project.
+Of the command, it's proved only that it exits with 3 just when a write of the report or the help fails. Reading JSON, the rest of the command and its text and JSON output are tested by examples. A script runs it on ten years of weekly rounds for 1,000 workers, which is 54 MB of records and takes about a second. A round is run again for each worker who passes through a job, so a second script has 250 of 1,000 do that, with every job in every bid, which takes about a second. A third checks that long, old bids don't slow later rounds, a fourth gives 1,000 workers nearly 300 entries of leave each, a fifth finds stand-ins for 1,000 jobs that few are qualified for, and a sixth adds the library to a new project.
