@@ -74,21 +74,25 @@ Pay and earnings are needed only for the pay periods in which someone was mispla
 ## What's proved and what's tested
 These are proved of each report that `rebid.correct` returns, against the Records that it was given. The claims are at the top of [that function](rebid.stet), and their terms are in [src/specs](src/specs) and beside the code for rounds and pay.
 
+The proofs take the records as true and complete. If a holding, a bid or `starts_displaced` is left out, the report can be wrong with no warning.
+
 **The records**
 - Every route that they name is known, by the rule above.
 
 **Who should have held what**
 - Every worker is listed once, in order of the corrected dates, with ties as they were listed. That order is what "senior" means below.
 - A worker's history has each day from the first round to today that they were at the depot, just once, with the replay's job and the one that they really held.
-- Nobody should have held two assignments on one day, and no assignment should have had two holders.
-- Nobody should have held an assignment on a day when they weren't qualified on all of its routes, weren't at the depot, or it wasn't running.
+- In the replay, nobody holds two assignments on one day, and no assignment has two holders.
+- In the replay, a worker holds an assignment only on days when it's running, and they're at the depot and qualified on all of its routes.
 - The history marks just the days of extended leave as such, and has no job on them, rightful or real.
-- In each round, a bidder gets each job that they could hold, or one that they ranked higher. That goes by their whole bid, even if their choices were cut short. The only exceptions are that it goes to a senior, or that a junior came to the round with it, it wasn't posted and the bidder wasn't displaced. It may then go to another junior, who bumps its holder.
+- If a bidder could hold a job and ranked it above what they get, it goes to a senior. That goes by their whole bid, even if their choices were cut short. There's one exception: if the bidder wasn't displaced, an unposted job can stay with its junior holder, or go to another junior who bumps that holder.
 - Someone who comes to a round with a job that they may still hold keeps it, unless they get one that they bid for or it goes to a senior.
-- A worker is displaced during a round only if a senior wanted their job, and either that senior was displaced too, or the job was posted and the senior ranked it above their own. That senior may end the round with a better job.
+- A worker is displaced during a round only if a senior wanted their job and had the right to take it. That means that the senior was displaced too, or that the job was posted and they ranked it above their own. The senior may still end the round with a better job.
 - A worker is always displaced if their job ends up with a senior, and either it was posted or that senior was displaced.
-- Extended leave never uses up a right to bump. Someone who lost a job between rounds, or starts displaced, is still displaced in the first round at which they aren't on it.
-- An award is held until the next round, or until the first day on which the worker may not hold it. They bring it to that round, or else come displaced. Someone who is on extended leave for a round brings the same to the next: the job that they lost, or nothing if they were spare. The first round starts from what was really held, and someone who files no bid falls back on their latest earlier one, below their own job.
+- A displaced worker who files no bid falls back on their latest one, ranked below their own job. Nobody else's old bid is used.
+- A worker keeps the job that they're awarded until the next round. If there's a day before then when they may not hold it, they lose it, and come to that round displaced.
+- Extended leave never uses up a right to bump. The right waits for the worker's first round back, and the job that they lost still counts as their own. Someone who was simply spare comes back spare.
+- The first round starts from what was really held the day before. Someone who held no job that day has the right to bump only if `starts_displaced` is set, even if the records show that they had just lost one.
 
 **Moves**
 - Whoever is in the wrong place today moves once, from there to the right one, and nobody else moves.
@@ -96,20 +100,24 @@ These are proved of each report that `rebid.correct` returns, against the Record
 **Stand-ins**
 - Every job that the moves leave empty is listed once, in the order of `assignments`, and no other is.
 - A stand-in has just one job. Today they're qualified for it, at the depot and on neither kind of leave, and they're spare after the moves.
-- A present holder who meets all that stays on. Any other job gets the most junior who does, leaving out those who stay on or have an earlier job.
-- A job gets nobody only if everyone who could take it stands in on another.
+- A job's present holder stays on if they meet those conditions. The other jobs are filled in order, each by the most junior who meets them and is still free.
+- A job gets nobody only if everyone who could take it stands in on another. A different choice of stand-ins might still have covered more jobs.
 
 **Back pay**
-- The pay periods in the report are just the worker's own that have a misplaced day, once each, with what was really paid and the number of days of leave. They include every misplaced day through `paid_through`.
-- What was due for one is the sum, over its days at the depot, of what the rightful job or the spare board earned that day, or of its percentage on a day of leave, rounded down once. All of a job's earnings for a period count toward the days when it ran. None of those figures was missing, except for a day at 0%.
-- What's owed for it is exactly its shortfall, or nothing if there's none. A worker's back pay is the sum of those, and the total is the sum for all workers.
+- The report lists each of a worker's pay periods that has a misplaced day, once, and no other. Each has what was really paid, and the number of days of leave. Together they include every misplaced day through `paid_through`.
+- What was due for a period is the sum of its days at the depot, rounded down once. A day is due what the rightful job or the spare board earned that day, and a day of leave is due its percentage of that.
+- A job's earnings for a period are spread evenly over the days when it ran. No figure that a day needs is missing, and a day at 0% needs none.
+- What's owed for a period is exactly what was due less what was paid, and never less than nothing. So extra pay on some of its days counts against a loss on others, but never against another period.
+- A worker's back pay is the sum of those, and the total is the sum for all workers.
 
-**Where the proofs stop.** They say nothing about a call that's refused or that panics, so these are only tested:
+**Where the proofs stop.** They say nothing about a call that's refused or that panics, and they don't fix every detail of a report. These are only tested:
 - That sound records are accepted, and that a missing figure is refused only if it's needed, with the right name and day. Random depots check that against a day-by-day model, which also checks every figure and stand-in of the report. They have both kinds of leave, and their real holdings come from a replay in the wrong order, or from no rule at all.
 - That records which contradict themselves are refused, with the right message. That's tested by examples.
 - That a stretch of history ends only where something changes, so that ordinary leave splits none.
 - That no records cause a panic. Indexes and a few assumptions, such as that a round starts with one holder for each job, are checked at run time. Each round is proved to end.
-- That a choice that's passed through costs nobody anything, unless the bump was needed. Examples check that, and so do crowded random rounds, both against the model and against the same round without that choice.
-- Which outcome a round has otherwise, if more than one meets the rules above. For example, only tests check that two people don't trade unposted jobs.
+- That a choice that's passed through costs nobody anything, unless the bump was needed. Examples check that, and so do crowded random rounds, both against the model and against the same round without that choice. The rule covers only a job that's taken from its holder. Listing a vacant job, and ending with a better one, can still cost someone else theirs.
+- Which outcome a round has otherwise, if more than one meets the rules above. For example, only tests check that two people can't simply trade unposted jobs. They can if one of them moves to a vacant job on the way.
 
-Of the command, it's proved only that it exits with 3 just when a write of the report or the help fails. Reading JSON, the rest of the command and its text and JSON output are tested by examples. A script runs it on ten years of weekly rounds for 1,000 workers, which is 54 MB of records and takes about a second. A round is run again for each worker who passes through a job, so a second script has 250 of 1,000 do that, with every job in every bid, which takes about a second. A third checks that long, old bids don't slow later rounds, a fourth gives 1,000 workers nearly 300 entries of leave each, a fifth finds stand-ins for 1,000 jobs that few are qualified for, and a sixth adds the library to a new project.
+Of the command, it's proved only that it exits with 3 just when a write of the report or the help fails. Reading JSON, the rest of the command and its text and JSON output are tested by examples.
+
+**Speed** is only tested. A script runs the command on ten years of weekly rounds for 1,000 workers, in which no job changes hands after the first. That's 54 MB of records, and takes about a second. But a round is run again for each worker who passes through a job, so ten busy years can take a minute or more ([REVIEWS.md](REVIEWS.md) has figures). A second script has 250 of 1,000 pass through in one round, with every job in every bid, which takes about a second. A third checks that long, old bids don't slow later rounds, a fourth gives 1,000 workers nearly 300 entries of leave each, a fifth finds stand-ins for 1,000 jobs that few are qualified for, and a sixth adds the library to a new project.
