@@ -28,3 +28,24 @@ Workers are given most senior first, and a job that nobody holds is vacant. "The
     | 1,000 | 520 | everyone lists 20 jobs | 31 s | 5 s |
     | 1,000 | 520 | 30% list 100 jobs, of 5 routes each | 80 s | 8 s |
     | 5,000 | 52 | everyone lists 20 jobs | 71 s | 2 s |
+
+## 2027-01-09, at 76ec56b
+**No bug found.** This review looked where the one above didn't. Its ten gaps are still open, and there are eight more below.
+
+### What was tried
+- 9,000 random depots with one wrong date, checked with no model. With the old date, or with the report's jobs as the real ones, nobody was misplaced. An earlier `today` gave the same history and pay up to that day. None of these changed any history, pay or move: shuffling the lists, repeating choices, bidding for jobs that can't be held, adding seniors who are away, posting every job in place of `is_general`, splitting holdings, qualifications and leave, and giving earnings by the day.
+- The library from another project, on 300 depots: calling it twice, matching on a Problem, and saving and reading back the Records and the Report. A report from before there were leave and stand-ins was read too.
+- The command on a folder, a pipe that stalls for 70 s, closed input, odd file names and options, a million nested brackets, and a limit on the size of its output file. Ids that are empty or look like "(total)" are printed as they are.
+- Speed, in single runs. A round in which 1,000 workers rank every job much alike took under 1 s. For 300 workers, ten years of daily rounds took 0.4 s, and ten years of weekly rounds with ten routes renewed each month took 3.5 s, or 13 s if they were renewed each week.
+
+### More gaps for the owner to decide
+These follow the written rules. Workers are given most senior first, dates are in 2026, and nothing is posted unless it says so. Only the last gives a warning. README.md's advice to run the old date doesn't catch 11, 14 or 15.
+
+11. **Copying a bulletin's vacancies into `posted` can take away a rightful job.** On 01-05 Zed files no bid, and Ann and Bo bid for the vacant A, which wrongly goes to Bo. He leaves after 01-11, so A is on the bulletin of 01-12, and Zed wins it. If that round has `"posted": ["A"]`, Ann should have held A only through 01-11, and there's no move. Without it, she keeps A and is moved to it today. Nothing says to leave out a job that was up for bid only because it was vacant.
+12. **Entering one person's bump as a round uses up everyone else's right to bump.** NOTES.md says to enter it that way. Ann's and Bo's jobs are abolished after the round of 01-05. Ann bumps Di from B on 01-07, and Bo bumps Cy from C on 01-12, each in a round with just that bid. No date is wrong, but the report sends Bo to the spare board and gives C back to Cy. Without the round of 01-07, Bo keeps C. A chain fails too: if Ann bumps Bo on 01-05, and he bumps Cy on 01-07, his bump is undone.
+13. **An empty bid isn't the same as no bid, and it wipes out the one before.** Ann bids A, B on 01-05, and wins A, which is abolished after 01-11. With no bid on 01-12, she falls back and takes B from Bo. With `"Ann": []` in that round, or in one on 01-08, she's sent to the spare board. An export could easily write `[]` for everyone who didn't bid.
+14. **Someone who had no reason to bid is left spare while a junior gets a job that they'd asked for.** On 01-05 Ann bids A, and Bo bids A, B, though B doesn't start until 01-12. A wrongly goes to Bo, so he doesn't bid on 01-12, when Cy wins B. The report sends Bo to the spare board, and Cy keeps B. Bo's old bid isn't used, as he's spare in the replay and not displaced.
+15. **The moves can take the crew off a train for someone who is off sick.** In the example, give Ada ordinary leave from 02-02, with no last day. Ben is moved off the Express, and Ada to it. It has a holder, so no stand-in is named, though Cruz is spare and qualified.
+16. **A bid from before the first round can't be fallen back on.** In 13, with no bid on 01-12, start the records at that round, as one would if the error began then. Ann is sent to the spare board. There's no field for an earlier bid, so the only remedy is to replay more rounds.
+17. **A qualification that's left out is accepted, even if the worker really held a job that needs it.** In the example, delete Ada's qualification, with `"routes": ["coast"]`. She really held the Local, which needs that route. She's owed nothing and not 1,750.00, and is moved to the spare board.
+18. **Workers who are paid on different calendars can't all be paid up to date.** In the example, give Dee one pay period for all of January, and leave out any period that ends after `paid_through`. With `paid_through` on 02-01 the records are refused for Dee's pay, and on 01-31 for Ada's. They're accepted on 01-18, when Ada is owed only 600.00.
