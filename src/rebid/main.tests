@@ -301,6 +301,48 @@ test "a report that was saved before there were stand-ins still reads" {
   expect not saved.contains("stand_ins") and json.decode<Report>(saved) == corrected(example)
 }
 
+// Ada comes to the round of 01-19 with the Express in the replay, but really had the Local.
+fn with_yard_posted(adas_bid: Str) -> Text {
+  example.replace(
+    `"bids": {"Ada": ["Express", "Freight", "Yard"]}`,
+    "\"posted\": [\"Yard\"], \"bids\": \{\"Ada\": {adas_bid}}",
+  )
+}
+
+test "a bid that leaves out a rightful job stands, but is listed to confirm" with scenarios {
+  input = with_yard_posted(`["Yard"]`)
+  expect corrected(input).workers[0].back_pay == 600
+  with_tool(() => {
+    expect run_command("", input: input).stdout.ends_with("""
+      Stand-ins until the next round
+      Assignment  Stand-in
+      Express     Cruz
+
+      Bids to confirm
+      Round       Worker  From     To
+      2026-01-19  Ada     Express  Yard
+
+      """)
+    printed = json.parse(run_command("--json", input: input).stdout)
+    expect printed.at("bids_to_confirm").json().replace(" ", "").replace("\n", "")
+      == `[{"date":"2026-01-19","worker":"Ada","from":"Express","to":"Yard"}]`
+  })
+}
+
+test "a bid that ranks the rightful job needs no confirming" with scenarios {
+  (input, owed) = each(
+    (with_yard_posted(`["Express", "Yard"]`), "1750.00"),
+    (with_yard_posted(`["Yard", "Express"]`), "600.00"),
+    (Text(example), "1750.00"),
+  )
+
+  expect "{corrected(input).workers[0].back_pay}" == owed
+  with_tool(() => {
+    expect not run_command("", input: input).stdout.contains("Bids to confirm")
+    expect run_command("--json", input: input).stdout.contains(`"bids_to_confirm": []`)
+  })
+}
+
 test "--help prints the usage" with scenarios {
   with_tool(() => {
     ran = run_command("--help")
