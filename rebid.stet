@@ -3,7 +3,8 @@
 
 pub module
 
-part src/specs/rebid, src/specs/rules, src/specs/stand_ins, src/proofs/rebid, src/proofs/stand_ins
+part src/specs/rebid, src/specs/rules, src/specs/stand_ins, src/specs/bids_to_confirm
+part src/proofs/rebid, src/proofs/stand_ins
 
 import time { Date }
 import ./src/back_pay
@@ -35,6 +36,7 @@ pub type Stretch = report.Stretch
 pub type PayPeriod = report.PayPeriod
 pub type Move = report.Move
 pub type StandIn = report.StandIn
+pub type BidToConfirm = report.BidToConfirm
 
 pub type Problem = problem.Problem
 pub type Subject = problem.Subject
@@ -66,6 +68,10 @@ pub fn correct(given: Records) -> Report fails Problem {
 
   claim if succeeds {
     are_stand_ins_harmless(result.stand_ins, result.workers, given)
+  }
+
+  claim if succeeds {
+    are_bids_to_confirm_listed(result.bids_to_confirm, result.workers, given)
   }
 
   claim if succeeds {

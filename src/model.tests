@@ -4,7 +4,7 @@
 import time { Date }
 import ./problem { Problem }
 import ./records { Assignment, Leave, Money, Period, Records, Round, Worker }
-import ./report { PayPeriod, StandIn }
+import ./report { BidToConfirm, PayPeriod, StandIn }
 
 // For each day, the assignment of each worker who has one.
 pub type Diary = Map<Date, Map<Text, Text>>
@@ -47,12 +47,13 @@ pub fn really_held(given: Records, worker: Worker, day: Date) -> Text? {
   )?.assignment
 }
 
+fn day_before(day: Date) -> Date { day.plus_days(-1) else panic("it's a recent date") }
+
 // Replays the days from `start`, the first round's date, for workers in this order of seniority.
 pub fn replay(given: Records, crew: [Worker], start: Date) -> Diary {
   var diary = Diary(), jobs = Map<Text, Text>(), lost = Map<Text, List<Text>>()
   for worker in crew {
-    if really_held(given, worker, start.plus_days(-1) else panic("it's a recent date"))
-        is some(job) {
+    if really_held(given, worker, day_before(start)) is some(job) {
       jobs[worker.id] = job
     } else if worker.starts_displaced {
       lost[worker.id] = []
@@ -295,4 +296,24 @@ pub fn stand_ins(given: Records, crew: [Worker], diary: Diary) -> List<StandIn> 
   }
 
   left_empty.map(id => StandIn { assignment: id, worker: named.get(id) })
+}
+
+// The crew is in order of seniority.
+pub fn bids_to_confirm(given: Records, crew: [Worker], diary: Diary) -> List<BidToConfirm> {
+  var listed = List<BidToConfirm>()
+  for round in given.rounds.sorted_by(round => round.date) {
+    for worker in crew {
+      from = should_hold(given, diary, worker, day_before(round.date)) else continue
+      to = should_hold(given, diary, worker, round.date) else continue
+      bid = round.bids.get(worker.id) else continue
+      if can_work(given, worker, from, round.date)
+          and really_held(given, worker, day_before(round.date)) != from
+          and not bid.has(from)
+          and to != from {
+        listed.push(BidToConfirm { date: round.date, worker: worker.id, from, to })
+      }
+    }
+  }
+
+  listed
 }

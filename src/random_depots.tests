@@ -244,6 +244,7 @@ test "the report agrees with the model, and only a missing figure is refused" (s
 
   expect found.moves == moves
   expect found.stand_ins == model.stand_ins(given, crew, diary)
+  expect found.bids_to_confirm == model.bids_to_confirm(given, crew, diary)
 }
 
 test "after the moves, everyone is qualified and no job has two holders" (seed: u32) {
@@ -292,7 +293,7 @@ test "if the order was right all along, nobody moves or is paid" (seed: u32) {
   for rank in 0..given.workers.size { given.workers[rank].seniority_date = jan(rank - 100) }
   found = rebid.correct(given)
   expect found.moves.is_empty() and found.total_back_pay == 0
-  expect found.stand_ins.is_empty()
+  expect found.stand_ins.is_empty() and found.bids_to_confirm.is_empty()
 }
 
 test "paying the back pay leaves nothing owed" (seed: u32) {
@@ -373,6 +374,7 @@ test "the random depots often have something to put right" {
   reports = List.filled_by(100, seed => rebid.correct(random_depot(u32(seed))))
   expect reports.count(found => found.total_back_pay > 0) >= 30
   expect reports.count(found => found.moves.size >= 2) >= 30
+  expect reports.count(found => not found.bids_to_confirm.is_empty()) >= 10
 }
 
 test "the random depots often have each kind of stand-in" {

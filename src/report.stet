@@ -9,9 +9,10 @@ pub data Report {
   today: Date,
   paid_through: Date,
   total_back_pay: Amount,
-  workers: List<Finding>,         // Everyone, in seniority order.
-  moves: List<Move>,              // These are to be made together.
-  stand_ins: List<StandIn> = [],  // One for each job that the moves leave empty.
+  workers: List<Finding>,                    // Everyone, in seniority order.
+  moves: List<Move>,                         // These are to be made together.
+  stand_ins: List<StandIn> = [],             // One for each job that the moves leave empty.
+  bids_to_confirm: List<BidToConfirm> = [],  // In order of date, and then seniority.
 }
 
 pub data Finding {
@@ -43,9 +44,14 @@ pub data Move { worker: Text, from: Text?, to: Text? }
 // The worker holds the assignment from after the moves until the next round. None is nobody.
 pub data StandIn { assignment: Text, worker: Text? }
 
+// In the round of this date, the replay moved the worker from a job that they didn't really have,
+// on a bid that leaves it out. Only they can say whether they'd have given it up.
+pub data BidToConfirm { date: Date, worker: Text, from: Text, to: Text }
+
 pub Report is Json
 pub Finding is Json
 pub PayPeriod is Json
+pub BidToConfirm is Json
 pub Stretch is Json { writes_null = true }
 pub Move is Json { writes_null = true }
 pub StandIn is Json { writes_null = true }
