@@ -17,12 +17,14 @@
 11. A day of leave is due exactly its percentage, and never makes anyone owe money.
 12. Every job that the moves leave empty is listed once in `stand_ins`, and no other is.
 13. Standing in changes no history, back pay or move.
+14. Every bid to confirm is listed once, and listing it changes nothing else.
 
 ## Other rules
 - Of two workers with the same seniority date, the one listed first is senior. The date only sets the order, and doesn't say when someone joined the depot.
 - A qualified worker is eligible for a job that's vacant or posted, or that falls vacant during the round. Only a displaced worker may take an unposted job from its holder. So a junior can keep an unposted job, or bump into one, though a senior who wasn't displaced listed it.
 - A bump that a displaced worker keeps wins even if the holder was leaving anyway, so the job isn't offered to a senior who bid for it.
 - A displaced worker who filed no bid for the round falls back on their latest one. Bids that were filed are taken at face value, so one that leaves out a worker's rightful job can move them from it to a worse one.
+- A bid is listed to confirm even if a senior takes the worker's job in that round, so long as they end it with another. An earlier bid that's fallen back on is never listed.
 - The replay starts from what was really held on the day before the first round. Anyone who may not hold that job on the round's day starts out displaced. `starts_displaced` counts only for someone who held no job on the eve of the first round.
 - Someone who gave up a job for extended leave before the replay begins needs `starts_displaced`. Without it they come back spare, even if `held` shows a job that ended the day before their leave. With it they may bump, but that job isn't their own, so they need a bid that lists it.
 - Jobs are awarded only in rounds, so a bump between two bulletins has to be entered as a round of its own. Two rounds can't share a date, and none can be after today.
@@ -38,7 +40,7 @@
 - A choice that the bidder may not hold on the round's day is passed over, and one that's listed twice counts where it first appears.
 - A stand-in is chosen by today's facts alone, as the next round's date isn't known. Like any holder, they lose the job early if it's abolished, or they leave, lose a qualification or begin extended leave. The report names no successor.
 - A job that the moves leave empty is listed even if today is its last day. One that nobody really holds today isn't, even if it's running.
-- A report that was saved before there were stand-ins reads as having none.
+- A report that was saved before there were stand-ins, or bids to confirm, reads as having none.
 - Pay periods are never set against each other. Days within one period do offset each other, as there's one figure for its pay.
 - In a period where someone wasn't misplaced, they're owed nothing, whatever they were paid. They can be misplaced on ordinary leave, even if it's unpaid, but never on extended leave.
 - A day of leave is due its percentage of that day's share of the earnings, even before the first round. Fractions of a cent are added up over the pay period, and its total is rounded down once.

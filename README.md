@@ -1,6 +1,6 @@
 # rebid
 
-Replays a train crew depot's job bidding after a seniority date is corrected. It reports who should have held what, the pay that each person lost, the moves needed today, and a stand-in for each job that they leave empty. It's a library, with a small command that drives it.
+Replays a train crew depot's job bidding after a seniority date is corrected. It reports who should have held what, the pay that each person lost, the moves needed today, a stand-in for each job that they leave empty, and the bids that need confirming. It's a library, with a small command that drives it.
 
 ## The command
 
@@ -28,7 +28,15 @@ If the moves leave a job with nobody on it, as in [examples/stand_in.json](examp
     Assignment  Stand-in
     B           Di
 
-With no file it reads standard input. `--all` also lists the days on which people held the right job, and `--json` prints the whole report as JSON, with null for the spare board or extended leave. The JSON always has `stand_ins`, a list of `assignment` and `worker`. It exits with 1 if the records are refused, 2 for a wrong option or an unreadable file, and 3 if output was lost.
+If the replay moves someone off a job that they didn't really have, on a bid that leaves it out, the text ends with:
+
+    Bids to confirm
+    Round       Worker  From     To
+    2026-01-19  Ada     Express  Yard
+
+Only Ada can say whether she'd have given up the Express for the Yard, and her back pay depends on it. **Ask the worker, add the job to their bid where they'd have ranked it, and rerun.** Until then, the report goes by the bid as it was filed.
+
+With no file it reads standard input. `--all` also lists the days on which people held the right job, and `--json` prints the whole report as JSON, with null for the spare board or extended leave. The JSON always has `stand_ins`, a list of `assignment` and `worker`, and `bids_to_confirm`, a list of `date`, `worker`, `from` and `to`. It exits with 1 if the records are refused, 2 for a wrong option or an unreadable file, and 3 if output was lost.
 
 Before you trust a correction, run the same records with the old date. If they're complete, and the depot bids by the rules below, nobody will be misplaced.
 
@@ -62,6 +70,7 @@ Pay and earnings are needed only for the pay periods in which someone was mispla
 - **A round.** Workers choose in seniority order, among the jobs that they're qualified for. Anyone may take a job that's vacant, or posted and held by a junior. A job that's given up is offered by seniority in the same round. Someone who gets nothing from their bid keeps their job, unless it's taken.
 - **Bumping.** A worker is displaced when a senior takes their job, or when it's abolished, they lose a qualification for it or they give it up for extended leave. They may then take any junior's job that they bid for, which displaces the junior in turn.
 - **Passing through.** A worker passes through a job if they take it from its holder, and end the round with a better one. The round is then settled as if their choices had ended at the job that they end with, so that the bump costs nobody anything. That result counts only if they still get that job or a better one, and so does everyone whose choices were already cut short. **Otherwise the bump was needed, and it stands, with all that follows from it:** the holder may bump in turn, even if their own job ends up empty, or may lose it to someone who couldn't have taken it from them. Each worker is tried once in a round, the most senior first.
+- **Bids to confirm.** A bid is listed if the worker comes to the round still holding a job in the replay, didn't really hold it the day before, leaves it out of the bid, and ends the round with another job. They're in order of date, and then seniority. Listing one changes nothing else.
 - **Back pay.** For each pay period in which someone was misplaced, they're owed what they should have earned less what they were paid, and never less than nothing.
 - **Pay on leave.** A day of leave is due its `percent_paid` of what would otherwise be due, in the rightful job or on the spare board. The period's total is rounded down once. **Leave a benefit that doesn't depend on the job out of `pay`,** such as a flat sickness benefit, or it will be counted against what they're owed. Each pay period in the report has its `leave_days`, and the text has a column for them if there are any.
 - **Ordinary leave** changes only the pay. The worker holds, bids, is bumped and moves as usual.
@@ -103,6 +112,9 @@ The proofs take the records as true and complete. If a holding, a bid or `starts
 - A job's present holder stays on if they meet those conditions. The other jobs are filled in order, each by the most junior who meets them and is still free.
 - A job gets nobody only if everyone who could take it stands in on another. A different choice of stand-ins might still have covered more jobs.
 
+**Bids to confirm**
+- Every bid that meets the rule above is listed once, in order of date and then seniority, and no other is.
+
 **Back pay**
 - The report lists each of a worker's pay periods that has a misplaced day, once, and no other. Each has what was really paid, and the number of days of leave. Together they include every misplaced day through `paid_through`.
 - What was due for a period is the sum of its days at the depot, rounded down once. A day is due what the rightful job or the spare board earned that day, and a day of leave is due its percentage of that.
@@ -111,7 +123,7 @@ The proofs take the records as true and complete. If a holding, a bid or `starts
 - A worker's back pay is the sum of those, and the total is the sum for all workers.
 
 **Where the proofs stop.** They say nothing about a call that's refused or that panics, and they don't fix every detail of a report. These are only tested:
-- That sound records are accepted, and that a missing figure is refused only if it's needed, with the right name and day. Random depots check that against a day-by-day model, which also checks every figure and stand-in of the report. They have both kinds of leave, and their real holdings come from a replay in the wrong order, or from no rule at all.
+- That sound records are accepted, and that a missing figure is refused only if it's needed, with the right name and day. Random depots check that against a day-by-day model, which also checks every figure, stand-in and bid to confirm of the report. They have both kinds of leave, and their real holdings come from a replay in the wrong order, or from no rule at all.
 - That records which contradict themselves are refused, with the right message. That's tested by examples.
 - That a stretch of history ends only where something changes, so that ordinary leave splits none.
 - That no records cause a panic. Indexes and a few assumptions, such as that a round starts with one holder for each job, are checked at run time. Each round is proved to end.

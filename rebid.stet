@@ -4,11 +4,12 @@
 pub module
 
 part src/specs/rebid, src/specs/rules, src/specs/stand_ins, src/specs/bids_to_confirm
-part src/proofs/rebid, src/proofs/stand_ins
+part src/proofs/rebid, src/proofs/stand_ins, src/proofs/bids_to_confirm
 
 import time { Date }
 import ./src/back_pay
 import ./src/bidding { Job }
+import ./src/confirming
 import ./src/days { Day, Timeline }
 import ./src/depot { Depot, Member }
 import ./src/placement { Placement }
@@ -116,6 +117,16 @@ pub fn correct(given: Records) -> Report fails Problem {
   proof todays_correspond(workers, given, checked, careers)
   proof stand_ins_list_empty_jobs(stand_ins, chosen, workers, checked, careers, given)
   proof stand_ins_follow_the_rules(stand_ins, chosen, workers, checked, careers, given)
+
+  doubts = confirming.doubts(checked, careers)
+  bids_to_confirm = doubts.map(doubt => BidToConfirm {
+    date: date(checked.rounds[doubt.round].day),
+    worker: checked.crew[doubt.worker].id,
+    from: checked.assignments[doubt.from].id,
+    to: checked.assignments[doubt.to].id,
+  })
+
+  proof doubts_are_listed(bids_to_confirm, doubts, workers, checked, careers, given)
   total_back_pay = back_pay.total(workers.map(worker => worker.back_pay))
   Report {
     today: given.today,
@@ -124,6 +135,7 @@ pub fn correct(given: Records) -> Report fails Problem {
     workers,
     moves,
     stand_ins,
+    bids_to_confirm,
   }
 }
 

@@ -343,6 +343,11 @@ test "a bid that ranks the rightful job needs no confirming" with scenarios {
   })
 }
 
+test "a report that was saved before there were bids to confirm still reads" {
+  saved = json.encode(corrected(example)).replace(`,"bids_to_confirm":[]`, "")
+  expect not saved.contains("confirm") and json.decode<Report>(saved) == corrected(example)
+}
+
 test "--help prints the usage" with scenarios {
   with_tool(() => {
     ran = run_command("--help")

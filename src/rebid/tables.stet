@@ -16,6 +16,10 @@ pub fn render(found: Report, shows_all: Bool = false) -> Text {
     sections.push(section("Stand-ins until the next round", stand_ins(found)))
   }
 
+  if not found.bids_to_confirm.is_empty() {
+    sections.push(section("Bids to confirm", bids_to_confirm(found)))
+  }
+
   sections.join("\n")
 }
 
@@ -82,6 +86,12 @@ fn stand_ins(found: Report) -> Table {
   var rows = List<List<Text>>()
   for entry in found.stand_ins { rows.push([entry.assignment, entry.worker else "(nobody)"]) }
   Table { header: ["Assignment", "Stand-in"], rows }
+}
+
+fn bids_to_confirm(found: Report) -> Table {
+  var rows = List<List<Text>>()
+  for bid in found.bids_to_confirm { rows.push(["{bid.date}", bid.worker, bid.from, bid.to]) }
+  Table { header: ["Round", "Worker", "From", "To"], rows }
 }
 
 fn place(assignment: Text?, is_on_leave: Bool = false) -> Text {
