@@ -69,10 +69,15 @@ pub fn replay(given: Records, crew: [Worker], start: Date) -> Diary {
     }
 
     if given.rounds.first_where(round => round.date == day) is some(round) {
+      brought = copy jobs
       run_round(given, crew, round, lost, edit jobs)
-      lost.retain(
-        (id, _) => crew.any(worker => worker.id == id and is_on_extended_leave(worker, day))
-      )
+      for worker in crew {
+        if round.is_bump and not round.bids.has(worker.id) and not jobs.has(worker.id) {
+          if brought.get(worker.id) is some(job) { lost[worker.id] = [job] }
+        } else if not is_on_extended_leave(worker, day) {
+          _ = lost.swap_remove(worker.id)
+        }
+      }
     }
 
     diary[day] = jobs
@@ -84,6 +89,7 @@ pub fn replay(given: Records, crew: [Worker], start: Date) -> Diary {
 fn wishes(given: Records, id: Str, round: Round, own: List<Text>?) -> List<Text> {
   if round.bids.get(id) is some(bid) { return bid + (own else []) }
   kept = own else return []
+  if round.is_bump { return kept }
   earlier = given.rounds.filter(other => other.date < round.date and other.bids.has(id))
   latest = earlier.max_by(other => other.date) else return kept
   kept + (latest.bids.get(id) else [])
@@ -103,6 +109,10 @@ fn run_round(
   edit jobs: Map<Text, Text>,
 ) {
   var wanted = Map.of(crew, worker => {
+    if round.is_bump and lost.has(worker.id) and not round.bids.has(worker.id) {
+      return (worker.id, List<Text>())
+    }
+
     own: List<Text>? = if jobs.get(worker.id) is some(job) { [job] } else { lost.get(worker.id) }
     all = wishes(given, worker.id, round, own)
     (worker.id, all.filter(job => can_work(given, worker, job, round.date)))

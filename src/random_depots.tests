@@ -77,7 +77,7 @@ fn random_assignment(edit rng: Rng, id: Str) -> Assignment {
 }
 
 fn random_round(edit rng: Rng, day: Int, given: Records) -> Round {
-  var made = Round { date: jan(day), is_general: one_in(edit rng, 6) }
+  var made = Round { date: jan(day), is_general: one_in(edit rng, 6), is_bump: one_in(edit rng, 3) }
   for assignment in given.assignments {
     if one_in(edit rng, 5) { made.posted.push(assignment.id) }
   }
@@ -294,6 +294,19 @@ test "if the order was right all along, nobody moves or is paid" (seed: u32) {
   found = rebid.correct(given)
   expect found.moves.is_empty() and found.total_back_pay == 0
   expect found.stand_ins.is_empty() and found.bids_to_confirm.is_empty()
+}
+
+// This needs no model. Nobody takes part in these rounds, so they can't use up anyone's right.
+test "marked rounds with no bids change nothing, however many there are" (seed: u32) {
+  given = flawed_depot(seed, each(Flaw.wrong_order, Flaw.any_holdings))
+  var padded = copy given
+  for day in start..=today {
+    if not given.rounds.any(round => round.date == jan(day)) {
+      padded.rounds.push(Round { date: jan(day), is_bump: true })
+    }
+  }
+
+  expect rebid.correct(padded) == rebid.correct(given)
 }
 
 test "paying the back pay leaves nothing owed" (seed: u32) {

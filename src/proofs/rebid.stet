@@ -287,32 +287,6 @@ proof fn round_is_fair(
   } else {
     not checked.rounds[at].bids.has(worker)
   }
-
-  lost_job_is_lost(findings, given, round, checked, careers, at, worker)
-}
-
-proof fn lost_job_is_lost(
-  findings: [Finding],
-  given: Records,
-  round: records.Round,
-  checked: Depot,
-  careers: [Timeline<Job>],
-  at: Int,
-  worker: Int,
-) {
-  require 0 <= at < checked.rounds.size, 0 <= worker < findings.size
-  require checked.rounds[at].day == round.date.day_number()
-  require is_same_round(findings, given, round, checked, careers, at)
-  claim if has_lost_job(findings[worker], given, round) {
-    replay.has_lost_job(checked, careers, at, worker)
-  }
-
-  // Without this, the proof takes a long search.
-  day = round.date.day_number()
-  prove if careers[worker].at(day) is some(job) {
-    job < checked.assignments.size
-      and should_hold(findings[worker], day, checked.assignments[job].id)
-  }
 }
 
 proof fn displaced_is_displaced(

@@ -95,7 +95,6 @@ spec fn is_bid_honored(
               })
                 and not round.is_general
                 and not round.posted.has(id)
-                and not has_lost_job(found, given, round)
                 and not has_unused_right(found, given, round)))
         }
     }
@@ -121,18 +120,8 @@ spec fn is_job_safe(
   }
 }
 
-// The worker came to the round with a job, and either may no longer hold it or ends with none.
-spec fn has_lost_job(found: Finding, given: Records, round: records.Round) -> Bool {
-  day = round.date.day_number()
-  any own: Text {
-    came_with(found, given, round, own)
-      and (not may_work(given, found.worker, own, day)
-        or every id: Text { not should_hold(found, day, id) })
-  }
-}
-
-// The worker was displaced on some day, and has been on extended leave for any round that there
-// was from then until this one.
+// The worker was displaced on some day, and has sat out any round that there was from then until
+// this one.
 spec fn has_unused_right(found: Finding, given: Records, round: records.Round) -> Bool {
   opaque
   any since: Day {
@@ -140,24 +129,34 @@ spec fn has_unused_right(found: Finding, given: Records, round: records.Round) -
       and is_displaced_on(found, given, since)
       and every other in given.rounds {
         if since <= other.date.day_number() < round.date.day_number() {
-          is_away(given, found.worker, other.date.day_number())
+          sits_out(given, found.worker, other)
         }
       }
   }
 }
 
-// The worker had a job the day before that they may no longer hold, or starts out displaced.
+// The worker is on extended leave, or files no bid in a round that's marked as a bump.
+spec fn sits_out(given: Records, worker_id: Text, round: records.Round) -> Bool {
+  is_away(given, worker_id, round.date.day_number())
+    or (round.is_bump and not round.bids.has(worker_id))
+}
+
+// The worker had a job the day before and has lost it, or starts out displaced.
 spec fn is_displaced_on(found: Finding, given: Records, day: Int) -> Bool {
   (any own: Text {
-    should_hold(found, day - 1, own) and not may_work(given, found.worker, own, day)
+    should_hold(found, day - 1, own) and has_lost(found, given, own, day)
   })
     or (is_first_rounds_day(given, day)
       and ((any own: Text {
-        really_held(given, found.worker, own, day - 1)
-          and not may_work(given, found.worker, own, day)
+        really_held(given, found.worker, own, day - 1) and has_lost(found, given, own, day)
       })
         or ((any worker in given.workers { worker.id == found.worker and worker.starts_displaced })
           and every own: Text { not really_held(given, found.worker, own, day - 1) })))
+}
+
+// The worker may no longer hold their own job, or is left with none.
+spec fn has_lost(found: Finding, given: Records, own: Text, day: Int) -> Bool {
+  not may_work(given, found.worker, own, day) or every id: Text { not should_hold(found, day, id) }
 }
 
 spec fn is_first_rounds_day(given: Records, day: Int) -> Bool {
