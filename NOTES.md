@@ -18,18 +18,19 @@
 12. Every job that the moves leave empty is listed once in `stand_ins`, and no other is.
 13. Standing in changes no history, back pay or move.
 14. Every bid to confirm is listed once, and listing it changes nothing else.
+15. In a round marked `is_bump`, nobody loses the right to bump without filing a bid or getting a job.
 
 ## Other rules
 - Of two workers with the same seniority date, the one listed first is senior. The date only sets the order, and doesn't say when someone joined the depot.
 - A qualified worker is eligible for a job that's vacant or posted, or that falls vacant during the round. Only a displaced worker may take an unposted job from its holder. So a junior can keep an unposted job, or bump into one, though a senior who wasn't displaced listed it.
 - A bump that a displaced worker keeps wins even if the holder was leaving anyway, so the job isn't offered to a senior who bid for it.
-- A displaced worker who filed no bid for the round falls back on their latest one. Bids that were filed are taken at face value, so one that leaves out a worker's rightful job can move them from it to a worse one.
+- A displaced worker who filed no bid for the round falls back on their latest one, unless the round is marked `is_bump`. A bid that was filed in a marked round can be the latest. Bids that were filed are taken at face value, so one that leaves out a worker's rightful job can move them from it to a worse one.
 - A bid is listed to confirm even if a senior takes the worker's job in that round, so long as they end it with another. An earlier bid that's fallen back on is never listed.
 - The replay starts from what was really held on the day before the first round. Anyone who may not hold that job on the round's day starts out displaced. `starts_displaced` counts only for someone who held no job on the eve of the first round.
 - Someone who gave up a job for extended leave before the replay begins needs `starts_displaced`. Without it they come back spare, even if `held` shows a job that ended the day before their leave. With it they may bump, but that job isn't their own, so they need a bid that lists it.
-- Jobs are awarded only in rounds, so a bump between two bulletins has to be entered as a round of its own. Two rounds can't share a date, and none can be after today.
+- Jobs are awarded only in rounds, so a bump between two bulletins has to be entered as a round of its own, marked `is_bump`. Two rounds can't share a date, and none can be after today.
 - Someone who loses a job between rounds is on the spare board until the next one, even if they requalify first. Qualifications that touch or overlap count as one.
-- The right to bump lasts for one round, the first at which the worker isn't on extended leave. Someone who gets nothing goes to the spare board, and needs a new bid to leave it.
+- The right to bump lasts for one round, the first that the worker doesn't sit out, by being on extended leave or by filing no bid in a marked round. A bid that's filed on extended leave doesn't use it up, even in a marked round. Someone who gets nothing goes to the spare board, and needs a new bid to leave it.
 - Extended leave costs a worker their job even if it's over before the next round. They're on the spare board until that round, and their own job in it is the one that they last lost in the replay. Someone who was simply spare comes back spare.
 - A bid that's filed on extended leave wins nothing then, but can be the latest one that's fallen back on.
 - A worker's own job ranks just below their bid, unless the bid lists it. An earlier bid that's used for a displaced worker ranks below their own job.

@@ -60,7 +60,7 @@ Dates look like `2026-01-05`, ranges include both ends, and amounts have at most
 | … `leave`? | In any order: `first_day`, `last_day`? if it has ended, `percent_paid`?, a whole number from 0 to 100 that's 0 if left out, and `is_extended`? if they gave up their job |
 | `assignments` | `id`, the `routes` that it needs, `first_day`?, `last_day`? if it was abolished, and `earnings`?, as periods like those of `pay`. Each is what the job paid, or would have paid if it stood vacant, on the days of that period when it ran, and not a rate for a full period |
 | `spare_board_earnings`? | What someone with no assignment earned, as periods |
-| `rounds` | The `date` that its awards took effect, `bids`? from each worker's id to their ranked assignments, `posted`? assignments that were up for bid even if held, and `is_general`? if they all were |
+| `rounds` | The `date` that its awards took effect, `bids`? from each worker's id to their ranked assignments, `posted`? assignments that were up for bid even if held, `is_general`? if they all were, and `is_bump`? if it's only someone's bump |
 
 A misspelled route would cost someone their job, so an unknown one is refused. If `routes` lists any, each route in a qualification or an assignment has to be among them. Otherwise each has to be both needed by some assignment and in some worker's qualifications, whatever their dates. Names match exactly. Only the list can catch a misspelling that's made on both sides.
 
@@ -69,6 +69,7 @@ Pay and earnings are needed only for the pay periods in which someone was mispla
 ## How it decides
 - **A round.** Workers choose in seniority order, among the jobs that they're qualified for. Anyone may take a job that's vacant, or posted and held by a junior. A job that's given up is offered by seniority in the same round. Someone who gets nothing from their bid keeps their job, unless it's taken.
 - **Bumping.** A worker is displaced when a senior takes their job, or when it's abolished, they lose a qualification for it or they give it up for extended leave. They may then take any junior's job that they bid for, which displaces the junior in turn.
+- **A bump between bulletins** is entered as a round with `is_bump`. Nobody falls back on an earlier bid in it, and someone who comes to it displaced and files no bid takes no job. A displaced worker who filed no bid, and ends it with no job, keeps the right to bump for the next round, and the job that they lost still counts as their own. Otherwise it's like any round. **An empty bid still counts as filed, and a round that isn't marked still uses up everyone's right to bump.**
 - **Passing through.** A worker passes through a job if they take it from its holder, and end the round with a better one. The round is then settled as if their choices had ended at the job that they end with, so that the bump costs nobody anything. That result counts only if they still get that job or a better one, and so does everyone whose choices were already cut short. **Otherwise the bump was needed, and it stands, with all that follows from it:** the holder may bump in turn, even if their own job ends up empty, or may lose it to someone who couldn't have taken it from them. Each worker is tried once in a round, the most senior first.
 - **Bids to confirm.** A bid is listed if the worker comes to the round still holding a job in the replay, didn't really hold it the day before, leaves it out of the bid, and ends the round with another job. They're in order of date, and then seniority. Listing one changes nothing else.
 - **Back pay.** For each pay period in which someone was misplaced, they're owed what they should have earned less what they were paid, and never less than nothing.
@@ -98,7 +99,8 @@ The proofs take the records as true and complete. If a holding, a bid or `starts
 - Someone who comes to a round with a job that they may still hold keeps it, unless they get one that they bid for or it goes to a senior.
 - A worker is displaced during a round only if a senior wanted their job and had the right to take it. That means that the senior was displaced too, or that the job was posted and they ranked it above their own. The senior may still end the round with a better job.
 - A worker is always displaced if their job ends up with a senior, and either it was posted or that senior was displaced.
-- A displaced worker who files no bid falls back on their latest one, ranked below their own job. Nobody else's old bid is used.
+- A displaced worker who files no bid falls back on their latest one, ranked below their own job. Nobody else's old bid is used, and nobody's is in a round marked `is_bump`.
+- In a marked round, someone who comes displaced and files no bid takes no job. Nobody loses the right to bump in it without filing a bid or getting a job, and the job that they lost still counts as their own.
 - A worker keeps the job that they're awarded until the next round. If there's a day before then when they may not hold it, they lose it, and come to that round displaced.
 - Extended leave never uses up a right to bump. The right waits for the worker's first round back, and the job that they lost still counts as their own. Someone who was simply spare comes back spare.
 - The first round starts from what was really held the day before. Someone who held no job that day has the right to bump only if `starts_displaced` is set, even if the records show that they had just lost one.
@@ -123,7 +125,7 @@ The proofs take the records as true and complete. If a holding, a bid or `starts
 - A worker's back pay is the sum of those, and the total is the sum for all workers.
 
 **Where the proofs stop.** They say nothing about a call that's refused or that panics, and they don't fix every detail of a report. These are only tested:
-- That sound records are accepted, and that a missing figure is refused only if it's needed, with the right name and day. Random depots check that against a day-by-day model, which also checks every figure, stand-in and bid to confirm of the report. They have both kinds of leave, and their real holdings come from a replay in the wrong order, or from no rule at all.
+- That sound records are accepted, and that a missing figure is refused only if it's needed, with the right name and day. Random depots check that against a day-by-day model, which also checks every figure, stand-in and bid to confirm of the report. They have both kinds of leave and marked rounds, and their real holdings come from a replay in the wrong order, or from no rule at all.
 - That records which contradict themselves are refused, with the right message. That's tested by examples.
 - That a stretch of history ends only where something changes, so that ordinary leave splits none.
 - That no records cause a panic. Indexes and a few assumptions, such as that a round starts with one holder for each job, are checked at run time. Each round is proved to end.

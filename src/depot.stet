@@ -55,7 +55,7 @@ pub fn Member.is_on_extended_leave(self, day: Int) -> Bool {
 
 pub data Assignment { id: Text, routes: List<Text>, running: Span, earnings: Timeline<Amount> }
 
-pub data Round { day: Day, is_posted: List<Bool>, bids: Map<Worker, List<Job>> }
+pub data Round { day: Day, is_bump: Bool, is_posted: List<Bool>, bids: Map<Worker, List<Job>> }
 
 pub fn Depot.new(given: Records) -> Depot fails Problem {
   claim if succeeds { result.is_read_from(given) and are_routes_known(given) }
@@ -367,5 +367,5 @@ fn read_round(given: records.Round, workers: Map<Text, Worker>, jobs: Map<Text, 
     bids[worker] = choices.map(id => find_job(id, jobs, subject))
   }
 
-  Round { day: given.date.day_number(), is_posted, bids }
+  Round { day: given.date.day_number(), is_bump: given.is_bump, is_posted, bids }
 }

@@ -44,7 +44,7 @@ pub fn replay(depot: Depot) -> List<Timeline<Job>> {
     standings = run_round(depot, round, seats, latest_bids)
     spec bulletin = Bulletin { seats, earlier_bids: latest_bids, after: standings }
     spec served = careers
-    serve_term(depot, standings, Span { first: round.day, last }, edit seats, edit careers)
+    serve_term(depot, round, standings, last, edit seats, edit careers)
     proof next_round_is_by_the_rules(depot, bulletins, bulletin)
     proof next_term_is_served(depot, bulletins, bulletin, served, careers)
     spec bulletins = bulletins + [bulletin]
@@ -147,14 +147,14 @@ fn run_round(
 }
 
 // The replay can displace someone who never had a reason to bid, and then their earlier bid is
-// used.
+// used, except in a round that's marked as a bump.
 fn fallback(depot: Depot, round: Round, worker: Worker, earlier_bid: [Job]) -> List<Job> {
   require worker < depot.crew.size and earlier_bid.all(job => job < depot.assignments.size)
   claim result == further_wishes(depot, round, worker, earlier_bid)
   claim never panics
   claim terminates
 
-  if round.bids.has(worker) { return [] }
+  if round.is_bump or round.bids.has(worker) { return [] }
 
   // Otherwise a long bid would be searched in vain in every round of a long leave.
   if depot.crew[worker].is_on_extended_leave(round.day) { return [] }
@@ -182,6 +182,10 @@ fn enter_round(depot: Depot, round: Round, worker: Worker, seat: Seat) -> Standi
 
     if seat is :spare {
       return Standing { choices: [], place: 0, is_displaced: false }
+    }
+
+    if round.is_bump {
+      return Standing { choices: [], place: 0, is_displaced: true }
     }
   }
 
@@ -233,20 +237,21 @@ fn preferences(seat: Seat, bid: read List<Job>?) -> List<Job> {
 // begins extended leave.
 fn serve_term(
   depot: Depot,
+  round: Round,
   standings: [Standing],
-  term: Span,
+  term_end: Day,
   edit seats: List<Seat>,
   edit careers: List<Timeline<Job>>,
 ) {
   require standings.size == depot.crew.size and careers.size == depot.crew.size
-  require seats.size == depot.crew.size
+  require seats.size == depot.crew.size and round.day <= term_end
   claim careers.size == old careers.size
   claim every worker in 0..depot.crew.size, day: Int, job: Job {
     careers[worker].has(day, job)
       == ((old careers)[worker].has(day, job)
-        or (term.has(day)
+        or (round.day <= day <= term_end
           and standings[worker].job() == job
-          and keeps(depot, worker, job, term.first, day)))
+          and keeps(depot, worker, job, round.day, day)))
   }
 
   claim seats.size == depot.crew.size and every worker in 0..depot.crew.size {
@@ -255,24 +260,35 @@ fn serve_term(
       worker,
       (old seats)[worker],
       standings[worker].job(),
-      term.first,
-      term.last + 1,
+      round,
+      term_end + 1,
       seats[worker],
     )
   }
 
   for worker, standing in standings {
     job = standing.job() else {
-      // A right to bump waits out extended leave. Otherwise it lasts for one round.
-      is_waiting =
-        seats[worker] is :displaced(_) and depot.crew[worker].is_on_extended_leave(term.first)
-      if not is_waiting { seats[worker] = :spare }
+      if not keeps_right(depot, round, worker) {
+        seats[worker] = :spare
+      } else if seats[worker] is :holding(lost) {
+        seats[worker] = :displaced(lost)
+      }
+
       continue
     }
 
-    last = may_hold_through(depot, worker, job, term.first)
+    last = may_hold_through(depot, worker, job, round.day)
       else panic("a worker's choices are jobs that they may hold")
-    careers[worker].extend(Span { first: term.first, last: min(last, term.last) }, job)
-    seats[worker] = if last > term.last { :holding(job) } else { :displaced(job) }
+    careers[worker].extend(Span { first: round.day, last: min(last, term_end) }, job)
+    seats[worker] = if last > term_end { :holding(job) } else { :displaced(job) }
   }
+}
+
+// A right to bump waits out extended leave, and any marked round in which the worker files no bid.
+// Otherwise it lasts for one round.
+fn keeps_right(depot: Depot, round: Round, worker: Worker) -> Bool {
+  claim result == sits_out(depot, round, worker)
+
+  depot.crew[worker].is_on_extended_leave(round.day)
+    or (round.is_bump and not round.bids.has(worker))
 }

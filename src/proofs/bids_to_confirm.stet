@@ -12,16 +12,6 @@ spec fn is_entry_for(entry: BidToConfirm, doubt: confirming.Doubt, checked: Depo
     and is_name(entry.to, checked, doubt.to)
 }
 
-spec fn is_round_at(checked: Depot, at: Int, round: records.Round) -> Bool {
-  0 <= at < checked.rounds.size
-    and checked.rounds[at].day == round.date.day_number()
-    and checked.rounds[at].is_read_from(
-      round,
-      checked.crew.map(member => member.id),
-      checked.assignments.map(assignment => assignment.id),
-    )
-}
-
 proof fn doubt_is_doubt(
   findings: [Finding],
   given: Records,

@@ -174,6 +174,16 @@ spec fn is_job_id(checked: Depot, id: Text) -> Bool {
   any job in 0..checked.assignments.size { checked.assignments[job].id == id }
 }
 
+spec fn is_round_at(checked: Depot, at: Int, round: records.Round) -> Bool {
+  0 <= at < checked.rounds.size
+    and checked.rounds[at].day == round.date.day_number()
+    and checked.rounds[at].is_read_from(
+      round,
+      checked.crew.map(member => member.id),
+      checked.assignments.map(assignment => assignment.id),
+    )
+}
+
 // On a round's day and its eve, the report and the records say by id what the replay says by
 // position.
 spec fn is_same_round(
@@ -299,6 +309,7 @@ proof fn displaced_is_displaced(
 ) {
   require checked.is_read_from(given), has_unique_ids(checked)
   require are_findings(findings, checked, careers), 0 <= worker < findings.size
+  require replay.are_qualified(checked, careers), day <= checked.replayed.last
   require is_displaced_on(findings[worker], given, day)
   claim checked.replayed.first <= day and replay.is_displaced_on(checked, careers, worker, day)
 
@@ -325,6 +336,10 @@ proof fn displaced_is_displaced(
     history_is_career(found, checked, member, careers[worker], day - 1, id)
   }
 
+  if careers[worker].at(day) is some(job) {
+    history_is_career(found, checked, member, careers[worker], day, checked.assignments[job].id)
+  }
+
   prove every listed in given.workers {
     if listed.id == member.id { listed.starts_displaced == member.starts_displaced }
   } by {
@@ -343,13 +358,14 @@ proof fn unused_right_is_unused(
 ) {
   require checked.is_read_from(given), has_unique_ids(checked)
   require are_findings(findings, checked, careers), 0 <= worker < findings.size
+  require replay.are_qualified(checked, careers)
   require 0 <= at < checked.rounds.size, checked.rounds[at].day == round.date.day_number()
   claim if has_unused_right(findings[worker], given, round) {
     replay.has_unused_right(checked, careers, at, worker)
   }
 
   prove every since: Day {
-    if is_displaced_on(findings[worker], given, since) {
+    if since <= checked.replayed.last and is_displaced_on(findings[worker], given, since) {
       checked.replayed.first <= since and replay.is_displaced_on(checked, careers, worker, since)
     }
   } by {
@@ -357,11 +373,14 @@ proof fn unused_right_is_unused(
   }
 
   prove every earlier in 0..at {
-    spec day = checked.rounds[earlier].day
-    (any other in given.rounds { other.date.day_number() == day })
-      and is_away(given, findings[worker].worker, day) == replay.is_away(checked, worker, day)
+    any other in given.rounds {
+      other.date.day_number() == checked.rounds[earlier].day
+        and sits_out(given, findings[worker].worker, other)
+          == replay.sits_out(checked, checked.rounds[earlier], worker)
+    }
   } by {
     away_is_away(checked, given, worker, checked.rounds[earlier].day)
+    prove any other in given.rounds { is_round_at(checked, earlier, other) }
   }
 }
 

@@ -81,27 +81,34 @@ proof fn seats_match_careers(
   }
 }
 
-// Nothing is awarded in a round on leave, so the seat is passed on from each to the next.
+// Nothing is awarded to someone who sits a round out, so their right is passed on to the next.
 proof fn right_is_kept(
   depot: Depot,
   bulletins: [Bulletin],
   careers: [Timeline<Job>],
   at: Int,
-  worker: Int,
+  worker: Worker,
   since: Day,
 ) {
   require bulletins.size == depot.rounds.size, 0 <= at < bulletins.size
   require are_by_the_rules(depot, bulletins), are_served(depot, bulletins, careers)
   require has_right_since(depot, careers, at, worker, since)
   decreases at
-  claim bulletins[at].seats.get(worker) is some(:displaced(_))
+  claim bulletins[at].seats.get(worker) is some(seat)
+    and (seat is :displaced(_) or (seat is :holding(_) and bulletins[at].award(worker) is none))
 
   prove is_by_the_rules(depot, bulletins[..at], bulletins[at])
+
+  term_has_its_awards(depot, bulletins, careers, at, depot.rounds[at].day)
 
   if at > 0 {
     if since > depot.rounds[at - 1].day {
       term_has_its_awards(depot, bulletins, careers, at - 1, since - 1)
+      if since < depot.rounds[at].day {
+        term_has_its_awards(depot, bulletins, careers, at - 1, since)
+      }
     } else {
+      prove is_by_the_rules(depot, bulletins[..at - 1], bulletins[at - 1])
       right_is_kept(depot, bulletins, careers, at - 1, worker, since)
     }
   }
@@ -124,10 +131,6 @@ proof fn round_respects_seniority(
   seats_match_careers(depot, bulletins, careers, at)
   prove every worker in 0..careers.size, job: Job {
     careers[worker].has(day, job) == (bulletin.after[worker].job() == job)
-  }
-
-  prove every worker in 0..careers.size {
-    if has_lost_job(depot, careers, at, worker) { bulletin.after[worker].is_displaced }
   }
 
   prove every worker in 0..careers.size, since: Day {

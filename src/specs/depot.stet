@@ -248,6 +248,7 @@ pub spec fn Round.is_read_from(
 ) -> Bool {
   opaque
   @day == given.date.day_number()
+    and @is_bump == given.is_bump
     and @is_posted.size == job_ids.size
     and (every job, id in job_ids {
       @is_posted[job] == (given.is_general or given.posted.has(id))

@@ -19,6 +19,11 @@ pub spec fn is_away(depot: Depot, worker: Int, day: Int) -> Bool {
   depot.crew.get(worker) is some(member) and member.extended_leave.covers(day)
 }
 
+// The worker is on extended leave, or files no bid in a round that's marked as a bump.
+pub spec fn sits_out(depot: Depot, round: Round, worker: Worker) -> Bool {
+  is_away(depot, worker, round.day) or (round.is_bump and not round.bids.has(worker))
+}
+
 // Nobody has a job on a day when they may not hold it.
 pub spec fn are_qualified(depot: Depot, careers: [Timeline<Job>]) -> Bool {
   careers.size == depot.crew.size and every worker in 0..careers.size, day: Int, job: Job {
@@ -89,10 +94,14 @@ pub spec fn is_fair_round(
 }
 
 // Only jobs that a worker may hold are awarded to them. Whoever came with a job and ends with none,
-// or came without one because they'd lost it, is displaced.
+// or came without one because they'd lost it, is displaced. Someone who sits the round out gets no
+// job but the one that they came with.
 pub spec fn are_awards_sound(depot: Depot, round: Round, seats: [Seat], after: [Standing]) -> Bool {
   after.size == depot.crew.size and seats.size == after.size and every worker, standing in after {
     (every job in standing.choices { may_hold(depot, worker, job, round.day) })
+      and (if sits_out(depot, round, worker) and standing.job() is some(job) {
+        seats[worker] == :holding(job)
+      })
       and if seats[worker] is :displaced(_)
           or (seats[worker] is :holding(_) and standing.job() is none) {
             standing.is_displaced
@@ -144,7 +153,7 @@ pub spec fn are_seats(depot: Depot, earlier: [Bulletin], seats: [Seat]) -> Bool 
           worker,
           previous.seats[worker],
           previous.award(worker),
-          depot.rounds[earlier.size - 1].day,
+          depot.rounds[earlier.size - 1],
           round.day,
           seat,
         )
@@ -172,23 +181,24 @@ pub spec fn is_opening_seat(depot: Depot, worker: Int, seat: Seat) -> Bool {
 }
 
 // An award is brought to the next round, unless it's lost on the way, which gives the right to
-// bump. A right that was brought to a round on extended leave is brought to the next one too.
+// bump. Someone who sits a round out and ends it with no job keeps any right, and the job that they
+// lost.
 pub spec fn is_next_seat(
   depot: Depot,
-  worker: Int,
+  worker: Worker,
   brought: Seat,
   award: Job?,
-  awarded_on: Int,
+  round: Round,
   next_round: Int,
   seat: Seat,
 ) -> Bool {
   job = award else {
-    is_waiting = brought is :displaced(_) and is_away(depot, worker, awarded_on)
-    return seat == if is_waiting { brought } else { :spare }
+    if not sits_out(depot, round, worker) { return seat == :spare }
+    return seat == if brought is :holding(lost) { :displaced(lost) } else { brought }
   }
 
   seat
-    == if keeps(depot, worker, job, awarded_on, next_round) {
+    == if keeps(depot, worker, job, round.day, next_round) {
       :holding(job)
     } else {
       :displaced(job)
@@ -216,23 +226,25 @@ pub spec fn latest_bid(rounds: [Round], worker: Worker) -> [Job] {
   }
 }
 
-// A worker's own job ranks just below their bid.
+// A worker's own job ranks just below their bid. In a marked round, it takes a bid to get it back.
 pub spec fn wishes(round: Round, worker: Worker, seat: Seat) -> [Job] {
   if round.bids.get(worker) is some(bid) {
     return if seat is :holding(own) | :displaced(some(own)) { bid + [own] } else { bid }
   }
 
+  if round.is_bump and seat is :displaced(_) { return [] }
   if seat is :holding(own) | :displaced(some(own)) { [own] } else { [] }
 }
 
-// Someone who is displaced and filed no bid also wants what they may hold of their earlier one.
+// Someone who is displaced and filed no bid also wants what they may hold of their earlier one,
+// unless the round is marked as a bump.
 pub spec fn further_wishes(
   depot: Depot,
   round: Round,
   worker: Worker,
   earlier_bid: [Job],
 ) -> [Job] {
-  if round.bids.has(worker) { return [] }
+  if round.is_bump or round.bids.has(worker) { return [] }
   earlier_bid.filter(job => may_hold(depot, worker, job, round.day))
 }
 
@@ -316,7 +328,6 @@ pub spec fn respects_seniority(depot: Depot, careers: [Timeline<Job>], at: Int) 
                       comes_with(depot, careers, at, incumbent, job)
                     })
                       and round.is_posted.get(job) == false
-                      and not has_lost_job(depot, careers, at, worker)
                       and not has_unused_right(depot, careers, at, worker)))
               }
           }
@@ -325,19 +336,14 @@ pub spec fn respects_seniority(depot: Depot, careers: [Timeline<Job>], at: Int) 
   }
 }
 
-// The worker came to the round with a job, and either may no longer hold it or ends with none.
-pub spec fn has_lost_job(depot: Depot, careers: [Timeline<Job>], at: Int, worker: Int) -> Bool {
-  round = depot.rounds.get(at) else return false
-  career = careers.get(worker) else return false
-  any own: Job {
-    comes_with(depot, careers, at, worker, own)
-      and (not may_hold(depot, worker, own, round.day) or career.at(round.day) is none)
-  }
-}
-
-// The worker was displaced on some day, and has been on extended leave for any round that there
-// was from then until this one.
-pub spec fn has_unused_right(depot: Depot, careers: [Timeline<Job>], at: Int, worker: Int) -> Bool {
+// The worker was displaced on some day, and has sat out any round that there was from then until
+// this one.
+pub spec fn has_unused_right(
+  depot: Depot,
+  careers: [Timeline<Job>],
+  at: Int,
+  worker: Worker,
+) -> Bool {
   opaque
   any since: Day { has_right_since(depot, careers, at, worker, since) }
 }
@@ -346,25 +352,26 @@ pub spec fn has_right_since(
   depot: Depot,
   careers: [Timeline<Job>],
   at: Int,
-  worker: Int,
+  worker: Worker,
   since: Day,
 ) -> Bool {
   round = depot.rounds.get(at) else return false
   depot.replayed.first <= since <= round.day
     and is_displaced_on(depot, careers, worker, since)
     and every earlier in 0..at {
-      if since <= depot.rounds[earlier].day { is_away(depot, worker, depot.rounds[earlier].day) }
+      if since <= depot.rounds[earlier].day { sits_out(depot, depot.rounds[earlier], worker) }
     }
 }
 
-// The worker had a job the day before that they may no longer hold, or starts out displaced.
+// The worker had a job the day before, and may no longer hold it or is left with none. Or they
+// start out displaced.
 pub spec fn is_displaced_on(depot: Depot, careers: [Timeline<Job>], worker: Int, day: Day) -> Bool {
   member = depot.crew.get(worker) else return false
   career = careers.get(worker) else return false
   is_first = day == depot.replayed.first
   own = if is_first { member.held.at(day - 1) } else { career.at(day - 1) }
   if own is some(job) {
-    not may_hold(depot, worker, job, day)
+    not may_hold(depot, worker, job, day) or career.at(day) is none
   } else {
     is_first and member.starts_displaced
   }
