@@ -51,6 +51,24 @@ fn day_before(day: Date) -> Date { day.plus_days(-1) else panic("it's a recent d
 
 // Replays the days from `start`, the first round's date, for workers in this order of seniority.
 pub fn replay(given: Records, crew: [Worker], start: Date) -> Diary {
+  var counted = copy given
+  for edit round in counted.rounds {
+    day = round.date
+    round.posted.retain(id => has_real_holder(given, id, day))
+  }
+
+  run_as_posted(counted, crew, start)
+}
+
+// Someone really held the job the day before, and may still hold it.
+pub fn has_real_holder(given: Records, id: Str, day: Date) -> Bool {
+  given.workers.any(
+    worker => really_held(given, worker, day_before(day)) == id and can_work(given, worker, id, day)
+  )
+}
+
+// Takes every posting at face value, as the depot did, and so needs no holdings from `start` on.
+pub fn run_as_posted(given: Records, crew: [Worker], start: Date) -> Diary {
   var diary = Diary(), jobs = Map<Text, Text>(), lost = Map<Text, List<Text>>()
   for worker in crew {
     if really_held(given, worker, day_before(start)) is some(job) {

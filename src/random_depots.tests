@@ -134,7 +134,7 @@ fn random_depot(seed: u32) -> Records {
     }
   }
 
-  past = model.replay(given, given.workers, jan(start))
+  past = model.run_as_posted(given, given.workers, jan(start))
   for edit worker in given.workers {
     for day in start..=today {
       if past[jan(day)].get(worker.id) is some(job) { worker.held.push(held(job, day, day)) }
@@ -307,6 +307,19 @@ test "marked rounds with no bids change nothing, however many there are" (seed: 
   }
 
   expect rebid.correct(padded) == rebid.correct(given)
+}
+
+// This needs no replay. It copies each bulletin's vacancies into `posted`, as an export might.
+test "posting the jobs that really stood vacant changes nothing" (seed: u32) {
+  given = flawed_depot(seed, each(Flaw.wrong_order, Flaw.any_holdings))
+  var copied = copy given
+  for edit round in copied.rounds {
+    for job in given.assignments {
+      if not model.has_real_holder(given, job.id, round.date) { round.posted.push(job.id) }
+    }
+  }
+
+  expect rebid.correct(copied) == rebid.correct(given)
 }
 
 test "paying the back pay leaves nothing owed" (seed: u32) {
