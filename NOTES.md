@@ -23,6 +23,7 @@
 ## Other rules
 - Of two workers with the same seniority date, the one listed first is senior. The date only sets the order, and doesn't say when someone joined the depot.
 - A qualified worker is eligible for a job that's vacant or posted, or that falls vacant during the round. Only a displaced worker may take an unposted job from its holder. So a junior can keep an unposted job, or bump into one, though a senior who wasn't displaced listed it.
+- A job in `posted` still counts if its real holder moves to another job or to the spare board on the round's day, or is on ordinary leave. It doesn't if they've left, lost a qualification for it or begun extended leave.
 - A bump that a displaced worker keeps wins even if the holder was leaving anyway, so the job isn't offered to a senior who bid for it.
 - A displaced worker who filed no bid for the round falls back on their latest one, unless the round is marked `is_bump`. A bid that was filed in a marked round can be the latest. Bids that were filed are taken at face value, so one that leaves out a worker's rightful job can move them from it to a worse one.
 - A bid is listed to confirm even if a senior takes the worker's job in that round, so long as they end it with another. An earlier bid that's fallen back on is never listed.

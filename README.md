@@ -68,6 +68,7 @@ Pay and earnings are needed only for the pay periods in which someone was mispla
 
 ## How it decides
 - **A round.** Workers choose in seniority order, among the jobs that they're qualified for. Anyone may take a job that's vacant, or posted and held by a junior. A job that's given up is offered by seniority in the same round. Someone who gets nothing from their bid keeps their job, unless it's taken.
+- **Posting.** A job in `posted` counts as posted only if someone really held it on the day before the round, and may still hold it on the round's day. So a bulletin's vacancies can be copied in. `is_general` posts every job. **The limit is that a job that really stood vacant can't be reposted against its rightful holder, except in a general round.**
 - **Bumping.** A worker is displaced when a senior takes their job, or when it's abolished, they lose a qualification for it or they give it up for extended leave. They may then take any junior's job that they bid for, which displaces the junior in turn.
 - **A bump between bulletins** is entered as a round with `is_bump`. Nobody falls back on an earlier bid in it, and someone who comes to it displaced and files no bid takes no job. A displaced worker who filed no bid, and ends it with no job, keeps the right to bump for the next round, and the job that they lost still counts as their own. Otherwise it's like any round. **An empty bid still counts as filed, and a round that isn't marked still uses up everyone's right to bump.**
 - **Passing through.** A worker passes through a job if they take it from its holder, and end the round with a better one. The round is then settled as if their choices had ended at the job that they end with, so that the bump costs nobody anything. That result counts only if they still get that job or a better one, and so does everyone whose choices were already cut short. **Otherwise the bump was needed, and it stands, with all that follows from it:** the holder may bump in turn, even if their own job ends up empty, or may lose it to someone who couldn't have taken it from them. Each worker is tried once in a round, the most senior first.
@@ -95,6 +96,7 @@ The proofs take the records as true and complete. If a holding, a bid or `starts
 - In the replay, nobody holds two assignments on one day, and no assignment has two holders.
 - In the replay, a worker holds an assignment only on days when it's running, and they're at the depot and qualified on all of its routes.
 - The history marks just the days of extended leave as such, and has no job on them, rightful or real.
+- A job counts as posted, here and below, just when the rule above says so.
 - If a bidder could hold a job and ranked it above what they get, it goes to a senior. That goes by their whole bid, even if their choices were cut short. There's one exception: if the bidder wasn't displaced, an unposted job can stay with its junior holder, or go to another junior who bumps that holder.
 - Someone who comes to a round with a job that they may still hold keeps it, unless they get one that they bid for or it goes to a senior.
 - A worker is displaced during a round only if a senior wanted their job and had the right to take it. That means that the senior was displaced too, or that the job was posted and they ranked it above their own. The senior may still end the round with a better job.

@@ -55,7 +55,13 @@ pub fn Member.is_on_extended_leave(self, day: Int) -> Bool {
 
 pub data Assignment { id: Text, routes: List<Text>, running: Span, earnings: Timeline<Amount> }
 
-pub data Round { day: Day, is_bump: Bool, is_posted: List<Bool>, bids: Map<Worker, List<Job>> }
+pub data Round {
+  day: Day,
+  is_general: Bool,
+  is_bump: Bool,
+  is_listed: List<Bool>,  // Says of each job whether it's in `posted`, which may not count.
+  bids: Map<Worker, List<Job>>,
+}
 
 pub fn Depot.new(given: Records) -> Depot fails Problem {
   claim if succeeds { result.is_read_from(given) and are_routes_known(given) }
@@ -345,13 +351,12 @@ fn read_round(given: records.Round, workers: Map<Text, Worker>, jobs: Map<Text, 
   claim if succeeds { result.is_read_from(given, workers.keys(), jobs.keys()) }
 
   subject = Subject.round(given.date)
-  var is_posted = List.filled(jobs.size, given.is_general), bids = Map<Worker, List<Job>>()
+  var is_listed = List.filled(jobs.size, false), bids = Map<Worker, List<Job>>()
   for at, id in given.posted {
-    invariant is_posted.size == jobs.size and every job, job_id in jobs.keys() {
-      is_posted[job] == (given.is_general or given.posted[..at].has(job_id))
-    }
+    invariant is_listed.size == jobs.size
+      and every job, job_id in jobs.keys() { is_listed[job] == given.posted[..at].has(job_id) }
 
-    is_posted[find_job(id, jobs, subject)] = true
+    is_listed[find_job(id, jobs, subject)] = true
   }
 
   for bidder, choices in given.bids {
@@ -367,5 +372,11 @@ fn read_round(given: records.Round, workers: Map<Text, Worker>, jobs: Map<Text, 
     bids[worker] = choices.map(id => find_job(id, jobs, subject))
   }
 
-  Round { day: given.date.day_number(), is_bump: given.is_bump, is_posted, bids }
+  Round {
+    day: given.date.day_number(),
+    is_general: given.is_general,
+    is_bump: given.is_bump,
+    is_listed,
+    bids,
+  }
 }

@@ -57,9 +57,11 @@ pub data Assignment is Json {
 }
 
 pub data Round is Json {
-  date: Date,  // The day on which its awards take effect.
+  date: Date,                // The day on which its awards take effect.
   is_general: Bool = false,  // Every assignment is posted.
-  is_bump: Bool = false,  // Someone who is displaced and files no bid keeps their right to bump.
-  posted: List<Text> = [],  // These are up for bid even if they're held. A vacant one always is.
+  is_bump: Bool = false,     // Someone who is displaced and files no bid keeps their right to bump.
+  // These are up for bid even if they're held. A vacant one always is. One counts only if someone
+  // really held it the day before, and may still hold it.
+  posted: List<Text> = [],
   bids: Map<Text, List<Text>> = Map(),  // Each bidder's assignments, with the best first.
 }

@@ -141,9 +141,32 @@ fn run_round(
     List.filled_by(depot.crew.size, worker => enter_round(depot, round, worker, seats[worker]))
   bidding.settle(
     before,
-    round.is_posted,
+    posted_jobs(depot, round),
     worker => fallback(depot, round, worker, latest_bids[worker]),
   )
+}
+
+// Says of each job whether it's up for bid even if it's held. One that was listed because it really
+// stood vacant isn't, since the error may be why it did.
+fn posted_jobs(depot: Depot, round: Round) -> List<Bool> {
+  claim are_postings(depot, round, result)
+
+  var posted = List.filled(depot.assignments.size, round.is_general)
+  for worker, member in depot.crew {
+    invariant posted.size == depot.assignments.size and every job in 0..posted.size {
+      posted[job]
+        == (round.is_general
+          or (round.is_listed.get(job) == true
+            and any holder in 0..worker { could_stay(depot, holder, job, round.day) }))
+    }
+
+    job = member.held.at(round.day - 1) else continue
+    if round.is_listed[job] and may_hold_through(depot, worker, job, round.day) is not none {
+      posted[job] = true
+    }
+  }
+
+  posted
 }
 
 // The replay can displace someone who never had a reason to bid, and then their earlier bid is

@@ -1,5 +1,5 @@
 import ./records { Records }
-import ./samples { jan, qualified, round, sample, worker }
+import ./samples { held, jan, qualified, round, sample, worker }
 
 // Shows each worker's jobs with their days in January, as in "ann A1-9 B10-30, bo".
 fn history(given: Records) -> Text {
@@ -87,6 +87,7 @@ test "an earlier bid is used only by someone who is displaced and files none" {
   )
   expect history(given) == "ann, bo A1-30, cy B1-30"
   given.rounds[1].posted = ["A"]
+  given.workers[1].held = [held("A", 1, 9)]
   expect history(given) == "ann A10-30, bo A1-9 B10-30, cy B1-9"
 
   // Here A falls vacant, but cy's old bid for it has lapsed.

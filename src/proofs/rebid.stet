@@ -261,6 +261,34 @@ proof fn rounds_correspond(
   }
 }
 
+proof fn posted_is_posted(given: Records, round: records.Round, checked: Depot, at: Int, job: Job) {
+  require checked.is_read_from(given), has_unique_ids(checked)
+  require is_round_at(checked, at, round), job < checked.assignments.size
+  claim is_posted(given, round, checked.assignments[job].id)
+    == replay.is_posted(checked, checked.rounds[at], job)
+
+  day = round.date.day_number()
+  id = checked.assignments[job].id
+  prove every worker, member in checked.crew {
+    (really_held(given, member.id, id, day - 1) and may_work(given, member.id, id, day))
+      == replay.could_stay(checked, worker, job, day)
+  } by {
+    really_held_is_held(checked, given, worker, job, day - 1)
+    may_work_is_may_hold(checked, given, worker, job, day)
+  }
+
+  prove every listed in given.workers {
+    any member in checked.crew { member.id == listed.id }
+  }
+
+  prove every member in checked.crew {
+    any listed in given.workers { member.id == listed.id }
+  }
+
+  prove checked.rounds[at].is_general == round.is_general
+    and checked.rounds[at].is_listed.get(job) == round.posted.has(id)
+}
+
 proof fn round_is_fair(
   findings: [Finding],
   given: Records,
@@ -281,6 +309,10 @@ proof fn round_is_fair(
   )
   require is_same_round(findings, given, round, checked, careers, at),
     replay.respects_seniority(checked, careers, at)
+  require every job, assignment in checked.assignments {
+    is_posted(given, round, assignment.id) == replay.is_posted(checked, checked.rounds[at], job)
+  }
+
   require if has_unused_right(findings[worker], given, round) {
     replay.has_unused_right(checked, careers, at, worker)
   }
@@ -404,6 +436,12 @@ proof fn findings_are_fair(
   } by {
     rounds_correspond(findings, given, round, checked, careers, at)
     unused_right_is_unused(findings, given, round, checked, careers, at, worker)
+    prove every job, assignment in checked.assignments {
+      is_posted(given, round, assignment.id) == replay.is_posted(checked, checked.rounds[at], job)
+    } by {
+      posted_is_posted(given, round, checked, at, job)
+    }
+
     round_is_fair(findings, given, round, checked, careers, at, worker)
   }
 }

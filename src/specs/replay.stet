@@ -24,6 +24,24 @@ pub spec fn sits_out(depot: Depot, round: Round, worker: Worker) -> Bool {
   is_away(depot, worker, round.day) or (round.is_bump and not round.bids.has(worker))
 }
 
+// The worker really held the job the day before, and may still hold it.
+pub spec fn could_stay(depot: Depot, worker: Int, job: Int, day: Int) -> Bool {
+  member = depot.crew.get(worker) else return false
+  member.held.at(day - 1) == job and may_hold(depot, worker, job, day)
+}
+
+// The round is general, or else it lists the job, whose real holder could have stayed on it.
+pub spec fn is_posted(depot: Depot, round: Round, job: Int) -> Bool {
+  round.is_general
+    or (round.is_listed.get(job) == true
+      and any holder in 0..depot.crew.size { could_stay(depot, holder, job, round.day) })
+}
+
+pub spec fn are_postings(depot: Depot, round: Round, posted: [Bool]) -> Bool {
+  posted.size == depot.assignments.size
+    and every job in 0..posted.size { posted[job] == is_posted(depot, round, job) }
+}
+
 // Nobody has a job on a day when they may not hold it.
 pub spec fn are_qualified(depot: Depot, careers: [Timeline<Job>]) -> Bool {
   careers.size == depot.crew.size and every worker in 0..careers.size, day: Int, job: Job {
@@ -78,8 +96,9 @@ pub spec fn is_fair_round(
   seats.size == depot.crew.size
     and earlier_bids.size == depot.crew.size
     and after.size == depot.crew.size
-    and any before: List<Standing> {
+    and any before: List<Standing>, posted: List<Bool> {
       before.size == depot.crew.size
+        and are_postings(depot, round, posted)
         and (every worker, standing in before {
           is_entered(depot, round, worker, seats[worker], standing)
             and after[worker].choices
@@ -89,7 +108,7 @@ pub spec fn is_fair_round(
                 standing.choices
               }
         })
-        and bidding.is_settled(before, after, round.is_posted)
+        and bidding.is_settled(before, after, posted)
     }
 }
 
@@ -121,7 +140,7 @@ pub spec fn are_bids_honored(depot: Depot, round: Round, seats: [Seat], after: [
               after[holder].job() == job
                 and (holder < worker
                   or ((any incumbent in holder..seats.size { seats[incumbent] == :holding(job) })
-                    and round.is_posted.get(job) == false
+                    and not is_posted(depot, round, job)
                     and not after[worker].is_displaced))
             }
         }
@@ -327,7 +346,7 @@ pub spec fn respects_seniority(depot: Depot, careers: [Timeline<Job>], at: Int) 
                     or ((any incumbent in holder..careers.size {
                       comes_with(depot, careers, at, incumbent, job)
                     })
-                      and round.is_posted.get(job) == false
+                      and not is_posted(depot, round, job)
                       and not has_unused_right(depot, careers, at, worker)))
               }
           }

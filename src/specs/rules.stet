@@ -93,12 +93,21 @@ spec fn is_bid_honored(
               or ((any incumbent in holder..findings.size {
                 came_with(findings[incumbent], given, round, id)
               })
-                and not round.is_general
-                and not round.posted.has(id)
+                and not is_posted(given, round, id)
                 and not has_unused_right(found, given, round)))
         }
     }
   }
+}
+
+// The round is general. Or it lists the job, and someone who really held it the day before may
+// still hold it.
+spec fn is_posted(given: Records, round: records.Round, id: Text) -> Bool {
+  day = round.date.day_number()
+  round.is_general
+    or (round.posted.has(id) and any worker in given.workers {
+      really_held(given, worker.id, id, day - 1) and may_work(given, worker.id, id, day)
+    })
 }
 
 // Someone who comes to a round with a job that they may still hold keeps it, unless they get one
