@@ -115,6 +115,24 @@ test "a route that's listed needn't be used" with scenarios {
   })
 }
 
+test "a holder with no qualification at all for the job's route is refused" with scenarios {
+  input = each(
+    with_routes(example.replace("\{{qualified_on_coast}}", ""), `["coast"]`),
+    misspell(misspell(example, qualified_on_coast), `"Freight", "routes": ["coast"]`),
+  )
+
+  with_tool(() => {
+    stderr = "rebid: worker Ada: held Local, but has no qualification for its route \"coast\"\n"
+    expect run_command("", input: input) == CommandResult { exit_code: 1, stderr }
+  })
+}
+
+test "a holder's qualification is accepted whatever its dates" {
+  found = corrected(example.replace("2010-01-04", "2026-03-01"))
+  expect found.workers[0].back_pay == 0
+  expect found.moves[0] == rebid.Move { worker: "Ada", from: "Yard", to: none }
+}
+
 // Takes entries such as `"first_day": "01-12", "percent_paid": 60`, whose dates are in 2026.
 fn with_leave(records: Str, id: Str, entries: [Str]) -> Text {
   leave = entries.map(entry => "\{{entry.replace(`_day": "`, `_day": "2026-`)}}").join(", ")
