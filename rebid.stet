@@ -54,6 +54,7 @@ pub fn correct(given: Records) -> Report fails Problem {
   claim if succeeds { is_everyone_qualified(result.workers, given) }
   claim if succeeds { is_nobody_placed_on_leave(result.workers, given) }
   claim if succeeds { depot.are_routes_known(given) }
+  claim if succeeds { depot.is_no_qualification_missing(given) }
   claim if succeeds { is_every_round_fair(result.workers, given) }
   claim if succeeds {
     do_moves_put_all_right(result.moves, result.workers, given.today.day_number())

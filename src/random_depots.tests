@@ -99,6 +99,25 @@ fn takes_extended_leave(worker: Worker, first: Int, last: Int) -> Bool {
   jan(first).through(jan(last)).any(day => model.is_on_extended_leave(worker, day))
 }
 
+// Says whether the worker ever really held a job that needs the route.
+fn has_worked(given: Records, worker: Worker, route: Text) -> Bool {
+  given.assignments.any(
+    job => job.routes.has(route) and worker.held.any(holding => holding.assignment == job.id)
+  )
+}
+
+// A holder with no qualification is refused. These begin after today, so they qualify nobody.
+fn qualify_holders(edit given: Records) {
+  for at, worker in copy given.workers {
+    for route in copy given.routes {
+      if has_worked(given, worker, route)
+          and not worker.qualifications.any(line => line.route == route) {
+        given.workers[at].qualifications.push(qualified(route, 2 * today))
+      }
+    }
+  }
+}
+
 // The real holdings are what the order of `workers` gave, and the seniority dates are unrelated.
 fn random_depot(seed: u32) -> Records {
   var rng = random.new(seed)
@@ -141,6 +160,7 @@ fn random_depot(seed: u32) -> Records {
     }
   }
 
+  qualify_holders(edit given)
   given
 }
 
@@ -170,6 +190,8 @@ fn scramble_holdings(edit rng: Rng, edit given: Records) {
       }
     }
   }
+
+  qualify_holders(edit given)
 }
 
 // Now and then, this leaves out a period or just its first day.
@@ -369,6 +391,21 @@ test "a route that's misspelled in any one place never gets a report" (seed: u32
       var misspelled = copy given
       misspelled.assignments[at].routes[line] += " "
       expect rebid.correct(misspelled) fails rebid.Problem { fault: :unknown_route(_), .. }
+    }
+  }
+}
+
+test "leaving out someone's route is refused just if they held a job that needs it" (seed: u32) {
+  given = flawed_depot(seed, each(Flaw.wrong_order, Flaw.any_holdings))
+  for at, worker in given.workers {
+    for route in given.routes {
+      var forgotten = copy given
+      forgotten.workers[at].qualifications.retain(line => line.route != route)
+      if has_worked(given, worker, route) {
+        expect rebid.correct(forgotten) fails rebid.Problem { subject: :worker(_), .. }
+      } else {
+        _ = rebid.correct(forgotten)
+      }
     }
   }
 }

@@ -38,6 +38,17 @@ pub spec fn is_known_route(given: Records, route: Text) -> Bool {
     }
 }
 
+// Whoever really held a job has a qualification for each of its routes, whatever its dates.
+pub spec fn is_no_qualification_missing(given: Records) -> Bool {
+  every worker in given.workers, holding in worker.held, assignment in given.assignments {
+    if assignment.id == holding.assignment {
+      every route in assignment.routes {
+        any line in worker.qualifications { line.route == route }
+      }
+    }
+  }
+}
+
 pub spec fn are_unique(ids: [Text]) -> Bool {
   every a in 0..ids.size, b in a + 1..ids.size { ids[a] != ids[b] }
 }
