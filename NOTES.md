@@ -12,7 +12,7 @@
 6. Whoever was misplaced gets all the pay that they lost. A missing figure that it depends on is refused, and never taken as zero.
 7. After today's moves, everyone holds what they should. Standing in is a step after that.
 8. A choice that a worker passes through costs nobody anything, unless the bump was needed, as README.md defines those.
-9. No report is made from records with an unknown route.
+9. No report is made from records with an unknown route, or in which someone held a job with no qualification at all for one of its routes.
 10. Nobody holds a job on a day of extended leave, and the leave never uses up their right to bump.
 11. A day of leave is due exactly its percentage, and never makes anyone owe money.
 12. Every job that the moves leave empty is listed once in `stand_ins`, and no other is.
@@ -52,4 +52,5 @@
 - A real holding with no last day ends when the worker leaves or the job is abolished. Real holdings that overlap, or fall outside those dates, are refused.
 - Leave counts only on days when the worker is at the depot. But leave that runs backward, shares a day with other leave, or is both extended and paid is refused wherever its days fall.
 - A real holding that includes a day of extended leave is refused, even if the holding has no last day and the leave begins after today.
+- Every entry of `held` needs its qualifications, even one from before the replay or after today. Only the first that lacks one is named, and an unknown route is reported ahead of it.
 - An unknown worker, assignment or JSON field, a repeated id, a negative amount, a percentage with a decimal point (even 60.0), overlapping periods and a pay period that ends after `paid_through` are all refused.

@@ -62,7 +62,9 @@ Dates look like `2026-01-05`, ranges include both ends, and amounts have at most
 | `spare_board_earnings`? | What someone with no assignment earned, as periods |
 | `rounds` | The `date` that its awards took effect, `bids`? from each worker's id to their ranked assignments, `posted`? assignments that were up for bid even if held, `is_general`? if they all were, and `is_bump`? if it's only someone's bump |
 
-A misspelled route would cost someone their job, so an unknown one is refused. If `routes` lists any, each route in a qualification or an assignment has to be among them. Otherwise each has to be both needed by some assignment and in some worker's qualifications, whatever their dates. Names match exactly. Only the list can catch a misspelling that's made on both sides.
+A misspelled route would cost someone their job, so an unknown one is refused. If `routes` lists any, each route in a qualification or an assignment has to be among them. Otherwise each has to be both needed by some assignment and in some worker's qualifications, whatever their dates. Names match exactly. Without the list, a misspelling that's made on both sides can get through.
+
+A forgotten qualification would cost someone their job too. So the records are refused if someone really held a job that needs a route for which they have no qualification at all. One with any dates will do, even future ones.
 
 Pay and earnings are needed only for the pay periods in which someone was misplaced. A day of leave at 0% needs no earnings. If any other of those figures is missing, the records are refused.
 
@@ -89,6 +91,7 @@ The proofs take the records as true and complete. If a holding, a bid or `starts
 
 **The records**
 - Every route that they name is known, by the rule above.
+- Whoever really held a job has a qualification, with some dates, for each of its routes.
 
 **Who should have held what**
 - Every worker is listed once, in order of the corrected dates, with ties as they were listed. That order is what "senior" means below.

@@ -65,7 +65,9 @@ pub data Round {
 
 pub fn Depot.new(given: Records) -> Depot fails Problem {
   claim if succeeds { result.is_read_from(given) and are_routes_known(given) }
-  claim if succeeds { have_single_holders(result.crew) }
+  claim if succeeds {
+    have_single_holders(result.crew) and is_no_qualification_missing(given)
+  }
 
   if given.paid_through > given.today { refuse(:records, :paid_through_after_today) }
 
@@ -84,6 +86,7 @@ pub fn Depot.new(given: Records) -> Depot fails Problem {
   first_round = rounds.first() else refuse(:records, :no_rounds)
   spare_board_earnings = read_amounts(given.spare_board_earnings, :spare_board)
   check_routes(given)
+  check_qualifications(given, jobs)
   Depot {
     replayed: Span { first: first_round.day, last: given.today.day_number() },
     paid_through: given.paid_through.day_number(),
@@ -295,6 +298,24 @@ fn known_routes(given: Records) -> Set<Text> {
   needed = given.assignments.flat_map(assignment => assignment.routes)
   qualified = given.workers.flat_map(worker => worker.qualifications.map(line => line.route))
   Set.of(needed).intersection(Set.of(qualified))
+}
+
+// A qualification that's left out would cost someone a job and its back pay. It shows if they
+// really held a job that needs it.
+fn check_qualifications(given: Records, jobs: Map<Text, Job>) fails Problem {
+  proved require are_positions(jobs, given.assignments.map(assignment => assignment.id))
+  claim if succeeds { is_no_qualification_missing(given) }
+
+  for worker in given.workers {
+    subject = Subject.worker(worker.id)
+    routes = Set.of(worker.qualifications.map(line => line.route))
+    for holding in worker.held {
+      needed = given.assignments[find_job(holding.assignment, jobs, subject)].routes
+      if needed.first_where(route => not routes.has(route)) is some(route) {
+        refuse(subject, :no_qualification(holding.assignment, route))
+      }
+    }
+  }
 }
 
 fn check_single_holders(crew: [Member], assignments: [Assignment]) {

@@ -58,6 +58,21 @@ test "if none are listed, a job has to need a route and someone has to qualify, 
   }).starts_with(expected)
 }
 
+test "a holder needs a qualification for each route, even of a job long before the replay" {
+  (lines, expected): (List<records.Qualification>, Str) = each(
+    ([], `worker bo: held C, but has no qualification for its route "hill"`),
+    ([qualified("hill", -900, -800)], "accepted"),
+    ([qualified("hill", 900)], "accepted"),
+  )
+
+  expect refusal(r => {
+    r.assignments[2].routes.push("hill")
+    r.workers[0].qualifications.push(qualified("hill", 1))
+    r.workers[1].qualifications += lines
+    r.workers[1].held.push(held("C", -500, -400))
+  }) == expected
+}
+
 test "there has to be a round, and each has its own day in the past" {
   expect refusal(r => r.rounds = []) == "the records: there's no round to replay"
   expect refusal(r => r.rounds.push(round(1))) == "the round of 2026-01-01: it's listed twice"

@@ -14,6 +14,7 @@ pub type Fault =
   | unknown_worker(id: Text)
   | unknown_assignment(id: Text)
   | unknown_route(name: Text)
+  | no_qualification(assignment: Text, route: Text)
   | backward_dates(first: Date, last: Date)
   | held_out_of_service(assignment: Text)
   | two_assignments(Date)
@@ -51,6 +52,7 @@ fn describe(fault: Fault) -> Text {
     :unknown_assignment(id) => "there's no assignment {id}"
     :unknown_route(name) =>
       "the route \"{name}\" is unknown. If it's real, list it and every other route in `routes`"
+    :no_qualification(id, route) => "held {id}, but has no qualification for its route \"{route}\""
     :backward_dates(first, last) => "the dates {first} to {last} run backward"
     :held_out_of_service(id) => "held {id} while it wasn't running, or they weren't at the depot"
     :two_assignments(date) => "held two assignments on {date}"

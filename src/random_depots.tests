@@ -402,7 +402,7 @@ test "leaving out someone's route is refused just if they held a job that needs 
       var forgotten = copy given
       forgotten.workers[at].qualifications.retain(line => line.route != route)
       if has_worked(given, worker, route) {
-        expect rebid.correct(forgotten) fails rebid.Problem { subject: :worker(_), .. }
+        expect rebid.correct(forgotten) fails rebid.Problem { fault: :no_qualification(_, _), .. }
       } else {
         _ = rebid.correct(forgotten)
       }

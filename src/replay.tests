@@ -65,12 +65,13 @@ test "a job ends when a qualification lapses, unless it's renewed with no gap" {
 test "someone who really held a job without its qualification loses it in the first round" {
   var given = sample([worker("ann", "A"), worker("bo", "B")], [round(1, ["ann A B"])])
   given.assignments[0].routes = ["hill"]
+  given.workers[0].qualifications.push(qualified("hill", 31))
   expect history(given) == "ann B1-30, bo"
 }
 
 test "a qualification for a route that no job needs qualifies for nothing" {
   var given = sample([worker("ann", "A")], [round(1, ["ann A B"])])
-  given.workers[0].qualifications[0].route = "hill"
+  given.workers[0].qualifications = [qualified("hill", -1000), qualified("main", 31)]
   expect history(given) == "ann"
 }
 

@@ -47,9 +47,11 @@ fn e_and_b_left_empty() -> Records {
 }
 
 // These are positions in `workers`.
+const ann = 0
 const cy = 2
 const di = 3
 const ed = 4
+const eve = 4
 
 // Shows the entries, as in "B di, D -".
 fn stand_ins(given: Records) -> Text {
@@ -130,6 +132,7 @@ test "a job is listed on its last day, and not after it" {
 test "a stand-in has to be qualified today on all of the job's routes" {
   var given = b_left_empty()
   given.assignments[1].routes = ["main", "hill"]
+  given.workers[ann].qualifications.push(qualified("hill", 1))
   expect stand_ins(given) == "B -"
   given.workers[cy].qualifications.push(qualified("hill", 1))
   expect stand_ins(given) == "B cy"
@@ -142,6 +145,7 @@ test "a stand-in has to be qualified today on all of the job's routes" {
 test "someone who isn't qualified for one job is still left for the next" {
   var given = e_and_b_left_empty()
   given.assignments[0].routes = ["hill"]
+  given.workers[eve].qualifications.push(qualified("hill", 1))
   expect stand_ins(given) == "E -, B di"
   given.workers[cy].qualifications.push(qualified("hill", 1))
   expect stand_ins(given) == "E cy, B di"
@@ -158,6 +162,6 @@ test "a holder who isn't qualified doesn't stay on, but can cover another job" {
 test "an earlier job can take the only person who is qualified for a later one" {
   var given = e_and_b_left_empty()
   given.assignments[2].routes = ["hill"]
-  given.workers[di].qualifications.push(qualified("hill", 1))
+  for one in [ann, di] { given.workers[one].qualifications.push(qualified("hill", 1)) }
   expect stand_ins(given) == "E di, B -"
 }

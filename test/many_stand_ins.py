@@ -2,8 +2,8 @@
 """Runs the built program on a depot of 1,000 people, whose moves leave every job empty.
 
 Nobody bid for the job that they hold. Each job needs ten routes that everyone has renewed yearly,
-and one that only the holder of the job before it has. That's the most senior of those who are left,
-so each search is as long as it can be. Nobody is qualified for the first job.
+and one that only the holder of the job before it has today. That's the most senior of those who are
+left, so each search is as long as it can be. Nobody is qualified for the first job.
 """
 import json
 import os
@@ -24,7 +24,10 @@ records = {
         {
             "id": f"w{w}",
             "seniority_date": "2010-01-04",
-            "qualifications": renewals + [{"route": f"r{w + 1}", "first_day": "2026-01-01"}],
+            "qualifications": renewals + [
+                {"route": f"r{w}", "first_day": "2026-01-01", "last_day": "2026-01-06"},
+                {"route": f"r{w + 1}", "first_day": "2026-01-01"},
+            ],
             "held": [{"assignment": f"j{w}", "first_day": "2026-01-05"}],
         }
         for w in range(CREW)
