@@ -128,7 +128,6 @@ test "a job is listed on its last day, and not after it" {
   expect stand_ins(given) == ""
 }
 
-// NOTES.md asks the owner about the rest of these.
 test "a stand-in has to be qualified today on all of the job's routes" {
   var given = b_left_empty()
   given.assignments[1].routes = ["main", "hill"]
@@ -159,9 +158,28 @@ test "a holder who isn't qualified doesn't stay on, but can cover another job" {
   expect stand_ins(given) == "B ed, D cy"
 }
 
-test "an earlier job can take the only person who is qualified for a later one" {
-  var given = e_and_b_left_empty()
-  given.assignments[2].routes = ["hill"]
-  for one in [ann, di] { given.workers[one].qualifications.push(qualified("hill", 1)) }
+// Gives B a route that only these workers have.
+fn with_b_on_the_hill(take given: Records, qualifiers: [Size]) -> Records {
+  edit b = given.assignments.first_where(one => one.id == "B") else panic("every sample has B")
+  b.routes = ["hill"]
+  for one in qualifiers { given.workers[one].qualifications.push(qualified("hill", 1)) }
+  given
+}
+
+test "the most junior is passed over if a later job needs them, unless that covers no more" {
+  var given = with_b_on_the_hill(e_and_b_left_empty(), [ann, di])
+  expect stand_ins(given) == "E cy, B di"
+  given.workers[cy].leave = [leave(7, 7)]
   expect stand_ins(given) == "E di, B -"
+}
+
+test "a present holder is passed over if another job needs them" {
+  expect stand_ins(with_b_on_the_hill(b_and_d_left_empty(), [ann, ed])) == "B ed, D di"
+  expect stand_ins(with_b_on_the_hill(b_and_d_left_empty(), [ann, ed, cy])) == "B cy, D ed"
+}
+
+test "a present holder stays on if moving them would cover no more" {
+  var given = with_b_on_the_hill(b_and_d_left_empty(), [ann, ed])
+  for away in [cy, di] { given.workers[away].leave = [leave(7, 7)] }
+  expect stand_ins(given) == "B -, D ed"
 }
