@@ -73,6 +73,10 @@ pub fn correct(given: Records) -> Report fails Problem {
   }
 
   claim if succeeds {
+    do_stand_ins_cover_most(result.stand_ins, result.workers, given)
+  }
+
+  claim if succeeds {
     are_bids_to_confirm_listed(result.bids_to_confirm, result.workers, given)
   }
 

@@ -291,6 +291,19 @@ pub fn pay_periods(given: Records, diary: Diary, worker: Worker) -> List<PayPeri
 
 pub fn is_on_leave(worker: Worker, day: Date) -> Bool { leave_on(worker, day) is not none }
 
+// A job that's left empty, and someone who could stand in on it.
+data Offer { job: Text, worker: Text, is_holder: Bool }
+
+fn left_by(taken: Offer, offers: [Offer]) -> List<Offer> {
+  offers.filter(offer => offer.job != taken.job and offer.worker != taken.worker)
+}
+
+// Tries every choice.
+fn most_covered(offers: [Offer]) -> Int {
+  first = offers.first() else return 0
+  max(1 + most_covered(left_by(first, offers)), most_covered(offers[1..]))
+}
+
 // The crew is in order of seniority.
 pub fn stand_ins(given: Records, crew: [Worker], diary: Diary) -> List<StandIn> {
   today = given.today
@@ -304,22 +317,23 @@ pub fn stand_ins(given: Records, crew: [Worker], diary: Diary) -> List<StandIn> 
       and not is_on_leave(worker, today)
   )
 
+  by_turn = left_empty.flat_map(
+    id => spare.reversed()
+      .filter(worker => can_work(given, worker, id, today))
+      .map(worker => Offer {
+        job: id,
+        worker: worker.id,
+        is_holder: really_held(given, worker, today) == id,
+      })
+  )
+  var open = by_turn.filter(offer => offer.is_holder) + by_turn.filter(offer => not offer.is_holder)
   var named = Map<Text, Text>()
-  for id in left_empty {
-    for worker in spare {
-      if really_held(given, worker, today) == id and can_work(given, worker, id, today) {
-        named[id] = worker.id
-      }
-    }
-  }
-
-  for id in left_empty {
-    for worker in spare.reversed() {
-      if not named.has(id)
-          and not named.values().has(worker.id)
-          and can_work(given, worker, id, today) {
-        named[id] = worker.id
-      }
+  while open.first() is some(offer) {
+    if 1 + most_covered(left_by(offer, open)) == most_covered(open) {
+      named[offer.job] = offer.worker
+      open = left_by(offer, open)
+    } else {
+      _ = open.remove(0)
     }
   }
 

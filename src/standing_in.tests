@@ -1,4 +1,6 @@
+import random { Rng }
 import time
+import ./model
 import ../rebid
 import ./records { Assignment, Records }
 import ./report { Move }
@@ -182,4 +184,43 @@ test "a present holder stays on if moving them would cover no more" {
   var given = with_b_on_the_hill(b_and_d_left_empty(), [ann, ed])
   for away in [cy, di] { given.workers[away].leave = [leave(7, 7)] }
   expect stand_ins(given) == "B -, D ed"
+}
+
+// Nobody bid for the job that they hold, so all six are left empty. Each has a route of its own,
+// which few people know today.
+fn short_of_routes(edit rng: Rng) -> Records {
+  ids = List.filled_by(6, n => "j{n}")
+  var crew = List.filled_by(6 + rng.below(2), n => worker("w{n}"))
+  for at, id in ids {
+    crew[at].held = [held(id, 5)]
+    crew[at].qualifications.push(qualified(id, 1, 6 + rng.below(2)))
+  }
+
+  rarity = 2 + rng.below(5)
+  for edit one in crew {
+    for id in ids {
+      if rng.below(rarity) == 0 { one.qualifications.push(qualified(id, 1)) }
+    }
+
+    if rng.below(6) == 0 { one.leave = [leave(7)] }
+  }
+
+  rng.shuffle(edit crew)
+  Records {
+    ..sample(crew, [round(5)]),
+    today: jan(7),
+    routes: ids + ["main"],
+    assignments: ids.map(id => job(id, [id])),
+  }
+}
+
+test "when routes are scarce, the stand-ins agree with a model that tries every choice" (
+  seed: u32,
+) {
+  var rng = random.new(seed)
+  for _ in 0..5 {
+    given = short_of_routes(edit rng)
+    diary = model.replay(given, given.workers, jan(5))
+    expect rebid.correct(given).stand_ins == model.stand_ins(given, given.workers, diary)
+  }
 }

@@ -60,6 +60,29 @@ spec fn are_stand_ins_harmless(entries: [StandIn], findings: [Finding], given: R
     }
 }
 
+// For each entry, this has nobody or the rank of someone who could stand in. Nobody is in it twice.
+spec fn is_choice(ranks: [Size?], entries: [StandIn], findings: [Finding], given: Records) -> Bool {
+  ranks.size == entries.size
+    and (every at, entry in entries {
+      if ranks[at] is some(rank) {
+        rank < findings.size and could_stand_in(findings[rank], given, entry.assignment)
+      }
+    })
+    and every a in 0..ranks.size, b in a + 1..ranks.size {
+      ranks[a] is none or ranks[a] != ranks[b]
+    }
+}
+
+// No other choice of stand-ins covers more jobs.
+spec fn do_stand_ins_cover_most(entries: [StandIn], findings: [Finding], given: Records) -> Bool {
+  opaque
+  every other: List<Size?> {
+    if is_choice(other, entries, findings, given) {
+      other.count(rank => rank is not none) <= entries.count(entry => entry.worker is not none)
+    }
+  }
+}
+
 spec fn could_stay_on(found: Finding, given: Records, id: Text) -> Bool {
   could_stand_in(found, given, id)
     and really_held(given, found.worker, id, given.today.day_number())
