@@ -1,8 +1,5 @@
 # Notes
 
-## Open question for the owner
-**Is it right that a stand-in has to be qualified on the job's routes?** The ticket that added stand-ins doesn't say so, but a stand-in holds the job, so rule 2 applies. Someone who isn't qualified for a job today is passed over for it, even if they're its present holder, and can still get another. So a job can go to someone more senior, or to nobody while people are spare. Jobs are still filled in order, so an earlier one can take the only person who is qualified for a later one.
-
 ## Rules that must always hold
 1. Nobody holds two assignments at once, even as a stand-in, and no assignment has two holders.
 2. Nobody holds an assignment on a day when they weren't qualified for it, even as a stand-in.
@@ -19,6 +16,7 @@
 13. Standing in changes no history, back pay or move.
 14. Every bid to confirm is listed once, and listing it changes nothing else.
 15. In a round marked `is_bump`, nobody loses the right to bump without filing a bid or getting a job.
+16. A stand-in is qualified for the job today, and no other choice of stand-ins covers more jobs.
 
 ## Other rules
 - Of two workers with the same seniority date, the one listed first is senior. The date only sets the order, and doesn't say when someone joined the depot.
@@ -40,6 +38,7 @@
 - A worker whose choices are cut short above their own job holds it until they leave it or it's taken, and can't go back to it.
 - An earlier bid that's fallen back on is cut short like any other. A cut lasts for one round, so a later one falls back on the whole bid.
 - A choice that the bidder may not hold on the round's day is passed over, and one that's listed twice counts where it first appears.
+- A present holder who is passed over for their own job, or isn't qualified for it today, can still stand in on another.
 - A stand-in is chosen by today's facts alone, as the next round's date isn't known. Like any holder, they lose the job early if it's abolished, or they leave, lose a qualification or begin extended leave. The report names no successor.
 - A job that the moves leave empty is listed even if today is its last day. One that nobody really holds today isn't, even if it's running.
 - A report that was saved before there were stand-ins, or bids to confirm, reads as having none.

@@ -79,7 +79,7 @@ Pay and earnings are needed only for the pay periods in which someone was mispla
 - **Pay on leave.** A day of leave is due its `percent_paid` of what would otherwise be due, in the rightful job or on the spare board. The period's total is rounded down once. **Leave a benefit that doesn't depend on the job out of `pay`,** such as a flat sickness benefit, or it will be counted against what they're owed. Each pay period in the report has its `leave_days`, and the text has a column for them if there are any.
 - **Ordinary leave** changes only the pay. The worker holds, bids, is bumped and moves as usual.
 - **Extended leave** is unpaid, and the worker holds no job and can win none. Their job is vacant from its first day, so the real holding has to end before then. They aren't misplaced on those days, which the history marks with `is_on_extended_leave`, and `--all` shows as "(on leave)". They come back to the spare board, and any right to bump waits for their first round back. **If they gave up a job for leave that began before the first round's day, set `starts_displaced`,** or they'll come back with no such right.
-- **Stand-ins.** Each job that someone really holds today, and that nobody holds once the moves are made, is listed in the order of `assignments`. Its stand-in holds it from straight after the moves until the next round. They have to be at the depot today, on neither kind of leave, on the spare board after the moves, **and qualified for the job today.** First, each present holder who meets all that stays on. Then each remaining job, in order, gets the most junior who does and is still left. If there's nobody, `worker` is null and the text shows "(nobody)", which isn't an error.
+- **Stand-ins.** Each job that someone really holds today, and that nobody holds once the moves are made, is listed in the order of `assignments`. Its stand-in holds it from straight after the moves until the next round. They have to be at the depot today, on neither kind of leave, on the spare board after the moves, **and qualified for the job today.** **They cover as many jobs as possible.** First, job by job, each present holder who meets all that stays on. Then each remaining job, in order, gets the most junior who does and is still left. At each step, anyone is passed over if choosing them would mean that fewer jobs can be covered in the end. If there's nobody, `worker` is null and the text shows "(nobody)", which isn't an error.
 - **Standing in is no part of the replay.** It changes no history, back pay or move, so a stand-in's move to the spare board is still listed. If later records have those days in `held`, they count as misplaced.
 
 [NOTES.md](NOTES.md) has the finer rules.
@@ -139,4 +139,4 @@ The proofs take the records as true and complete. If a holding, a bid or `starts
 
 Of the command, it's proved only that it exits with 3 just when a write of the report or the help fails. Reading JSON, the rest of the command and its text and JSON output are tested by examples.
 
-**Speed** is only tested. A script runs the command on ten years of weekly rounds for 1,000 workers, in which no job changes hands after the first. That's 54 MB of records, and takes about a second. But a round is run again for each worker who passes through a job, so ten busy years can take a minute or more ([REVIEWS.md](REVIEWS.md) has figures). A second script has 250 of 1,000 pass through in one round, with every job in every bid, which takes about a second. A third checks that long, old bids don't slow later rounds, a fourth gives 1,000 workers nearly 300 entries of leave each, a fifth finds stand-ins for 1,000 jobs that few are qualified for, and a sixth adds the library to a new project.
+**Speed** is only tested. A script runs the command on ten years of weekly rounds for 1,000 workers, in which no job changes hands after the first. That's 54 MB of records, and takes about a second. But a round is run again for each worker who passes through a job, so ten busy years can take a minute or more ([REVIEWS.md](REVIEWS.md) has figures). A second script has 250 of 1,000 pass through in one round, with every job in every bid, which takes about a second. A third checks that long, old bids don't slow later rounds, a fourth gives 1,000 workers nearly 300 entries of leave each, a fifth finds stand-ins for 1,000 jobs that few are qualified for, a sixth passes over 500 people for each of 500 jobs, and a seventh adds the library to a new project.

@@ -2,8 +2,8 @@
 """Runs the built program on a depot of 1,000 people, whose moves leave every job empty.
 
 Nobody bid for the job that they hold. Each job needs ten routes that everyone has renewed yearly,
-and one that only the holder of the job before it has today. That's the most senior of those who are
-left, so each search is as long as it can be. Nobody is qualified for the first job.
+and one that only the holder of the job before it has today. So each worker is checked on every route
+of every job. Nobody is qualified for the first job.
 """
 import json
 import os

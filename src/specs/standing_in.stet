@@ -81,7 +81,3 @@ pub spec fn lists_empty_jobs(
       }
     }
 }
-
-spec fn is_ascending(workers: [Worker]) -> Bool {
-  every a in 0..workers.size, b in a + 1..workers.size { workers[a] < workers[b] }
-}
