@@ -116,8 +116,8 @@ The proofs take the records as true and complete. If a holding, a bid or `starts
 **Stand-ins**
 - Every job that the moves leave empty is listed once, in the order of `assignments`, and no other is.
 - A stand-in has just one job. Today they're qualified for it, at the depot and on neither kind of leave, and they're spare after the moves.
-- A job's present holder stays on if they meet those conditions. The other jobs are filled in order, each by the most junior who meets them and is still free.
-- A job gets nobody only if everyone who could take it stands in on another. A different choice of stand-ins might still have covered more jobs.
+- No other choice of stand-ins that meets those conditions covers more jobs. So a job gets nobody only if everyone who could take it stands in on another.
+- Present holders come first, job by job, and then the most junior for each remaining job. Someone is passed over at a step only if no choice that has them, and all the earlier steps, covers as many jobs.
 
 **Bids to confirm**
 - Every bid that meets the rule above is listed once, in order of date and then seniority, and no other is.
@@ -130,10 +130,10 @@ The proofs take the records as true and complete. If a holding, a bid or `starts
 - A worker's back pay is the sum of those, and the total is the sum for all workers.
 
 **Where the proofs stop.** They say nothing about a call that's refused or that panics, and they don't fix every detail of a report. These are only tested:
-- That sound records are accepted, and that a missing figure is refused only if it's needed, with the right name and day. Random depots check that against a day-by-day model, which also checks every figure, stand-in and bid to confirm of the report. They have both kinds of leave and marked rounds, and their real holdings come from a replay in the wrong order, or from no rule at all.
+- That sound records are accepted, and that a missing figure is refused only if it's needed, with the right name and day. Random depots check that against a day-by-day model, which also checks every figure, stand-in and bid to confirm of the report. It finds the stand-ins by trying every choice. They have both kinds of leave and marked rounds, and their real holdings come from a replay in the wrong order, or from no rule at all.
 - That records which contradict themselves are refused, with the right message. That's tested by examples.
 - That a stretch of history ends only where something changes, so that ordinary leave splits none.
-- That no records cause a panic. Indexes and a few assumptions, such as that a round starts with one holder for each job, are checked at run time. Each round is proved to end.
+- That no records cause a panic. Indexes and a few assumptions, such as that a round starts with one holder for each job, are checked at run time. Each round is proved to end, but the search for stand-ins isn't.
 - That a choice that's passed through costs nobody anything, unless the bump was needed. Examples check that, and so do crowded random rounds, both against the model and against the same round without that choice. The rule covers only a job that's taken from its holder. Listing a vacant job, and ending with a better one, can still cost someone else theirs.
 - Which outcome a round has otherwise, if more than one meets the rules above. For example, only tests check that two people can't simply trade unposted jobs. They can if one of them moves to a vacant job on the way.
 

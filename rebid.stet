@@ -6,12 +6,14 @@ pub module
 part src/specs/rebid, src/specs/rules, src/specs/stand_ins, src/specs/bids_to_confirm
 part src/proofs/rebid, src/proofs/stand_ins, src/proofs/bids_to_confirm
 
+import bitset { BitSet }
 import time { Date }
 import ./src/back_pay
 import ./src/bidding { Job }
 import ./src/confirming
 import ./src/days { Day, Timeline }
 import ./src/depot { Depot, Member }
+import ./src/matching
 import ./src/placement { Placement }
 import ./src/problem
 import ./src/records

@@ -15,22 +15,59 @@ pub data StandIn { job: Job, worker: Worker? }
 pub fn choose(depot: Depot, careers: [Timeline<Job>]) -> List<StandIn> {
   require careers.size == depot.crew.size
   claim lists_empty_jobs(depot, careers, result, depot.assignments.size)
+  claim are_rightly_filled(depot, careers, result)
 
   is_empty = left_empty(depot, careers)
-  jobs = List.filled_by(is_empty.size, job => job).filter(job => is_empty[job])
-  var able = List.filled(depot.crew.size, BitSet()), holders = List<Worker?>.filled(jobs.size, none)
+  jobs = List.filled_by(is_empty.size, job => Job(job)).filter(job => is_empty[job])
+  (able, holders) = candidates(depot, careers, jobs)
+  chosen = matching.choose(able, holders)
+  stand_ins = List.filled_by(jobs.size, at => StandIn { job: jobs[at], worker: chosen[at] })
+  prove stand_ins.map(entry => entry.job) == jobs and stand_ins.map(entry => entry.worker) == chosen
+  stand_ins
+}
+
+// Returns the positions in `jobs` that each worker could cover, and each job's holder if they
+// could.
+fn candidates(
+  depot: Depot,
+  careers: [Timeline<Job>],
+  jobs: [Job],
+) -> (List<BitSet>, List<Worker?>) {
+  claim are_candidates(depot, careers, jobs, result.0, result.1, depot.crew.size)
+
+  var able = List<BitSet>(), holders = List<Worker?>.filled(jobs.size, none)
   for worker, member in depot.crew {
-    if not is_available(depot, careers, worker) { continue }
-    held = member.held.at(depot.replayed.last)
-    for at, job in jobs {
-      if not may_cover(depot, worker, job) { continue }
-      able[worker].add(at)
-      if held == job { holders[at] = worker }
+    invariant are_candidates(depot, careers, jobs, able, holders, worker)
+
+    var covers = BitSet()
+    if is_available(depot, careers, worker) {
+      held = member.held.at(depot.replayed.last)
+      spec earlier = holders
+      for at, job in jobs {
+        invariant every other: Int {
+          covers.has(other)
+            == (0 <= other < at and could_cover(depot, careers, worker, jobs[other]))
+        }
+
+        invariant holders.size == jobs.size and every other in 0..jobs.size {
+          holders[other]
+            == if other < at and could_stay_on(depot, careers, worker, jobs[other]) {
+              some(worker)
+            } else {
+              earlier[other]
+            }
+        }
+
+        if not may_cover(depot, worker, job) { continue }
+        covers.add(at)
+        if held == job { holders[at] = worker }
+      }
     }
+
+    able.push(covers)
   }
 
-  chosen = matching.choose(able, holders)
-  List.filled_by(jobs.size, at => StandIn { job: jobs[at], worker: chosen[at] })
+  (able, holders)
 }
 
 // Says of each job whether someone really holds it today, and nobody does after the moves.

@@ -166,44 +166,134 @@ proof fn stand_ins_list_empty_jobs(
   }
 }
 
-// The job at this position went to its holder, to the worker or to a junior. Or else the worker has
-// an earlier job, or stays on their own.
-spec fn is_accounted_for(
-  chosen: [standing_in.StandIn],
-  checked: Depot,
-  careers: [Timeline<Job>],
-  at: Int,
-  worker: Int,
+// The candidates and the choice say by position what the records and the entries say by id.
+spec fn is_same_choice(
+  entries: [StandIn],
+  findings: [Finding],
+  given: Records,
+  able: [BitSet],
+  holders: [Size?],
+  choice: [Size?],
 ) -> Bool {
-  choice = chosen.get(at) else return false
-  (choice.worker is some(named)
-      and (worker <= named or standing_in.stays_on(checked, careers, named, choice.job)))
-    or any other in 0..chosen.size {
-      chosen[other].worker == worker
-        and (other < at or standing_in.stays_on(checked, careers, worker, chosen[other].job))
+  able.size == findings.size
+    and holders.size == entries.size
+    and choice.size == entries.size
+    and (every at, entry in entries { (entry.worker is none) == (choice[at] is none) })
+    and every at, entry in entries, rank, found in findings {
+      could_stand_in(found, given, entry.assignment) == able[rank].has(at)
+        and could_stay_on(found, given, entry.assignment) == (holders[at] == rank)
+        and (entry.worker == found.worker) == (choice[at] == rank)
     }
 }
 
-proof fn nobody_is_overlooked(
+proof fn choices_correspond(
+  entries: [StandIn],
   chosen: [standing_in.StandIn],
+  findings: [Finding],
   checked: Depot,
   careers: [Timeline<Job>],
-  at: Int,
-  worker: Int,
+  given: Records,
+  able: [BitSet],
+  holders: [Size?],
 ) {
-  require standing_in.lists_empty_jobs(checked, careers, chosen, checked.assignments.size)
-  require standing_in.are_rightly_filled(checked, careers, chosen)
-  require depot.have_single_holders(checked.crew), 0 <= at < chosen.size
-  require standing_in.is_spare_today(checked, careers, worker)
-  require replay.may_hold(checked, worker, chosen[at].job, checked.replayed.last)
-  claim is_accounted_for(chosen, checked, careers, at, worker)
+  require has_unique_ids(checked), is_same_today(findings, given, checked, careers)
+  require are_named(entries, chosen, checked), depot.have_single_holders(checked.crew)
+  require standing_in.are_candidates(
+    checked,
+    careers,
+    chosen.map(entry => entry.job),
+    able,
+    holders,
+    checked.crew.size,
+  )
+  claim is_same_choice(entries, findings, given, able, holders, chosen.map(entry => entry.worker))
 
-  // A job has only one real holder, so it's they who stay on it.
-  prove every choice in chosen {
-    if standing_in.stays_on(checked, careers, worker, choice.job) { choice.worker == worker }
+  prove every at, choice in chosen, worker, found in findings {
+    could_stay_on(found, given, entries[at].assignment)
+      == standing_in.could_stay_on(checked, careers, worker, choice.job)
   }
 
-  prove standing_in.is_rightly_filled(checked, careers, chosen[..at], chosen[at])
+  // A job has only one real holder, so it's they who could stay on it.
+  prove every at, choice in chosen, worker in 0..findings.size {
+    standing_in.could_stay_on(checked, careers, worker, choice.job) == (holders[at] == worker)
+  }
+}
+
+proof fn as_many_are_covered(entries: [StandIn], choice: [Size?]) {
+  require choice.size == entries.size,
+    every at, entry in entries { (entry.worker is none) == (choice[at] is none) }
+  claim matching.covered(choice) == entries.count(entry => entry.worker is not none)
+
+  if choice.size > 0 {
+    as_many_are_covered(entries[..entries.size - 1], choice[..choice.size - 1])
+  }
+}
+
+proof fn best_choice_covers_most(
+  entries: [StandIn],
+  findings: [Finding],
+  given: Records,
+  able: [BitSet],
+  holders: [Size?],
+  choice: [Size?],
+) {
+  require is_same_choice(entries, findings, given, able, holders, choice),
+    matching.is_best(able, holders, choice)
+  claim do_stand_ins_cover_most(entries, findings, given)
+
+  as_many_are_covered(entries, choice)
+  prove every other: List<Size?> {
+    if is_choice(other, entries, findings, given) { matching.is_choice(able, holders.size, other) }
+  }
+}
+
+proof fn best_choice_is_in_turn(
+  entries: [StandIn],
+  findings: [Finding],
+  given: Records,
+  able: [BitSet],
+  holders: [Size?],
+  choice: [Size?],
+) {
+  require is_same_choice(entries, findings, given, able, holders, choice),
+    matching.is_best(able, holders, choice)
+  claim are_stand_ins_in_turn(entries, findings, given)
+
+  as_many_are_covered(entries, choice)
+  prove every at in 0..entries.size, other: List<Size?> {
+    if is_choice(other, entries, findings, given)
+        and matching.covered(other) >= matching.covered(choice) {
+      had_turn(other, entries, findings, given, at)
+    }
+  } by {
+    prove matching.is_choice(able, choice.size, other)
+    prove every job in 0..entries.size {
+      if shares(other, entries, findings, job) { choice[job] is none or other[job] == choice[job] }
+    }
+
+    prove every end in 0..=entries.size {
+      if shares_holders(other, entries, findings, given, end) {
+        matching.keeps_holders(other, choice, holders, end)
+      }
+    }
+
+    prove if every earlier in 0..at { shares(other, entries, findings, earlier) } {
+      matching.follows(other, choice, at)
+    }
+  }
+}
+
+proof fn best_choice_is_harmless(
+  entries: [StandIn],
+  findings: [Finding],
+  given: Records,
+  able: [BitSet],
+  holders: [Size?],
+  choice: [Size?],
+) {
+  require is_same_choice(entries, findings, given, able, holders, choice),
+    matching.is_best(able, holders, choice)
+  claim are_stand_ins_harmless(entries, findings, given)
 }
 
 proof fn stand_ins_follow_the_rules(
@@ -216,22 +306,25 @@ proof fn stand_ins_follow_the_rules(
 ) {
   require has_unique_ids(checked), is_same_today(findings, given, checked, careers)
   require are_named(entries, chosen, checked)
-  require standing_in.lists_empty_jobs(checked, careers, chosen, checked.assignments.size)
   require standing_in.are_rightly_filled(checked, careers, chosen)
   require depot.have_single_holders(checked.crew)
   claim are_stand_ins_harmless(entries, findings, given)
   claim are_stand_ins_in_turn(entries, findings, given)
+  claim do_stand_ins_cover_most(entries, findings, given)
 
-  prove every at, choice in chosen, worker, found in findings {
-    could_stay_on(found, given, entries[at].assignment)
-      == standing_in.stays_on(checked, careers, worker, choice.job)
-  }
-
-  prove every at, entry in entries, rank, found in findings {
-    if could_stand_in(found, given, entry.assignment) {
-      is_accounted_for(chosen, checked, careers, at, rank)
+  jobs = chosen.map(entry => entry.job)
+  choice = chosen.map(entry => entry.worker)
+  prove every able: List<BitSet>, holders: List<Size?> {
+    if standing_in.are_candidates(checked, careers, jobs, able, holders, checked.crew.size)
+        and matching.is_best(able, holders, choice) {
+      are_stand_ins_harmless(entries, findings, given)
+        and are_stand_ins_in_turn(entries, findings, given)
+        and do_stand_ins_cover_most(entries, findings, given)
     }
   } by {
-    nobody_is_overlooked(chosen, checked, careers, at, rank)
+    choices_correspond(entries, chosen, findings, checked, careers, given, able, holders)
+    best_choice_is_harmless(entries, findings, given, able, holders, choice)
+    best_choice_is_in_turn(entries, findings, given, able, holders, choice)
+    best_choice_covers_most(entries, findings, given, able, holders, choice)
   }
 }

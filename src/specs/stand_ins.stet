@@ -88,23 +88,59 @@ spec fn could_stay_on(found: Finding, given: Records, id: Text) -> Bool {
     and really_held(given, found.worker, id, given.today.day_number())
 }
 
-// A holder who can stay on does. Otherwise, anyone who could take the job is its stand-in or senior
-// to them, unless they have an earlier job or stay on their own.
-spec fn are_stand_ins_in_turn(entries: [StandIn], findings: [Finding], given: Records) -> Bool {
-  opaque
-  every at, entry in entries {
-    if any holder in findings { could_stay_on(holder, given, entry.assignment) } {
-      any holder in findings {
-        entry.worker == holder.worker and could_stay_on(holder, given, entry.assignment)
-      }
-    } else {
-      every rank, found in findings {
-        if could_stand_in(found, given, entry.assignment) {
-          (any junior in rank..findings.size { entry.worker == findings[junior].worker })
-            or (any earlier in 0..at { entries[earlier].worker == found.worker })
-            or any own in entries { could_stay_on(found, given, own.assignment) }
-        }
-      }
+// The other choice has the entry's stand-in, if it has one.
+spec fn shares(other: [Size?], entries: [StandIn], findings: [Finding], at: Int) -> Bool {
+  0 <= at < other.size and other.size == entries.size and every rank, found in findings {
+    if entries[at].worker == found.worker { other[at] == rank }
+  }
+}
+
+// The other choice has each holder who stays on in the entries before `end`.
+spec fn shares_holders(
+  other: [Size?],
+  entries: [StandIn],
+  findings: [Finding],
+  given: Records,
+  end: Int,
+) -> Bool {
+  every at, entry in entries, found in findings {
+    if at < end and entry.worker == found.worker and could_stay_on(found, given, entry.assignment) {
+      shares(other, entries, findings, at)
     }
   }
+}
+
+// Holders come first, job by job, and then the most junior for each job. Nobody is passed over at
+// a step if some choice that has them, and all the earlier steps, covers as many jobs.
+spec fn are_stand_ins_in_turn(entries: [StandIn], findings: [Finding], given: Records) -> Bool {
+  opaque
+  every at in 0..entries.size, other: List<Size?> {
+    if is_choice(other, entries, findings, given)
+        and other.count(rank => rank is not none)
+          >= entries.count(entry => entry.worker is not none) {
+      had_turn(other, entries, findings, given, at)
+    }
+  }
+}
+
+// If the other choice shares all the steps before this one, its worker for the job wasn't passed
+// over.
+spec fn had_turn(
+  other: [Size?],
+  entries: [StandIn],
+  findings: [Finding],
+  given: Records,
+  at: Int,
+) -> Bool {
+  entry = entries.get(at) else return false
+  rank = (other.get(at) else none) else return true
+  found = findings.get(rank) else return false
+  (if could_stay_on(found, given, entry.assignment)
+      and shares_holders(other, entries, findings, given, at) {
+    entry.worker == found.worker
+  })
+    and if shares_holders(other, entries, findings, given, entries.size)
+        and every earlier in 0..at { shares(other, entries, findings, earlier) } {
+          any junior in rank..findings.size { entry.worker == findings[junior].worker }
+        }
 }

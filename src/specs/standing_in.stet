@@ -17,53 +17,48 @@ pub spec fn is_spare_today(depot: Depot, careers: [Timeline<Job>], worker: Int) 
     and career.at(today) is none
 }
 
-// The worker holds a job that's left empty, and can go on holding it as its stand-in.
-pub spec fn stays_on(depot: Depot, careers: [Timeline<Job>], worker: Int, job: Int) -> Bool {
-  member = depot.crew.get(worker) else return false
-  member.held.at(depot.replayed.last) == job
-    and is_left_empty(depot, careers, job)
-    and is_spare_today(depot, careers, worker)
+pub spec fn could_cover(depot: Depot, careers: [Timeline<Job>], worker: Int, job: Int) -> Bool {
+  is_spare_today(depot, careers, worker)
     and replay.may_hold(depot, worker, job, depot.replayed.last)
 }
 
-// The worker is spare, doesn't stay on a job, and isn't named in these earlier entries.
-pub spec fn is_left(
-  depot: Depot,
-  careers: [Timeline<Job>],
-  earlier: [StandIn],
-  worker: Int,
-) -> Bool {
-  is_spare_today(depot, careers, worker)
-    and (every job in 0..depot.assignments.size { not stays_on(depot, careers, worker, job) })
-    and every entry in earlier { entry.worker != worker }
+// The worker really holds the job today, and could go on holding it as its stand-in.
+pub spec fn could_stay_on(depot: Depot, careers: [Timeline<Job>], worker: Int, job: Int) -> Bool {
+  member = depot.crew.get(worker) else return false
+  member.held.at(depot.replayed.last) == job and could_cover(depot, careers, worker, job)
 }
 
-// The holder stays on, or else the job gets the most junior who is left and may hold it, if any.
-pub spec fn is_rightly_filled(
+// Of the workers before `end`, `able` says who could cover each of the jobs, by its position, and
+// `holders` who could stay on it.
+pub spec fn are_candidates(
   depot: Depot,
   careers: [Timeline<Job>],
-  earlier: [StandIn],
-  entry: StandIn,
+  jobs: [Job],
+  able: [BitSet],
+  holders: [Worker?],
+  end: Int,
 ) -> Bool {
-  opaque
-  today = depot.replayed.last
-  if any holder in 0..depot.crew.size { stays_on(depot, careers, holder, entry.job) } {
-    return entry.worker is some(named) and stays_on(depot, careers, named, entry.job)
-  }
-
-  (if entry.worker is some(named) {
-    is_left(depot, careers, earlier, named) and replay.may_hold(depot, named, entry.job, today)
-  })
-    and every other in 0..depot.crew.size {
-      if is_left(depot, careers, earlier, other)
-          and replay.may_hold(depot, other, entry.job, today) {
-        entry.worker is some(named) and other <= named
+  able.size == end
+    and holders.size == jobs.size
+    and (every worker in 0..able.size, at, job in jobs {
+      able[worker].has(at) == could_cover(depot, careers, worker, job)
+    })
+    and every at, job in jobs {
+      if holders[at] is some(worker) {
+        could_stay_on(depot, careers, worker, job)
+      } else {
+        every worker in 0..end { not could_stay_on(depot, careers, worker, job) }
       }
     }
 }
 
+// The entries cover the most jobs that the candidates can, and were chosen in turn.
 pub spec fn are_rightly_filled(depot: Depot, careers: [Timeline<Job>], entries: [StandIn]) -> Bool {
-  every at, entry in entries { is_rightly_filled(depot, careers, entries[..at], entry) }
+  opaque
+  any able: List<BitSet>, holders: List<Worker?> {
+    are_candidates(depot, careers, entries.map(entry => entry.job), able, holders, depot.crew.size)
+      and matching.is_best(able, holders, entries.map(entry => entry.worker))
+  }
 }
 
 // The entries are for just the jobs before `end` that are left empty, once each and in order.

@@ -1,0 +1,378 @@
+// Why a plan covers the most jobs, and why nobody is passed over without need.
+
+part of matching
+
+// The choice covers `most` jobs or more, and has everyone who is named.
+spec fn is_plan(able: [BitSet], named: [Worker?], most: Int, choice: [Worker?]) -> Bool {
+  is_choice(able, named.size, choice)
+    and covered(choice) >= most
+    and follows(choice, named, named.size)
+}
+
+// No plan with those who are named gives the job to this worker.
+spec fn is_ruled_out(able: [BitSet], named: [Worker?], most: Int, job: Job, worker: Int) -> Bool {
+  opaque
+  every other: List<Worker?> {
+    if is_plan(able, named, most, other) and job < other.size { other[job] != worker }
+  }
+}
+
+// The first `count` spares have no job in the plan, or one that an earlier spare could take.
+spec fn are_spares(
+  able: [BitSet],
+  named: [Worker?],
+  plan: [Worker?],
+  spares: [Spare],
+  count: Int,
+) -> Bool {
+  count <= spares.size and every at in 0..count {
+    spec worker = spares[at].worker
+    worker < able.size
+      and if spares[at].relief is some(relief) {
+        relief.by < at
+          and can_relieve(able, named, spares, relief)
+          and plan.get(relief.job) == some(some(worker))
+          and every earlier in 0..=relief.by { spares[earlier].worker != worker }
+      } else {
+        every one in plan { one != worker }
+      }
+  }
+}
+
+spec fn can_relieve(able: [BitSet], named: [Worker?], spares: [Spare], relief: Relief) -> Bool {
+  relief.by < spares.size
+    and spares[relief.by].worker < able.size
+    and able[spares[relief.by].worker].has(relief.job)
+    and relief.job < named.size
+    and named[relief.job] is none
+}
+
+spec fn is_listed(one: Worker?, spares: [Spare]) -> Bool {
+  any spare in spares { one == spare.worker }
+}
+
+spec fn lists_idle(able: [BitSet], plan: [Worker?], spares: [Spare]) -> Bool {
+  every worker in 0..able.size {
+    (any spare in spares { spare.worker == worker }) or any one in plan { one == worker }
+  }
+}
+
+// Whoever has a job that one of the first `count` spares could take is listed too.
+spec fn are_followed(
+  able: [BitSet],
+  named: [Worker?],
+  plan: [Worker?],
+  spares: [Spare],
+  count: Int,
+) -> Bool {
+  plan.size == named.size and count <= spares.size and every at in 0..count, job in 0..plan.size {
+    if spares[at].worker < able.size and able[spares[at].worker].has(job) and named[job] is none {
+      is_listed(plan[job], spares)
+    }
+  }
+}
+
+// These are the jobs that aren't named, and whose workers aren't listed yet.
+spec fn are_unreached(named: [Worker?], plan: [Worker?], spares: [Spare], jobs: BitSet) -> Bool {
+  plan.size == named.size and every job: Int {
+    jobs.has(job)
+      == (0 <= job < named.size and named[job] is none and not is_listed(plan[job], spares))
+  }
+}
+
+// Everyone with no job is in the set, and nobody who is named. Any other job that one of them could
+// take is covered by one of them already.
+spec fn is_closed(able: [BitSet], named: [Worker?], plan: [Worker?], workers: BitSet) -> Bool {
+  plan.size == named.size
+    and (every worker in 0..able.size {
+      workers.has(worker) or any one in plan { one == worker }
+    })
+    and (every one in named { not is_among(one, workers) })
+    and every worker in 0..able.size, job in 0..plan.size {
+      if workers.has(worker) and able[worker].has(job) and named[job] is none {
+        is_among(plan[job], workers)
+      }
+    }
+}
+
+spec fn is_among(one: Worker?, workers: BitSet) -> Bool {
+  one is some(worker) and workers.has(worker)
+}
+
+spec fn is_outside(one: Worker?, workers: BitSet) -> Bool {
+  one is some(worker) and not workers.has(worker)
+}
+
+// If the plan has each worker outside the set that the other choice has, it has as many of them.
+proof fn outsiders_fit(other: [Worker?], plan: [Worker?], workers: BitSet) {
+  require has_nobody_twice(other)
+  require every one in other {
+    if is_outside(one, workers) { plan.has(one) }
+  }
+
+  decreases other.size
+  claim other.count(one => is_outside(one, workers)) <= plan.count(one => is_outside(one, workers))
+
+  if other.last() is some(last) {
+    rest = other[..other.size - 1]
+    if is_outside(last, workers) and plan.find(last) is some(job) {
+      outsiders_fit(rest, plan.with_item_at(job, none), workers)
+    } else {
+      outsiders_fit(rest, plan, workers)
+    }
+  }
+}
+
+// Another choice can't use the set's workers on more jobs than the plan does, nor the rest, whom
+// the plan uses already. That's unless it puts one of the set on a job that's named.
+proof fn closed_plan_is_best(
+  able: [BitSet],
+  named: [Worker?],
+  plan: [Worker?],
+  workers: BitSet,
+  other: [Worker?],
+) {
+  require is_closed(able, named, plan, workers), is_choice(able, named.size, other)
+  require every job, one in named { one is none or not is_among(other[job], workers) }
+  claim covered(other) <= covered(plan)
+
+  outsiders_fit(other, plan, workers)
+  insiders_fit(other, plan, workers)
+  covered_splits(other, workers)
+  covered_splits(plan, workers)
+}
+
+proof fn insiders_fit(other: [Worker?], plan: [Worker?], workers: BitSet) {
+  require other.size == plan.size
+  require every job, one in other {
+    if is_among(one, workers) { is_among(plan[job], workers) }
+  }
+
+  claim other.count(one => is_among(one, workers)) <= plan.count(one => is_among(one, workers))
+
+  if other.size > 0 {
+    insiders_fit(other[..other.size - 1], plan[..plan.size - 1], workers)
+  }
+}
+
+proof fn covered_splits(choice: [Worker?], workers: BitSet) {
+  claim covered(choice)
+    == choice.count(one => is_among(one, workers)) + choice.count(one => is_outside(one, workers))
+}
+
+proof fn first_plan_covers_most(
+  able: [BitSet],
+  named: [Worker?],
+  plan: [Worker?],
+  workers: BitSet,
+) {
+  require is_closed(able, named, plan, workers), every one in named { one is none }
+  claim covers_most(able, named.size, covered(plan))
+
+  prove every other: List<Worker?> {
+    if is_choice(able, named.size, other) { covered(other) <= covered(plan) }
+  } by {
+    closed_plan_is_best(able, named, plan, workers, other)
+  }
+}
+
+// If a trial falls short, so would one with anybody whom it can't spare.
+proof fn failure_rules_out(
+  able: [BitSet],
+  named: [Worker?],
+  most: Int,
+  job: Job,
+  tried: [Worker?],
+  trial: [Worker?],
+  workers: BitSet,
+) {
+  require is_closed(able, tried, trial, workers), covered(trial) < most, job < named.size
+  require tried.size == named.size,
+    every other_job, one in tried { other_job == job or one == named[other_job] }
+  claim every worker in 0..able.size {
+    workers.has(worker) or is_ruled_out(able, named, most, job, worker)
+  }
+
+  prove every other: List<Worker?> {
+    if is_plan(able, named, most, other) { is_among(other[job], workers) }
+  } by {
+    if not is_among(other[job], workers) { closed_plan_is_best(able, tried, trial, workers, other) }
+  }
+}
+
+// A holder before `end` is named for their job, unless no plan has them and those named before.
+spec fn are_holders_tried(
+  able: [BitSet],
+  holders: [Worker?],
+  named: [Worker?],
+  most: Int,
+  end: Int,
+) -> Bool {
+  opaque
+  holders.size == named.size and every job in 0..named.size, other: List<Worker?> {
+    if job < end
+        and is_choice(able, named.size, other)
+        and covered(other) >= most
+        and follows(other, named, job)
+        and holders[job] is not none
+        and other[job] == holders[job] {
+      named[job] == holders[job]
+    }
+  }
+}
+
+// Each job before `end` has the most junior that any plan gives it, with those who were named
+// before.
+spec fn are_juniors_tried(
+  able: [BitSet],
+  staying: [Worker?],
+  named: [Worker?],
+  most: Int,
+  end: Int,
+) -> Bool {
+  opaque
+  staying.size == named.size and every job in 0..named.size, other: List<Worker?> {
+    if job < end
+        and is_plan(able, staying, most, other)
+        and follows(other, named, job)
+        and other[job] is some(worker) {
+      named[job] is some(junior) and worker <= junior
+    }
+  }
+}
+
+// Only this job's entry has changed.
+spec fn differs_only_at(after: [Worker?], before: [Worker?], job: Int) -> Bool {
+  after.size == before.size
+    and every other in 0..after.size { other == job or after[other] == before[other] }
+}
+
+// Everyone in the range who is junior to the job's worker is ruled out, or all of them if it has
+// none.
+spec fn is_most_junior(
+  able: [BitSet],
+  before: [Worker?],
+  most: Int,
+  job: Job,
+  one: Worker?,
+  first: Int,
+  end: Int,
+) -> Bool {
+  every worker in first..end {
+    (one is some(junior) and worker <= junior) or is_ruled_out(able, before, most, job, worker)
+  }
+}
+
+proof fn next_holder_is_tried(
+  able: [BitSet],
+  holders: [Worker?],
+  before: [Worker?],
+  after: [Worker?],
+  most: Int,
+  job: Job,
+) {
+  require are_holders_tried(able, holders, before, most, job),
+    job < before.size,
+    holders.size == before.size
+  require differs_only_at(after, before, job),
+    every later in job..before.size { before[later] is none }
+  require if holders[job] is some(worker) {
+    after[job] == worker or is_ruled_out(able, before, most, job, worker)
+  }
+
+  claim are_holders_tried(able, holders, after, most, job + 1)
+
+  prove every at in 0..=job, other: List<Worker?> {
+    follows(other, after, at) == follows(other, before, at)
+  }
+
+  prove every other: List<Worker?> {
+    if follows(other, before, job) { follows(other, before, before.size) }
+  }
+}
+
+proof fn next_junior_is_tried(
+  able: [BitSet],
+  staying: [Worker?],
+  before: [Worker?],
+  after: [Worker?],
+  most: Int,
+  job: Job,
+) {
+  require are_juniors_tried(able, staying, before, most, job),
+    job < before.size,
+    staying.size == before.size
+  require differs_only_at(after, before, job),
+    every later in job..before.size { before[later] == staying[later] }
+  require if before[job] is none {
+    is_most_junior(able, before, most, job, after[job], 0, able.size)
+  } else {
+    after[job] == before[job]
+  }
+
+  claim are_juniors_tried(able, staying, after, most, job + 1)
+
+  prove every at in 0..=job, other: List<Worker?> {
+    follows(other, after, at) == follows(other, before, at)
+  }
+
+  prove every other: List<Worker?> {
+    if is_plan(able, staying, most, other) and follows(other, before, job) {
+      is_plan(able, before, most, other)
+    }
+  }
+
+  prove every other: List<Worker?> {
+    if is_plan(able, staying, most, other)
+        and follows(other, before, job)
+        and other[job] is some(worker) {
+      after[job] is some(junior) and worker <= junior
+    }
+  } by {
+    prove is_plan(able, before, most, other)
+    if before[job] is none and other[job] is some(worker) {
+      prove worker < able.size and not is_ruled_out(able, before, most, job, worker)
+    }
+  }
+}
+
+proof fn steps_are_in_turn(
+  able: [BitSet],
+  holders: [Worker?],
+  staying: [Worker?],
+  named: [Worker?],
+  plan: List<Worker?>,
+  most: Int,
+) {
+  require is_plan(able, named, most, plan),
+    follows(named, staying, staying.size),
+    holders.size == named.size
+  require every job, one in staying { one is none or one == holders[job] }
+  require are_holders_tried(able, holders, staying, most, named.size)
+  require are_juniors_tried(able, staying, named, most, named.size)
+  claim named == plan
+  claim is_in_turn(able, holders, named)
+
+  prove is_plan(able, staying, most, plan)
+  prove every job in 0..named.size { follows(plan, named, job) and named[job] == plan[job] }
+  prove named == plan
+  prove every end in 0..=named.size, other: List<Worker?> {
+    if keeps_holders(other, named, holders, end) { follows(other, staying, end) }
+  }
+}
+
+proof fn best_plan_leaves_nobody_idle(able: [BitSet], plan: List<Worker?>) {
+  require is_choice(able, plan.size, plan), covers_most(able, plan.size, covered(plan))
+  claim is_nobody_idle(able, plan)
+
+  // Otherwise giving them the job would cover one more.
+  prove every job in 0..plan.size, worker in 0..able.size {
+    if plan[job] is none and able[worker].has(job) {
+      any one in plan { one == worker }
+    }
+  } by {
+    better = plan.with_item_at(job, worker)
+    prove covered(better) == covered(plan) + 1
+    prove not is_choice(able, plan.size, better)
+  }
+}
