@@ -46,8 +46,6 @@ pub fn doubts(depot: Depot, careers: [Timeline<Job>]) -> List<Doubt> {
 
   var found = List<Doubt>()
   for at, round in depot.rounds {
-    invariant are_listed(depot, careers, found, at, 0)
-
     for worker, career in careers {
       invariant are_listed(depot, careers, found, at, worker)
 

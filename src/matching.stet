@@ -24,7 +24,8 @@ pub fn choose(able: [BitSet], holders: [Worker?]) -> List<Worker?> {
     invariant named.size == holders.size
       and is_plan(able, named, most, plan)
       and covered(plan) == most
-    invariant every other, one in named { one is none or (other < job and one == holders[other]) }
+
+    // No holder so far was passed over without need.
     invariant are_holders_tried(able, holders, named, most, job)
 
     spec before = named
@@ -37,10 +38,7 @@ pub fn choose(able: [BitSet], holders: [Worker?]) -> List<Worker?> {
 
   spec staying = named
   for job in 0..holders.size {
-    invariant named.size == holders.size
-      and is_plan(able, named, most, plan)
-      and covered(plan) == most
-    invariant every other, one in staying { named[other] == one or (other < job and one is none) }
+    // Nor was any junior.
     invariant are_juniors_tried(able, staying, named, most, job)
 
     spec before = named
@@ -105,12 +103,7 @@ fn idle(crew_size: Size, choice: [Worker?]) -> BitSet {
   }
 
   var workers = BitSet().complement(crew_size)
-  for job, one in choice {
-    invariant every worker: Int {
-      workers.has(worker)
-        == (0 <= worker < crew_size and every earlier in 0..job { choice[earlier] != worker })
-    }
-
+  for one in choice {
     if one is some(worker) { workers.remove(worker) }
   }
 
@@ -130,8 +123,6 @@ fn fill_up(able: [BitSet], named: [Worker?], edit plan: List<Worker?>) -> BitSet
   claim is_plan(able, named, 0, plan) and is_closed(able, named, plan, result)
 
   loop {
-    invariant is_plan(able, named, 0, plan)
-
     (spares, opening) = search(able, named, plan)
     relief = opening else return BitSet.of(spares.map(spare => spare.worker))
 
@@ -170,7 +161,6 @@ fn search(able: [BitSet], named: [Worker?], plan: [Worker?]) -> (List<Spare>, Re
 
   var by: Size = 0
   while by < spares.size {
-    invariant by <= spares.size and are_spares(able, named, plan, spares, spares.size)
     invariant lists_idle(able, plan, spares) and are_followed(able, named, plan, spares, by)
     invariant are_unreached(named, plan, spares, unreached)
 

@@ -153,13 +153,6 @@ fn posted_jobs(depot: Depot, round: Round) -> List<Bool> {
 
   var posted = List.filled(depot.assignments.size, round.is_general)
   for worker, member in depot.crew {
-    invariant posted.size == depot.assignments.size and every job in 0..posted.size {
-      posted[job]
-        == (round.is_general
-          or (round.is_listed.get(job) == true
-            and any holder in 0..worker { could_stay(depot, holder, job, round.day) }))
-    }
-
     job = member.held.at(round.day - 1) else continue
     if round.is_listed[job] and may_hold_through(depot, worker, job, round.day) is not none {
       posted[job] = true

@@ -37,8 +37,6 @@ fn candidates(
 
   var able = List<BitSet>(), holders = List<Worker?>.filled(jobs.size, none)
   for worker, member in depot.crew {
-    invariant are_candidates(depot, careers, jobs, able, holders, worker)
-
     var covers = BitSet()
     if is_available(depot, careers, worker) {
       held = member.held.at(depot.replayed.last)

@@ -89,15 +89,10 @@ proof fn doubts_are_listed(
         and is_bid_in_doubt(findings[doubt.worker], given, round, entries[at].from, entries[at].to)
     }
   } by {
-    prove doubts.has(doubt)
     doubt_is_doubt(findings, given, round, checked, careers, doubt)
   }
 
   prove every round in given.rounds {
     any at in 0..checked.rounds.size { is_round_at(checked, at, round) }
-  }
-
-  prove every at in 0..checked.rounds.size {
-    any round in given.rounds { is_round_at(checked, at, round) }
   }
 }

@@ -281,14 +281,6 @@ proof fn next_holder_is_tried(
   }
 
   claim are_holders_tried(able, holders, after, most, job + 1)
-
-  prove every at in 0..=job, other: List<Worker?> {
-    follows(other, after, at) == follows(other, before, at)
-  }
-
-  prove every other: List<Worker?> {
-    if follows(other, before, job) { follows(other, before, before.size) }
-  }
 }
 
 proof fn next_junior_is_tried(
@@ -312,16 +304,6 @@ proof fn next_junior_is_tried(
 
   claim are_juniors_tried(able, staying, after, most, job + 1)
 
-  prove every at in 0..=job, other: List<Worker?> {
-    follows(other, after, at) == follows(other, before, at)
-  }
-
-  prove every other: List<Worker?> {
-    if is_plan(able, staying, most, other) and follows(other, before, job) {
-      is_plan(able, before, most, other)
-    }
-  }
-
   prove every other: List<Worker?> {
     if is_plan(able, staying, most, other)
         and follows(other, before, job)
@@ -329,7 +311,6 @@ proof fn next_junior_is_tried(
       after[job] is some(junior) and worker <= junior
     }
   } by {
-    prove is_plan(able, before, most, other)
     if before[job] is none and other[job] is some(worker) {
       prove worker < able.size and not is_ruled_out(able, before, most, job, worker)
     }
@@ -353,9 +334,6 @@ proof fn steps_are_in_turn(
   claim named == plan
   claim is_in_turn(able, holders, named)
 
-  prove is_plan(able, staying, most, plan)
-  prove every job in 0..named.size { follows(plan, named, job) and named[job] == plan[job] }
-  prove named == plan
   prove every end in 0..=named.size, other: List<Worker?> {
     if keeps_holders(other, named, holders, end) { follows(other, staying, end) }
   }
@@ -373,6 +351,5 @@ proof fn best_plan_leaves_nobody_idle(able: [BitSet], plan: List<Worker?>) {
   } by {
     better = plan.with_item_at(job, worker)
     prove covered(better) == covered(plan) + 1
-    prove not is_choice(able, plan.size, better)
   }
 }

@@ -280,13 +280,6 @@ proof fn posted_is_posted(given: Records, round: records.Round, checked: Depot, 
   prove every listed in given.workers {
     any member in checked.crew { member.id == listed.id }
   }
-
-  prove every member in checked.crew {
-    any listed in given.workers { member.id == listed.id }
-  }
-
-  prove checked.rounds[at].is_general == round.is_general
-    and checked.rounds[at].is_listed.get(job) == round.posted.has(id)
 }
 
 proof fn round_is_fair(

@@ -208,11 +208,6 @@ proof fn choices_correspond(
   )
   claim is_same_choice(entries, findings, given, able, holders, chosen.map(entry => entry.worker))
 
-  prove every at, choice in chosen, worker, found in findings {
-    could_stay_on(found, given, entries[at].assignment)
-      == standing_in.could_stay_on(checked, careers, worker, choice.job)
-  }
-
   // A job has only one real holder, so it's they who could stay on it.
   prove every at, choice in chosen, worker in 0..findings.size {
     standing_in.could_stay_on(checked, careers, worker, choice.job) == (holders[at] == worker)
@@ -242,9 +237,6 @@ proof fn best_choice_covers_most(
   claim do_stand_ins_cover_most(entries, findings, given)
 
   as_many_are_covered(entries, choice)
-  prove every other: List<Size?> {
-    if is_choice(other, entries, findings, given) { matching.is_choice(able, holders.size, other) }
-  }
 }
 
 proof fn best_choice_is_in_turn(
