@@ -26,6 +26,7 @@ def cpu_seconds(first_bid, later_rounds, leave=()):
                 "id": f"w{w}",
                 "seniority_date": date(w - CREW),
                 "qualifications": [{"route": "main", "first_day": date(0)}],
+                "held": [] if leave else [{"assignment": f"j{w}", "first_day": date(0)}],
                 "leave": leave,
             }
             for w in range(CREW)
@@ -41,7 +42,10 @@ def cpu_seconds(first_bid, later_rounds, leave=()):
 
 
 def bump(week):
-    """The senior takes the most junior worker's job, who falls back on the one that this frees."""
+    """The senior takes the most junior worker's job, who falls back on the one that this frees.
+
+    The posting counts only because the job has a real holder.
+    """
     job = EVERY_JOB[-(week % 2)]
     return {"posted": [job], "bids": {"w0": [job]}}
 
