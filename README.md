@@ -72,7 +72,7 @@ Pay and earnings are needed only for the pay periods in which someone was mispla
 - **A round.** Workers choose in seniority order, among the jobs that they're qualified for. Anyone may take a job that's vacant, or posted and held by a junior. A job that's given up is offered by seniority in the same round. Someone who gets nothing from their bid keeps their job, unless it's taken.
 - **Posting.** A job in `posted` counts as posted only if someone really held it on the day before the round, and may still hold it on the round's day. So a bulletin's vacancies can be copied in. `is_general` posts every job. **The limit is that a job that really stood vacant can't be reposted against its rightful holder, except in a general round.**
 - **Bumping.** A worker is displaced when a senior takes their job, or when it's abolished, they lose a qualification for it or they give it up for extended leave. They may then take any junior's job that they bid for, which displaces the junior in turn.
-- **A bump between bulletins** is entered as a round with `is_bump`. Nobody falls back on an earlier bid in it, and someone who comes to it displaced and files no bid takes no job. A displaced worker who filed no bid, and ends it with no job, keeps the right to bump for the next round, and the job that they lost still counts as their own. Otherwise it's like any round. **An empty bid still counts as filed, and a round that isn't marked still uses up everyone's right to bump.**
+- **A bump between bulletins** is entered as a round with `is_bump`. Nobody falls back on an earlier bid in it, and someone who comes to it displaced and files no bid takes no job. A displaced worker who filed no bid, and ends it with no job, keeps the right to bump for the next round, and the job that they lost still counts as their own. Otherwise it's like any round. **An empty bid still counts as filed, and a round that isn't marked still uses up the right to bump,** for everyone who isn't on extended leave.
 - **Passing through.** A worker passes through a job if they take it from its holder, and end the round with a better one. The round is then settled as if their choices had ended at the job that they end with, so that the bump costs nobody anything. That result counts only if they still get that job or a better one, and so does everyone whose choices were already cut short. **Otherwise the bump was needed, and it stands, with all that follows from it:** the holder may bump in turn, even if their own job ends up empty, or may lose it to someone who couldn't have taken it from them. Each worker is tried once in a round, the most senior first.
 - **Bids to confirm.** A bid is listed if the worker comes to the round still holding a job in the replay, didn't really hold it the day before, leaves it out of the bid, and ends the round with another job. They're in order of date, and then seniority. Listing one changes nothing else.
 - **Back pay.** For each pay period in which someone was misplaced, they're owed what they should have earned less what they were paid, and never less than nothing.

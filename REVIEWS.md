@@ -1,4 +1,5 @@
 # Reviews
+Each review describes the program as it was then. Gaps 5, 11, 12 and 17 have since been closed, and so has the "Coast" example in 9. The bid in gap 2 still stands, but is listed to confirm. The others are open.
 
 ## 2027-01-09, at f90954a
 **No bug found.** The gaps below all follow the written rules, but could hurt someone.
