@@ -54,6 +54,15 @@ test "an earlier bid is fallen back on in the next unmarked round" {
   expect is_nobody_misplaced(given)
 }
 
+test "an empty bid wipes out the one that would have been fallen back on" {
+  crew = [holder("ann", [held("X", 5), held("B", 12)]), holder("bo", [held("B", 1, 11)])]
+  var given = depot(crew, [round(5, ["ann X B"]), round(8), round(12)], 11)
+  expect is_nobody_misplaced(given)
+  given.rounds[1] = round(8, ["ann"])
+  expect rebid.correct(given).moves
+    == [Move { worker: "ann", from: "B", to: none }, Move { worker: "bo", from: none, to: "B" }]
+}
+
 test "the right is used up by an unmarked round, or by any bid in a marked one" {
   var given = two_bumps()
   given.rounds[1] = each(round(7, ["ann B"]), bump(7, ["ann B", "bo B"]), bump(7, ["ann B", "bo"]))

@@ -1,5 +1,6 @@
 import random { Rng }
 import time
+import ./example_depot { ada, example }
 import ./model
 import ../rebid
 import ./records { Assignment, Records }
@@ -184,6 +185,44 @@ test "a present holder stays on if moving them would cover no more" {
   var given = with_b_on_the_hill(b_and_d_left_empty(), [ann, ed])
   for away in [cy, di] { given.workers[away].leave = [leave(7, 7)] }
   expect stand_ins(given) == "B -, D ed"
+}
+
+test "every present holder is passed over if that's the only way to cover every job" {
+  crew = [
+    records.Worker {
+      ..hired("ann", "2010-01-01", [held("P", 5)]),
+      qualifications: [qualified("p", 1), qualified("q", 1)],
+    },
+    records.Worker {
+      ..hired("bo", "2011-01-01", [held("Q", 5)]),
+      qualifications: [qualified("q", 1), qualified("r", 1)],
+    },
+    records.Worker {
+      ..hired("cy", "2012-01-01", [held("R", 5)]),
+      qualifications: [qualified("p", 1), qualified("r", 1, 6)],
+    },
+  ]
+
+  var given = Records {
+    ..sample(crew, [round(5)]),
+    today: jan(14),
+    paid_through: jan(4),
+    routes: ["p", "q", "r"],
+    assignments: [job("P", ["p"]), job("Q", ["q"]), job("R", ["r"])],
+  }
+
+  expect stand_ins(given) == "P cy, Q ann, R bo"
+  given.workers[cy].leave = [leave(14, 14)]
+  expect stand_ins(given) == "P ann, Q bo, R -"
+}
+
+test "a job that's moved to someone on ordinary leave gets no stand-in" {
+  var given = example()
+  given.workers[ada].leave = [leave(33)]
+  found = rebid.correct(given)
+  expect found.moves == rebid.correct(example()).moves and found.moves.size == 4
+  expect found.moves.has(Move { worker: "Ada", from: "Yard", to: "Express" })
+  expect found.stand_ins.is_empty()
 }
 
 // Nobody bid for the job that they hold, so all six are left empty. Each has a route of its own,

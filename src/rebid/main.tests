@@ -1,5 +1,7 @@
 import rebid { Report }
 import server/scenarios { CommandResult, run_command }
+import ../example_depot { ada, cruz, dee }
+import ../samples { held, jan, qualified, round, sample, worker }
 
 const example: Str = embed "../../examples/depot.json"
 const example_report: Str = embed "../../examples/depot.txt"
@@ -364,6 +366,105 @@ test "a bid that ranks the rightful job needs no confirming" with scenarios {
 test "a report that was saved before there were bids to confirm still reads" {
   saved = json.encode(corrected(example)).replace(`,"bids_to_confirm":[]`, "")
   expect not saved.contains("confirm") and json.decode<Report>(saved) == corrected(example)
+}
+
+// Returns the records as JSON, with one field written just as it's given here. A path such as
+// "workers.0.leave" names the field.
+fn with_field(given: Records, path: Str, written: Str) -> Text {
+  var tree = json.Tree.read_json(json.encode(given)) else panic("records are written as JSON")
+  if not tree.put_at(path.split('.').list(), :text("(field)")) { panic("the path leads nowhere") }
+  tree.json().replace(`"(field)"`, written)
+}
+
+test "a round can be both general and a bump" with scenarios {
+  crew = [("ann", "A"), ("bo", "B"), ("cy", "C")].map(((id, job)) => rebid.Worker {
+    ..worker(id),
+    held: [held(job, 1)],
+  })
+
+  given = Records { ..sample(crew, []), today: jan(14), paid_through: jan(4) }
+  input = with_field(
+    given,
+    "rounds",
+    """
+      [
+        \{"date": "2026-01-05", "bids": \{"bo": ["C"]}},
+        \{"date": "2026-01-07", "is_bump": true, "is_general": true, "bids": \{"ann": ["B"]}},
+        \{"date": "2026-01-12"}
+      ]
+      """,
+  )
+  with_tool(() => {
+    printed = run_command("--all", input: input).stdout
+    expect printed.contains("""
+      bo      2026-01-05  2026-01-06  B                 B
+      bo      2026-01-07  2026-01-11  (spare board)     B
+      bo      2026-01-12  2026-01-14  C                 B
+      """)
+    expect printed.ends_with("""
+      Worker  From  To
+      ann     A     B
+      bo      B     C
+      cy      C     (spare board)
+
+      Stand-ins until the next round
+      Assignment  Stand-in
+      A           cy
+
+      """)
+  })
+}
+
+test "bids to confirm follow the moves if there are no stand-ins" with scenarios {
+  ann = rebid.Worker { ..worker("Ann"), held: [held("B", 12)] }
+  input = json.encode(Records {
+    ..sample([ann], [round(5, ["Ann A"]), round(12, ["Ann B"])]),
+    today: jan(14),
+    paid_through: jan(4),
+    assignments: ["A", "B"].map(id => rebid.Assignment { id, routes: [] }),
+  })
+
+  with_tool(() => {
+    printed = run_command("", input: input).stdout
+    expect not printed.contains("Stand-ins") and printed.ends_with("""
+      Moves to make together on 2026-01-14
+      None is needed.
+
+      Bids to confirm
+      Round       Worker  From  To
+      2026-01-12  Ann     A     B
+
+      """)
+    as_json = run_command("--json", input: input)
+    expect as_json.exit_code == 0 and run_command("--json --all", input: input) == as_json
+  })
+}
+
+test "a percentage is refused if it has a decimal point" with scenarios {
+  var given = example_depot.example()
+  given.workers[ada].leave = [samples.leave(12, 25)]
+  (percent, exit_code) = each(("100", 0), ("100.0", 1))
+  with_tool(() => {
+    input = with_field(given, "workers.{ada}.leave.0.percent_paid", percent)
+    expect run_command("", input: input).exit_code == exit_code
+  })
+}
+
+test "the first missing qualification in the list is named, unless a route is unknown"
+    with scenarios {
+  var given = example_depot.example()
+  given.routes = ["coast"]
+  for one in [ada, cruz] { given.workers[one].qualifications.clear() }
+  given.workers.insert(0, given.workers.remove(cruz))
+  with_tool(() => {
+    stderr = "rebid: worker Cruz: held Freight, but has no qualification for its route \"coast\"\n"
+    expect run_command("", input: json.encode(given)) == CommandResult { exit_code: 1, stderr }
+
+    given.workers[dee].qualifications = [qualified("hill", 1)]
+    ran = run_command("", input: json.encode(given))
+    expect ran.exit_code == 1
+    expect ran.stderr.starts_with(`rebid: worker Dee: the route "hill" is unknown`)
+  })
 }
 
 test "--help prints the usage" with scenarios {
