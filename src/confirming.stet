@@ -55,7 +55,7 @@ pub fn doubts(depot: Depot, careers: [Timeline<Job>]) -> List<Doubt> {
       if to != from
           and not bid.has(from)
           and depot.crew[worker].held.at(round.day - 1) != from
-          and replay.may_hold_through(depot, worker, from, round.day) is not none {
+          and replay.may_hold_on(depot, worker, from, round.day) {
         found.push(Doubt { round: at, worker, from, to })
       }
     }

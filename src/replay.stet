@@ -79,9 +79,16 @@ fn remember_bids(round: Round, edit latest_bids: List<List<Job>>) {
   }
 }
 
+// Says whether the worker may hold the assignment on this day.
+pub fn may_hold_on(depot: Depot, worker: Worker, job: Job, day: Day) -> Bool {
+  claim result == may_hold(depot, worker, job, day)
+
+  may_hold_through(depot, worker, job, day) is not none
+}
+
 // Returns the last day of the unbroken run from `day` on which the worker may hold the assignment,
 // or none if they may not on that day.
-pub fn may_hold_through(depot: Depot, worker: Worker, job: Job, day: Day) -> Day? {
+fn may_hold_through(depot: Depot, worker: Worker, job: Job, day: Day) -> Day? {
   claim (result is not none) == may_hold(depot, worker, job, day)
   claim if result is some(last) {
     day <= last
@@ -116,7 +123,7 @@ fn opening_seat(depot: Depot, worker: Worker) -> Seat {
     return if member.starts_displaced { :displaced(none) } else { :spare }
   }
 
-  if may_hold_through(depot, worker, job, day) is none { :displaced(job) } else { :holding(job) }
+  if may_hold_on(depot, worker, job, day) { :holding(job) } else { :displaced(job) }
 }
 
 fn run_round(
@@ -154,9 +161,7 @@ fn posted_jobs(depot: Depot, round: Round) -> List<Bool> {
   var posted = List.filled(depot.assignments.size, round.is_general)
   for worker, member in depot.crew {
     job = member.held.at(round.day - 1) else continue
-    if round.is_listed[job] and may_hold_through(depot, worker, job, round.day) is not none {
-      posted[job] = true
-    }
+    if round.is_listed[job] and may_hold_on(depot, worker, job, round.day) { posted[job] = true }
   }
 
   posted
@@ -174,7 +179,7 @@ fn fallback(depot: Depot, round: Round, worker: Worker, earlier_bid: [Job]) -> L
 
   // Otherwise a long bid would be searched in vain in every round of a long leave.
   if depot.crew[worker].is_on_extended_leave(round.day) { return [] }
-  earlier_bid.filter(job => may_hold_through(depot, worker, job, round.day) is not none)
+  earlier_bid.filter(job => may_hold_on(depot, worker, job, round.day))
 }
 
 fn enter_round(depot: Depot, round: Round, worker: Worker, seat: Seat) -> Standing {
@@ -217,7 +222,7 @@ fn enter_round(depot: Depot, round: Round, worker: Worker, seat: Seat) -> Standi
       if may_hold(depot, worker, wanted[rank], round.day) { keeps_rank(choices, wanted, rank) }
     }
 
-    if may_hold_through(depot, worker, job, round.day) is not none { choices.push(job) }
+    if may_hold_on(depot, worker, job, round.day) { choices.push(job) }
   }
 
   place = match seat {

@@ -27,7 +27,7 @@ pub fn choose(depot: Depot, careers: [Timeline<Job>]) -> List<StandIn> {
 }
 
 // Returns the positions in `jobs` that each worker could cover, and each job's holder if they
-// could.
+// could. A stand-in holds the job, and so has to be qualified for it like any other holder.
 fn candidates(
   depot: Depot,
   careers: [Timeline<Job>],
@@ -56,7 +56,7 @@ fn candidates(
             }
         }
 
-        if not may_cover(depot, worker, job) { continue }
+        if not replay.may_hold_on(depot, worker, job, depot.replayed.last) { continue }
         covers.add(at)
         if held == job { holders[at] = worker }
       }
@@ -94,11 +94,4 @@ fn is_available(depot: Depot, careers: [Timeline<Job>], worker: Worker) -> Bool 
   member.employed.has(today)
     and member.leave.at(today) is none
     and careers[worker].at(today) is none
-}
-
-// A stand-in holds the job, and so has to be qualified for it like any other holder.
-fn may_cover(depot: Depot, worker: Worker, job: Job) -> Bool {
-  claim result == replay.may_hold(depot, worker, job, depot.replayed.last)
-
-  replay.may_hold_through(depot, worker, job, depot.replayed.last) is not none
 }
