@@ -1,16 +1,10 @@
 // Reruns every round with the corrected seniority, to find who should have held what on each day.
 
-part specs/replay, proofs/replay
+part right_to_bump, specs/replay, proofs/replay
 
 import ./bidding { Job, Standing, Worker }
 import ./days { Day, Span, Timeline }
 import ./depot { Depot, Round }
-
-// What a worker brings to a round.
-pub type Seat =
-  | spare
-  | holding(Job)
-  | displaced(lost: Job?)  // The job is unknown if it was lost before the replay begins.
 
 // Returns what each worker should have held, from the first round to today.
 pub fn replay(depot: Depot) -> List<Timeline<Job>> {
@@ -113,19 +107,6 @@ fn may_hold_through(depot: Depot, worker: Worker, job: Job, day: Day) -> Day? {
   last
 }
 
-// The replay starts from what was really held on the day before the first round.
-fn opening_seat(depot: Depot, worker: Worker) -> Seat {
-  claim is_opening_seat(depot, worker, result)
-
-  member = depot.crew[worker]
-  day = depot.replayed.first
-  job = member.held.at(day - 1) else {
-    return if member.starts_displaced { :displaced(none) } else { :spare }
-  }
-
-  if may_hold_on(depot, worker, job, day) { :holding(job) } else { :displaced(job) }
-}
-
 fn run_round(
   depot: Depot,
   round: Round,
@@ -167,21 +148,8 @@ fn posted_jobs(depot: Depot, round: Round) -> List<Bool> {
   posted
 }
 
-// The replay can displace someone who never had a reason to bid, and then their earlier bid is
-// used, except in a round that's marked as a bump.
-fn fallback(depot: Depot, round: Round, worker: Worker, earlier_bid: [Job]) -> List<Job> {
-  require worker < depot.crew.size and earlier_bid.all(job => job < depot.assignments.size)
-  claim result == further_wishes(depot, round, worker, earlier_bid)
-  claim never panics
-  claim terminates
-
-  if round.is_bump or round.bids.has(worker) { return [] }
-
-  // Otherwise a long bid would be searched in vain in every round of a long leave.
-  if depot.crew[worker].is_on_extended_leave(round.day) { return [] }
-  earlier_bid.filter(job => may_hold_on(depot, worker, job, round.day))
-}
-
+// Returns where a worker stands as the round begins. Their choices are those of their preferences
+// that they may hold.
 fn enter_round(depot: Depot, round: Round, worker: Worker, seat: Seat) -> Standing {
   proved require if seat is :holding(job) { may_hold(depot, worker, job, round.day) }
   claim is_entered(depot, round, worker, seat, result)
@@ -194,23 +162,22 @@ fn enter_round(depot: Depot, round: Round, worker: Worker, seat: Seat) -> Standi
     }
   }
 
-  // Most people file no bid, and any job that they bring has been looked up already.
   filed = round.bids.get(worker)
+  is_displaced = seat is :displaced(_)
+
+  // This block only saves time, for the many who file no bid. Any job that they hold has been
+  // looked up already.
   if filed is none {
     if seat is :holding(own) {
       return Standing { choices: [own], place: 0, is_displaced: false }
     }
 
-    if seat is :spare {
-      return Standing { choices: [], place: 0, is_displaced: false }
-    }
-
-    if round.is_bump {
-      return Standing { choices: [], place: 0, is_displaced: true }
+    if own_choice(round, seat, has_bid: false) is none {
+      return Standing { choices: [], place: 0, is_displaced }
     }
   }
 
-  wanted = preferences(seat, filed)
+  wanted = preferences(round, seat, filed)
   var choices = List<Job>()
   for at, job in wanted {
     invariant choices == wanted[..at].filter(other => may_hold(depot, worker, other, round.day))
@@ -230,7 +197,7 @@ fn enter_round(depot: Depot, round: Round, worker: Worker, seat: Seat) -> Standi
     :spare | :displaced(_) => choices.size
   }
 
-  Standing { choices, place, is_displaced: seat is :displaced(_) }
+  Standing { choices, place, is_displaced }
 }
 
 // The job at this rank of the bid is among the choices, behind only jobs that the bid ranks above
@@ -241,16 +208,6 @@ spec fn keeps_rank(choices: [Job], bid: [Job], rank: Int) -> Bool {
       any better in 0..rank { choices[ahead] == bid[better] }
     }
   }
-}
-
-// Ranks the jobs that a worker wants in a round, whether or not they may hold them.
-fn preferences(seat: Seat, bid: read List<Job>?) -> List<Job> {
-  own: List<Job> = match seat {
-    :holding(job) | :displaced(some(job)) => [job]
-    :spare | :displaced(none) => []
-  }
-
-  if bid is some(filed) { filed + own } else { own }
 }
 
 // Records a round's awards for the days until the next round, and sets what each worker brings to
@@ -288,28 +245,13 @@ fn serve_term(
   }
 
   for worker, standing in standings {
-    job = standing.job() else {
-      if not keeps_right(depot, round, worker) {
-        seats[worker] = :spare
-      } else if seats[worker] is :holding(lost) {
-        seats[worker] = :displaced(lost)
-      }
-
-      continue
+    if standing.job() is some(job) {
+      last = may_hold_through(depot, worker, job, round.day)
+        else panic("a worker's choices are jobs that they may hold")
+      careers[worker].extend(Span { first: round.day, last: min(last, term_end) }, job)
+      seats[worker] = seat_after_job(job, last, term_end)
+    } else {
+      seats[worker] = seat_after_no_job(depot, round, worker, seats[worker])
     }
-
-    last = may_hold_through(depot, worker, job, round.day)
-      else panic("a worker's choices are jobs that they may hold")
-    careers[worker].extend(Span { first: round.day, last: min(last, term_end) }, job)
-    seats[worker] = if last > term_end { :holding(job) } else { :displaced(job) }
   }
-}
-
-// A right to bump waits out extended leave, and any marked round in which the worker files no bid.
-// Otherwise it lasts for one round.
-fn keeps_right(depot: Depot, round: Round, worker: Worker) -> Bool {
-  claim result == sits_out(depot, round, worker)
-
-  depot.crew[worker].is_on_extended_leave(round.day)
-    or (round.is_bump and not round.bids.has(worker))
 }
