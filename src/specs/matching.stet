@@ -1,4 +1,4 @@
-// What it means for a choice of workers to cover the most jobs, and to be made in turn.
+// What it means for a choice of workers to cover the most slots, and to be made in turn.
 
 part of matching
 
@@ -10,11 +10,11 @@ pub spec fn is_best(able: [BitSet], holders: [Worker?], choice: [Worker?]) -> Bo
     and is_in_turn(able, holders, choice)
 }
 
-// Each job has nobody or someone who could take it, and nobody has two.
-pub spec fn is_choice(able: [BitSet], job_count: Int, choice: [Worker?]) -> Bool {
-  choice.size == job_count
-    and (every job, one in choice {
-      if one is some(worker) { worker < able.size and able[worker].has(job) }
+// Each slot has nobody or someone who could take it, and nobody has two.
+pub spec fn is_choice(able: [BitSet], slot_count: Int, choice: [Worker?]) -> Bool {
+  choice.size == slot_count
+    and (every slot, one in choice {
+      if one is some(worker) { worker < able.size and able[worker].has(slot) }
     })
     and has_nobody_twice(choice)
 }
@@ -27,54 +27,54 @@ pub spec fn has_nobody_twice(choice: [Worker?]) -> Bool {
 
 pub spec fn covered(choice: [Worker?]) -> Int { choice.count(one => one is not none) }
 
-pub spec fn covers_most(able: [BitSet], job_count: Int, most: Int) -> Bool {
+pub spec fn covers_most(able: [BitSet], slot_count: Int, most: Int) -> Bool {
   opaque
   every other: List<Worker?> {
-    if is_choice(able, job_count, other) { covered(other) <= most }
+    if is_choice(able, slot_count, other) { covered(other) <= most }
   }
 }
 
-// A job has nobody only if everyone who could take it has another.
+// A slot has nobody only if everyone who could take it has another.
 pub spec fn is_nobody_idle(able: [BitSet], choice: [Worker?]) -> Bool {
-  every job in 0..choice.size, worker in 0..able.size {
-    if choice[job] is none and able[worker].has(job) {
+  every slot in 0..choice.size, worker in 0..able.size {
+    if choice[slot] is none and able[worker].has(slot) {
       any one in choice { one == worker }
     }
   }
 }
 
-// The other choice has the same workers as this one on the jobs before `end`, where this has any.
+// The other choice has the same workers as this one on the slots before `end`, where this has any.
 pub spec fn follows(other: [Worker?], choice: [Worker?], end: Int) -> Bool {
-  other.size == choice.size and every job, one in choice {
-    if job < end and one is not none { other[job] == one }
+  other.size == choice.size and every slot, one in choice {
+    if slot < end and one is not none { other[slot] == one }
   }
 }
 
-// The other choice keeps each holder that this one does, on the jobs before `end`.
+// The other choice keeps each holder that this one does, on the slots before `end`.
 pub spec fn keeps_holders(
   other: [Worker?],
   choice: [Worker?],
   holders: [Worker?],
   end: Int,
 ) -> Bool {
-  other.size == choice.size and holders.size == choice.size and every job, one in choice {
-    if job < end and one is not none and one == holders[job] { other[job] == one }
+  other.size == choice.size and holders.size == choice.size and every slot, one in choice {
+    if slot < end and one is not none and one == holders[slot] { other[slot] == one }
   }
 }
 
 // Nobody is passed over at a step, if another choice has them and all the earlier steps, and covers
-// as many jobs.
+// as many slots.
 pub spec fn is_in_turn(able: [BitSet], holders: [Worker?], choice: [Worker?]) -> Bool {
   opaque
-  every job in 0..choice.size, other: List<Worker?> {
+  every slot in 0..choice.size, other: List<Worker?> {
     if is_choice(able, choice.size, other)
         and covered(other) >= covered(choice)
-        and other[job] is some(worker) {
-      (if keeps_holders(other, choice, holders, job) and holders[job] == worker {
-        choice[job] == worker
+        and other[slot] is some(worker) {
+      (if keeps_holders(other, choice, holders, slot) and holders[slot] == worker {
+        choice[slot] == worker
       })
-        and if keeps_holders(other, choice, holders, choice.size) and follows(other, choice, job) {
-          choice[job] is some(named) and worker <= named
+        and if keeps_holders(other, choice, holders, choice.size) and follows(other, choice, slot) {
+          choice[slot] is some(named) and worker <= named
         }
     }
   }
