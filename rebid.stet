@@ -125,15 +125,15 @@ pub fn correct(given: Records) -> Report fails Problem {
   proof stand_ins_list_empty_jobs(stand_ins, chosen, workers, checked, careers, given)
   proof stand_ins_follow_the_rules(stand_ins, chosen, workers, checked, careers, given)
 
-  doubts = confirming.doubts(checked, careers)
-  bids_to_confirm = doubts.map(doubt => BidToConfirm {
-    date: date(checked.rounds[doubt.round].day),
-    worker: checked.crew[doubt.worker].id,
-    from: checked.assignments[doubt.from].id,
-    to: checked.assignments[doubt.to].id,
+  bids = confirming.bids_to_confirm(checked, careers)
+  bids_to_confirm = bids.map(bid => BidToConfirm {
+    date: date(checked.rounds[bid.round].day),
+    worker: checked.crew[bid.worker].id,
+    from: checked.assignments[bid.from].id,
+    to: checked.assignments[bid.to].id,
   })
 
-  proof doubts_are_listed(bids_to_confirm, doubts, workers, checked, careers, given)
+  proof bids_to_confirm_are_listed(bids_to_confirm, bids, workers, checked, careers, given)
   total_back_pay = back_pay.total(workers.map(worker => worker.back_pay))
   Report {
     today: given.today,

@@ -213,7 +213,8 @@ fn take_turns(
     invariant board.follows_from(before, is_posted, turn)
     invariant board.is_fair(incumbents, is_posted, cuts, turn, none)
     invariant board.has_bumped(before, is_posted, cuts, turn)
-    invariant bidders.size == is_posted.size and are_listed(bidders, board.standings, cuts, turn, 0)
+    invariant bidders.size == is_posted.size
+      and are_bidders(bidders, board.standings, cuts, turn, 0)
     invariant every worker in 0..turn {
       spec now = board.standings[worker]
       if now.is_displaced { now.choices == before[worker].choices + fallback(worker) }
@@ -265,13 +266,13 @@ fn list_bidder(
   cuts: Cuts,
   edit bidders: List<List<Bidder>>,
 ) {
-  proved require are_listed(bidders, standings, cuts, worker, 0)
-  claim bidders.size == old bidders.size and are_listed(bidders, standings, cuts, worker + 1, 0)
+  proved require are_bidders(bidders, standings, cuts, worker, 0)
+  claim bidders.size == old bidders.size and are_bidders(bidders, standings, cuts, worker + 1, 0)
 
   standing = standings[worker]
   for place, job in standing.choices[..uncut(cuts, worker, standing.place)] {
     invariant bidders.size == old bidders.size
-      and are_listed(bidders, standings, cuts, worker, place)
+      and are_bidders(bidders, standings, cuts, worker, place)
 
     bidders[job].push(Bidder { worker, place })
   }

@@ -6,48 +6,49 @@ import ./depot { Depot }
 import ./replay
 
 // `round` is a position in the depot's rounds.
-pub data Doubt { round: Size, worker: Worker, from: Job, to: Job }
+pub data BidToConfirm { round: Size, worker: Worker, from: Job, to: Job }
 
 // The worker came to the round still holding `from`, which they didn't really hold the day before.
 // They filed a bid that leaves it out, and ended the round with `to`.
-pub spec fn is_real(depot: Depot, careers: [Timeline<Job>], doubt: Doubt) -> Bool {
-  round = depot.rounds.get(doubt.round) else return false
-  member = depot.crew.get(doubt.worker) else return false
-  career = careers.get(doubt.worker) else return false
-  career.has(round.day - 1, doubt.from)
-    and replay.may_hold(depot, doubt.worker, doubt.from, round.day)
-    and not member.held.has(round.day - 1, doubt.from)
-    and (round.bids.get(doubt.worker) is some(bid) and not bid.has(doubt.from))
-    and career.has(round.day, doubt.to)
-    and doubt.to != doubt.from
+pub spec fn needs_confirming(depot: Depot, careers: [Timeline<Job>], entry: BidToConfirm) -> Bool {
+  round = depot.rounds.get(entry.round) else return false
+  member = depot.crew.get(entry.worker) else return false
+  career = careers.get(entry.worker) else return false
+  career.has(round.day - 1, entry.from)
+    and replay.may_hold(depot, entry.worker, entry.from, round.day)
+    and not member.held.has(round.day - 1, entry.from)
+    and (round.bids.get(entry.worker) is some(bid) and not bid.has(entry.from))
+    and career.has(round.day, entry.to)
+    and entry.to != entry.from
 }
 
-// These are just the real doubts that come before this round and worker, once each and in order.
-pub spec fn are_listed(
+// These are just the bids to confirm that come before this round and worker, once each and in
+// order.
+pub spec fn lists_bids_to_confirm(
   depot: Depot,
   careers: [Timeline<Job>],
-  doubts: [Doubt],
+  entries: [BidToConfirm],
   round: Int,
   worker: Int,
 ) -> Bool {
-  (every doubt: Doubt {
-    doubts.has(doubt)
-      == (is_real(depot, careers, doubt) and (doubt.round, doubt.worker) < (round, worker))
+  (every entry: BidToConfirm {
+    entries.has(entry)
+      == (needs_confirming(depot, careers, entry) and (entry.round, entry.worker) < (round, worker))
   })
-    and every a in 0..doubts.size, b in a + 1..doubts.size {
-      (doubts[a].round, doubts[a].worker) < (doubts[b].round, doubts[b].worker)
+    and every a in 0..entries.size, b in a + 1..entries.size {
+      (entries[a].round, entries[a].worker) < (entries[b].round, entries[b].worker)
     }
 }
 
 // Returns them in order of date, and then seniority.
-pub fn doubts(depot: Depot, careers: [Timeline<Job>]) -> List<Doubt> {
+pub fn bids_to_confirm(depot: Depot, careers: [Timeline<Job>]) -> List<BidToConfirm> {
   require careers.size == depot.crew.size
-  claim are_listed(depot, careers, result, depot.rounds.size, 0)
+  claim lists_bids_to_confirm(depot, careers, result, depot.rounds.size, 0)
 
-  var found = List<Doubt>()
+  var found = List<BidToConfirm>()
   for at, round in depot.rounds {
     for worker, career in careers {
-      invariant are_listed(depot, careers, found, at, worker)
+      invariant lists_bids_to_confirm(depot, careers, found, at, worker)
 
       bid = round.bids.get(worker) else continue
       from = career.at(round.day - 1) else continue
@@ -56,7 +57,7 @@ pub fn doubts(depot: Depot, careers: [Timeline<Job>]) -> List<Doubt> {
           and not bid.has(from)
           and depot.crew[worker].held.at(round.day - 1) != from
           and replay.may_hold_on(depot, worker, from, round.day) {
-        found.push(Doubt { round: at, worker, from, to })
+        found.push(BidToConfirm { round: at, worker, from, to })
       }
     }
   }

@@ -59,7 +59,7 @@ pub data Round {
   day: Day,
   is_general: Bool,
   is_bump: Bool,
-  is_listed: List<Bool>,  // Says of each job whether it's in `posted`, which may not count.
+  is_in_posted: List<Bool>,  // Says of each job whether it's in `posted`, which may not count.
   bids: Map<Worker, List<Job>>,
 }
 
@@ -372,12 +372,12 @@ fn read_round(given: records.Round, workers: Map<Text, Worker>, jobs: Map<Text, 
   claim if succeeds { result.is_read_from(given, workers.keys(), jobs.keys()) }
 
   subject = Subject.round(given.date)
-  var is_listed = List.filled(jobs.size, false), bids = Map<Worker, List<Job>>()
+  var is_in_posted = List.filled(jobs.size, false), bids = Map<Worker, List<Job>>()
   for at, id in given.posted {
-    invariant is_listed.size == jobs.size
-      and every job, job_id in jobs.keys() { is_listed[job] == given.posted[..at].has(job_id) }
+    invariant is_in_posted.size == jobs.size
+      and every job, job_id in jobs.keys() { is_in_posted[job] == given.posted[..at].has(job_id) }
 
-    is_listed[find_job(id, jobs, subject)] = true
+    is_in_posted[find_job(id, jobs, subject)] = true
   }
 
   for bidder, choices in given.bids {
@@ -397,7 +397,7 @@ fn read_round(given: records.Round, workers: Map<Text, Worker>, jobs: Map<Text, 
     day: given.date.day_number(),
     is_general: given.is_general,
     is_bump: given.is_bump,
-    is_listed,
+    is_in_posted,
     bids,
   }
 }

@@ -142,7 +142,7 @@ fn posted_jobs(depot: Depot, round: Round) -> List<Bool> {
   var posted = List.filled(depot.assignments.size, round.is_general)
   for worker, member in depot.crew {
     job = member.held.at(round.day - 1) else continue
-    if round.is_listed[job] and may_hold_on(depot, worker, job, round.day) { posted[job] = true }
+    if round.is_in_posted[job] and may_hold_on(depot, worker, job, round.day) { posted[job] = true }
   }
 
   posted

@@ -19,7 +19,7 @@ spec fn is_cut_off(cuts: Cuts, worker: Worker, place: Int) -> Bool {
 // Each job has its bidders, the most senior first. So far, those are everyone who has had a turn,
 // and the next worker for their first few places. A choice can be left out if it's cut off, or no
 // better than what they have.
-spec fn are_listed(
+spec fn are_bidders(
   lists: [List<Bidder>],
   standings: [Standing],
   cuts: Cuts,

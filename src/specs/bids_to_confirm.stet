@@ -4,7 +4,7 @@ part of rebid
 
 // The worker came to the round still holding `from`, which they didn't really hold the day before.
 // They filed a bid that leaves it out, and ended the round with `to`.
-spec fn is_bid_in_doubt(
+spec fn needs_confirming(
   found: Finding,
   given: Records,
   round: records.Round,
@@ -28,7 +28,7 @@ spec fn are_bids_to_confirm_listed(
 ) -> Bool {
   opaque
   (every round in given.rounds, found in findings, from: Text, to: Text {
-    if is_bid_in_doubt(found, given, round, from, to) {
+    if needs_confirming(found, given, round, from, to) {
       any entry in entries {
         entry.date == round.date
           and entry.worker == found.worker
@@ -41,7 +41,7 @@ spec fn are_bids_to_confirm_listed(
       any round in given.rounds, found in findings {
         entry.date == round.date
           and entry.worker == found.worker
-          and is_bid_in_doubt(found, given, round, entry.from, entry.to)
+          and needs_confirming(found, given, round, entry.from, entry.to)
       }
     })
     and every a in 0..entries.size, b in a + 1..entries.size {

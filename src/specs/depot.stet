@@ -261,8 +261,8 @@ pub spec fn Round.is_read_from(
   @day == given.date.day_number()
     and @is_general == given.is_general
     and @is_bump == given.is_bump
-    and @is_listed.size == job_ids.size
-    and (every job, id in job_ids { @is_listed[job] == given.posted.has(id) })
+    and @is_in_posted.size == job_ids.size
+    and (every job, id in job_ids { @is_in_posted[job] == given.posted.has(id) })
     and every worker, id in worker_ids {
       if given.bids.get(id) is some(filed) {
         @bids.get(worker) is some(bid) and is_bid(bid, filed, job_ids)

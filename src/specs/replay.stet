@@ -33,7 +33,7 @@ pub spec fn could_stay(depot: Depot, worker: Int, job: Int, day: Int) -> Bool {
 // The round is general, or else it lists the job, whose real holder could have stayed on it.
 pub spec fn is_posted(depot: Depot, round: Round, job: Int) -> Bool {
   round.is_general
-    or (round.is_listed.get(job) == true
+    or (round.is_in_posted.get(job) == true
       and any holder in 0..depot.crew.size { could_stay(depot, holder, job, round.day) })
 }
 
