@@ -3,8 +3,13 @@
 
 pub module
 
-part src/specs/rebid, src/specs/rules, src/specs/stand_ins, src/specs/bids_to_confirm
-part src/proofs/rebid, src/proofs/stand_ins, src/proofs/bids_to_confirm
+part src/specs/correct/findings
+part src/specs/correct/jobs_and_moves
+part src/specs/correct/stand_ins
+part src/specs/correct/bids_to_confirm
+part src/proofs/correct/jobs_and_moves
+part src/proofs/correct/stand_ins
+part src/proofs/correct/bids_to_confirm
 
 import bitset { BitSet }
 import time { Date }
