@@ -1,16 +1,5 @@
-import ./src/samples { held, jan, round, sample, worker }
-
-fn stretch(first: Int, last: Int, should_have_held: Str?, was_held: Str?) -> Stretch {
-  Stretch { first_day: jan(first), last_day: jan(last), should_have_held, held: was_held }
-}
-
-// Ann is senior, but was taken for the junior, so bo won A on the 1st and she got B.
-fn swapped() -> Records {
-  var given = sample([worker("ann"), worker("bo")], [round(1, ["ann A B", "bo A B"])])
-  given.workers[0].held = [held("B", 1)]
-  given.workers[1].held = [held("A", 1)]
-  given
-}
+import ./src/outcomes { stretch }
+import ./src/samples { held, jan, round, sample, swapped }
 
 test "two people in each other's jobs have to swap" {
   found = correct(swapped())

@@ -1,17 +1,15 @@
 import ../rebid
 import ./records { Records }
-import ./samples { held, jan, leave, period, round, sample, worker }
+import ./samples { held, jan, leave, period, round, swapped }
 
-// Ann should have had A from the 1st, which pays 100 a day, but had B, which pays 80. Bo had A in
-// place of B. Two pay periods of ten days have closed.
-fn swapped() -> Records {
-  var given = sample([worker("ann"), worker("bo")], [round(1, ["ann A B", "bo A B"])])
+// Ann should have had A, which pays 100 a day, but had B, which pays 80. Two pay periods of ten
+// days have closed.
+fn underpaid() -> Records {
+  var given = swapped()
   given.paid_through = jan(20)
   given.assignments[0].earnings = [period(1, 10, 1000), period(11, 20, 1000)]
   given.assignments[1].earnings = [period(1, 10, 800), period(11, 20, 800)]
-  given.workers[0].held = [held("B", 1)]
   given.workers[0].pay = given.assignments[1].earnings
-  given.workers[1].held = [held("A", 1)]
   given.workers[1].pay = given.assignments[0].earnings
   given
 }
@@ -23,18 +21,18 @@ fn owed(given: Records) -> Text {
 }
 
 test "the loser is made whole, and the gainer isn't charged" {
-  expect owed(swapped()) == "ann 400.00, bo 0.00"
-  expect rebid.correct(swapped()).total_back_pay == 400
+  expect owed(underpaid()) == "ann 400.00, bo 0.00"
+  expect rebid.correct(underpaid()).total_back_pay == 400
 }
 
 test "a gain in one period isn't set against a loss in another" {
-  var given = swapped()
+  var given = underpaid()
   given.workers[0].pay[1].amount = 5000
   expect owed(given) == "ann 200.00, bo 0.00"
 }
 
 test "low pay in the right job isn't the error's doing" {
-  var given = swapped()
+  var given = underpaid()
   given.workers[0].held = [held("B", 1, 10), held("A", 11)]
   given.workers[1].held = [held("A", 1, 10), held("B", 11)]
   given.workers[0].pay[1].amount = 0
@@ -42,7 +40,7 @@ test "low pay in the right job isn't the error's doing" {
 }
 
 test "a round in the middle of a pay period counts from its own day" {
-  var given = swapped()
+  var given = underpaid()
   given.rounds[0].date = jan(6)
   given.workers[1].held = [held("A", 6)]
   given.spare_board_earnings = [period(1, 10, 500)]
@@ -51,14 +49,14 @@ test "a round in the middle of a pay period counts from its own day" {
 }
 
 test "days after someone has left earn nothing" {
-  var given = swapped()
+  var given = underpaid()
   given.workers[0].last_day = jan(15)
   given.workers[0].pay[1].amount = 400
   expect owed(given) == "ann 300.00, bo 0.00"
 }
 
 test "a job that's abolished during a period paid all of that period's amount before it ended" {
-  var given = swapped()
+  var given = underpaid()
   given.assignments[0].last_day = jan(15)
   given.assignments[0].earnings[1].amount = 500
   given.spare_board_earnings = [period(11, 20, 800)]
@@ -69,7 +67,7 @@ test "a job that's abolished during a period paid all of that period's amount be
 }
 
 test "a job that's created during a period paid all of that period's amount after it began" {
-  var given = swapped()
+  var given = underpaid()
   given.rounds[0].date = jan(6)
   given.assignments[0].first_day = jan(6)
   given.assignments[0].earnings[0].amount = 500
@@ -81,24 +79,24 @@ test "a job that's created during a period paid all of that period's amount afte
 }
 
 test "a missing figure is refused, and not taken as zero" {
-  var given = swapped()
+  var given = underpaid()
   given.workers[0].pay[1].first_day = jan(12)
   expect owed(given)
     == "worker ann: was misplaced on 2026-01-11, but no pay period includes that day"
 
-  given = swapped()
+  given = underpaid()
   given.assignments[0].earnings[1].last_day = jan(19)
   expect owed(given)
     == "assignment A: back pay depends on its earnings for 2026-01-20, which aren't given"
 
-  given = swapped()
+  given = underpaid()
   given.rounds = [round(1, ["ann A", "bo A"])]
   expect owed(given)
     == "the spare board: back pay depends on its earnings for 2026-01-01, which aren't given"
 }
 
 test "the largest amount is paid exactly, and a total beyond it is refused" {
-  var given = swapped()
+  var given = underpaid()
   given.assignments[0].earnings = [period(1, 20, Money.units(Int.max_value()))]
   expect owed(given) == "ann 92233720368546158.07, bo 0.00"
   given.assignments[1].earnings = given.assignments[0].earnings
@@ -106,7 +104,7 @@ test "the largest amount is paid exactly, and a total beyond it is refused" {
 }
 
 test "fractions of a cent are added up over a pay period, and rounded down once" {
-  var given = swapped()
+  var given = underpaid()
   given.assignments[0].earnings = [period(1, 20, 0.20)]
   for edit pay in given.workers[0].pay { pay.amount = 0 }
 
@@ -116,7 +114,7 @@ test "fractions of a cent are added up over a pay period, and rounded down once"
 }
 
 test "leave counts before the first round, but not after someone has left" {
-  var given = swapped()
+  var given = underpaid()
   given.rounds[0].date = jan(6)
   given.workers[1].held = [held("A", 6)]
   given.spare_board_earnings = [period(1, 10, 500)]
@@ -127,7 +125,7 @@ test "leave counts before the first round, but not after someone has left" {
 }
 
 test "the largest amount is paid exactly on leave too, and a total beyond it is refused" {
-  var given = swapped()
+  var given = underpaid()
   largest = Money.units(Int.max_value())
   given.assignments[0].earnings = [period(1, 5, largest), period(6, 20, 0)]
   given.workers[0].leave = [leave(1, 5, 100)]

@@ -1,6 +1,7 @@
 // A round that's marked `is_bump` leaves the right to bump with those who took no part in it.
 
 import ../rebid
+import ./outcomes { is_nobody_misplaced }
 import ./records { Assignment, Holding, Records, Round, Worker }
 import ./report { Move }
 import ./samples { extended_leave, held, jan, round, sample, worker }
@@ -20,11 +21,6 @@ fn depot(take crew: List<Worker>, take rounds: List<Round>, last: Int) -> Record
     assignments: ["X", "Y"].map(id => Assignment { id, routes: [], last_day: jan(last) })
       + ["B", "C"].map(id => Assignment { id, routes: [] }),
   }
-}
-
-fn is_nobody_misplaced(given: Records) -> Bool {
-  rebid.correct(given).workers
-    .all(one => one.history.all(days => days.held == days.should_have_held))
 }
 
 fn is_bos_bump_undone(given: Records) -> Bool {

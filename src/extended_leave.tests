@@ -1,6 +1,7 @@
 // Someone on extended leave gives up their job, and may bump when they're back.
 
 import ../rebid
+import ./outcomes { awards, is_nobody_misplaced, stretch }
 import ./records { Assignment, Records, Worker }
 import ./report { Move, Stretch }
 import ./samples { extended_leave, held, jan, leave, round, sample, worker }
@@ -15,23 +16,8 @@ fn depot(take crew: List<Worker>, first_bids: [Str] = [], last_bids: [Str] = [])
   }
 }
 
-// Shows what everyone should have held on a day, as in "ann A, bo -".
-fn awards(given: Records, day: Int) -> Text {
-  rebid.correct(given).workers
-    .map(found => {
-      stretch =
-        found.history.first_where(other => jan(day) <= other.last_day) else panic("nobody leaves")
-      "{found.worker} {stretch.should_have_held else "-"}"
-    })
-    .join(", ")
-}
-
-fn stretch(first: Int, last: Int, job: Str? = none) -> Stretch {
-  Stretch { first_day: jan(first), last_day: jan(last), should_have_held: job, held: job }
-}
-
 fn on_leave(first: Int, last: Int) -> Stretch {
-  Stretch { ..stretch(first, last), is_on_extended_leave: true }
+  Stretch { ..stretch(first, last, none, none), is_on_extended_leave: true }
 }
 
 // Ann gives up A on the 5th, and everyone really held what they should have.
@@ -55,10 +41,7 @@ test "the job is vacant from the first day, and its holder bumps in the first ro
   given.workers[0].leave[0].last_day = jan(each(25, 32))
   expect awards(given, each(5, 32)) == "ann -, bo A, cy B"
   expect awards(given, 33) == "ann A, bo B, cy -"
-
-  found = rebid.correct(given)
-  expect found.workers.all(one => one.history.all(days => days.held == days.should_have_held))
-  expect found.moves.is_empty()
+  expect is_nobody_misplaced(given) and rebid.correct(given).moves.is_empty()
 }
 
 test "a stretch ends where extended leave begins or ends, and ordinary leave splits none" {
@@ -66,7 +49,7 @@ test "a stretch ends where extended leave begins or ends, and ordinary leave spl
   given.workers[0].leave =
     each([extended_leave(5, 25)], [leave(26, 28), extended_leave(10, 25), extended_leave(5, 9)])
   expect rebid.correct(given).workers[0].history
-    == [on_leave(5, 25), stretch(26, 32), stretch(33, 33, "A")]
+    == [on_leave(5, 25), stretch(26, 32, none, none), stretch(33, 33, "A", "A")]
 }
 
 test "someone who is still on leave gets no job and no move" {

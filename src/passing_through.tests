@@ -4,6 +4,7 @@
 import random { Rng }
 import ./model
 import ../rebid
+import ./outcomes { awards, is_nobody_misplaced }
 import ./records { Assignment, Records }
 import ./samples { held, jan, period, round, sample, worker }
 
@@ -31,17 +32,6 @@ fn one_round(crew: [Str], take posted: List<Text> = []) -> Records {
   given
 }
 
-// Shows what everyone should have held on a day, as in "ann A, bo spare".
-fn awards(given: Records, day: Int = 1) -> Text {
-  rebid.correct(given).workers
-    .map(found => {
-      stretch =
-        found.history.first_where(other => jan(day) <= other.last_day) else panic("nobody leaves")
-      "{found.worker} {stretch.should_have_held else "spare"}"
-    })
-    .join(", ")
-}
-
 fn second_choice_is_posted() -> Records {
   one_round(["ann spare: A B", "al A: D", "bo B: C", "cy C"], ["B"])
 }
@@ -60,23 +50,23 @@ test "if that's what they really held, nobody is misplaced, moved or paid" {
   for edit each_worker in given.workers { each_worker.pay = [period(1, 20, 900)] }
 
   found = rebid.correct(given)
-  expect found.workers.all(one => one.history.all(days => days.held == days.should_have_held))
+  expect is_nobody_misplaced(given)
   expect found.moves.is_empty() and found.total_back_pay == 0
 }
 
 test "an unposted job that was passed through doesn't go to someone with no right to it" {
   given = one_round(["al A: B", "ann displaced: A C", "sam spare: C", "bo B: D", "cy C"])
-  expect awards(given) == "al B, ann A, sam spare, bo D, cy C"
+  expect awards(given) == "al B, ann A, sam -, bo D, cy C"
 }
 
 test "a bump stands if the senior keeps the job" {
   given = one_round(["ann spare: A B", "al A", "bo B: C", "cy C"], ["B"])
-  expect awards(given) == "ann B, al A, bo C, cy spare"
+  expect awards(given) == "ann B, al A, bo C, cy -"
 }
 
 test "a bump stands if the senior wouldn't get their better job without it" {
   given = one_round(["al A: B", "ann B: A C", "cy C: D", "di D"], ["C"])
-  expect awards(given) == "al B, ann A, cy D, di spare"
+  expect awards(given) == "al B, ann A, cy D, di -"
 }
 
 test "several workers can have their choices cut short in one round" {
@@ -95,7 +85,7 @@ test "a bump stands if someone whose choices were already cut short needs it" {
     ["ann C: B E A", "bo A: C E B", "cy displaced: A B", "di B: C A", "ed E: A D"],
     ["A", "C"],
   )
-  expect awards(given) == "ann B, bo C, cy A, di spare, ed D"
+  expect awards(given) == "ann B, bo C, cy A, di -, ed D"
 }
 
 test "someone who was cut short needs only the job that they were cut at" {
@@ -124,7 +114,7 @@ test "a senior who passes through only after a junior's cut is tried too" {
 test "a bump that was needed when it was tried stands, whatever is cut later" {
   // Ann needs to take A until Cy is cut short. After that she'd get C without it, and Di keep B.
   crew = ["ann spare: D C A", "bo A: B E", "cy displaced: A D", "di B", "ed C: F", "flo D"]
-  expect awards(one_round(crew, ["A"])) == "ann C, bo B, cy A, di spare, ed F, flo D"
+  expect awards(one_round(crew, ["A"])) == "ann C, bo B, cy A, di -, ed F, flo D"
 }
 
 test "an earlier bid is cut short too, but only for that round" {
@@ -135,7 +125,7 @@ test "an earlier bid is cut short too, but only for that round" {
   given.assignments[0].last_day = jan(19)
   expect awards(given, 1) == "al A, ann H, bo B, cy C, ed E"
   expect awards(given, 10) == "al E, ann A, bo B, cy C, ed D"
-  expect awards(given, 20) == "al E, ann B, bo C, cy spare, ed D"
+  expect awards(given, 20) == "al E, ann B, bo C, cy -, ed D"
 }
 
 // Seven workers, of whom most hold a job, each bid for up to `longest_bid` jobs.
@@ -188,7 +178,7 @@ test "crowded rounds agree with the model" (seed: u32) {
     given.rounds.push(second)
     given.today = jan(2)
     for day, rightful in model.replay(given, given.workers, jan(1)) {
-      expected = given.workers.map(one => "{one.id} {rightful.get(one.id) else "spare"}")
+      expected = given.workers.map(one => "{one.id} {rightful.get(one.id) else "-"}")
       expect awards(given, day.day) == expected.join(", ")
     }
   }

@@ -65,3 +65,11 @@ pub fn sample(take workers: List<Worker>, take rounds: List<Round>) -> Records {
     rounds,
   }
 }
+
+// Ann is senior, but was taken for the junior, so bo won A on the 1st and she got B.
+pub fn swapped() -> Records {
+  var given = sample([worker("ann"), worker("bo")], [round(1, ["ann A B", "bo A B"])])
+  given.workers[0].held = [held("B", 1)]
+  given.workers[1].held = [held("A", 1)]
+  given
+}
