@@ -2,25 +2,15 @@
 
 import ../rebid
 import ./outcomes { is_nobody_misplaced }
-import ./records { Assignment, Holding, Records, Round, Worker }
+import ./records { Records, Round, Worker }
 import ./report { Move }
-import ./samples { extended_leave, held, jan, round, sample, worker }
+import ./samples { extended_leave, held, jan, jobs, round, sample, worker }
 
 fn bump(day: Int, bids: [Str] = []) -> Round { Round { ..round(day, bids), is_bump: true } }
 
-fn holder(id: Str, take holdings: List<Holding>) -> Worker {
-  Worker { ..worker(id), held: holdings }
-}
-
-// Today is the 14th. X and Y are abolished after `last`.
-fn depot(take crew: List<Worker>, take rounds: List<Round>, last: Int) -> Records {
-  Records {
-    ..sample(crew, rounds),
-    today: jan(14),
-    paid_through: jan(4),
-    assignments: ["X", "Y"].map(id => Assignment { id, routes: [], last_day: jan(last) })
-      + ["B", "C"].map(id => Assignment { id, routes: [] }),
-  }
+// X and Y are abolished after `last`, and B and C aren't. Today is the 14th.
+fn abolishing(take crew: List<Worker>, take rounds: List<Round>, last: Int) -> Records {
+  sample(crew, rounds, jobs(["X", "Y"], last) + jobs(["B", "C"]), today: 14, paid_through: 4)
 }
 
 fn is_bos_bump_undone(given: Records) -> Bool {
@@ -31,13 +21,13 @@ fn is_bos_bump_undone(given: Records) -> Bool {
 // Ann and bo lose their jobs together. She bumps di on the 7th, and he bumps cy on the 12th.
 fn two_bumps() -> Records {
   crew = [
-    holder("ann", [held("X", 1), held("B", 7)]),
-    holder("bo", [held("Y", 1), held("C", 12)]),
-    holder("cy", [held("C", 1, 11)]),
-    holder("di", [held("B", 1, 6)]),
+    worker("ann", holdings: [held("X", 1), held("B", 7)]),
+    worker("bo", holdings: [held("Y", 1), held("C", 12)]),
+    worker("cy", holdings: [held("C", 1, 11)]),
+    worker("di", holdings: [held("B", 1, 6)]),
   ]
 
-  depot(crew, [round(5), bump(7, ["ann B"]), round(12, ["bo C"])], 5)
+  abolishing(crew, [round(5), bump(7, ["ann B"]), round(12, ["bo C"])], 5)
 }
 
 test "one person's bump leaves everyone else's right to bump" {
@@ -51,8 +41,11 @@ test "an earlier bid is fallen back on in the next unmarked round" {
 }
 
 test "an empty bid wipes out the one that would have been fallen back on" {
-  crew = [holder("ann", [held("X", 5), held("B", 12)]), holder("bo", [held("B", 1, 11)])]
-  var given = depot(crew, [round(5, ["ann X B"]), round(8), round(12)], 11)
+  crew = [
+    worker("ann", holdings: [held("X", 5), held("B", 12)]),
+    worker("bo", holdings: [held("B", 1, 11)]),
+  ]
+  var given = abolishing(crew, [round(5, ["ann X B"]), round(8), round(12)], 11)
   expect is_nobody_misplaced(given)
   given.rounds[1] = round(8, ["ann"])
   expect rebid.correct(given).moves
@@ -67,12 +60,12 @@ test "the right is used up by an unmarked round, or by any bid in a marked one" 
 
 test "someone who is bumped in a marked round may bump in the next" {
   crew = [
-    holder("ann", [held("X", 1), held("B", 5)]),
-    holder("bo", [held("B", 1, 4), held("C", 7)]),
-    holder("cy", [held("C", 1, 6)]),
+    worker("ann", holdings: [held("X", 1), held("B", 5)]),
+    worker("bo", holdings: [held("B", 1, 4), held("C", 7)]),
+    worker("cy", holdings: [held("C", 1, 6)]),
   ]
 
-  var given = depot(crew, [bump(5, ["ann B"]), bump(7, ["bo C"])], 4)
+  var given = abolishing(crew, [bump(5, ["ann B"]), bump(7, ["bo C"])], 4)
   expect is_nobody_misplaced(given)
   given.rounds[0].is_bump = false
   expect is_bos_bump_undone(given)
@@ -80,24 +73,30 @@ test "someone who is bumped in a marked round may bump in the next" {
 
 test "someone who is bumped in a marked round doesn't fall back until later" {
   crew = [
-    holder("ann", [held("X", 1), held("B", 7)]),
-    holder("bo", [held("B", 1, 6), held("C", 12)]),
-    holder("cy", [held("C", 1, 11)]),
+    worker("ann", holdings: [held("X", 1), held("B", 7)]),
+    worker("bo", holdings: [held("B", 1, 6), held("C", 12)]),
+    worker("cy", holdings: [held("C", 1, 11)]),
   ]
 
-  expect is_nobody_misplaced(depot(crew, [round(5, ["bo C"]), bump(7, ["ann B"]), round(12)], 5))
+  expect is_nobody_misplaced(
+    abolishing(crew, [round(5, ["bo C"]), bump(7, ["ann B"]), round(12)], 5)
+  )
 }
 
 test "with no bid, the job that was lost isn't taken back in a marked round, but is still their own" {
-  ann = Worker { ..holder("ann", [held("B", 1, 5), held("B", 12)]), leave: [extended_leave(6, 6)] }
-  crew = [ann, holder("bo", [held("B", 9, 11)])]
-  expect is_nobody_misplaced(depot(crew, [round(5), bump(7), bump(9, ["bo B"]), round(12)], 5))
+  ann = Worker {
+    ..worker("ann", holdings: [held("B", 1, 5), held("B", 12)]),
+    leave: [extended_leave(6, 6)],
+  }
+
+  crew = [ann, worker("bo", holdings: [held("B", 9, 11)])]
+  expect is_nobody_misplaced(abolishing(crew, [round(5), bump(7), bump(9, ["bo B"]), round(12)], 5))
 }
 
 test "a job that's lost in a marked round is still their own" {
-  ann = Worker { ..holder("ann", [held("X", 1), held("B", 7)]), last_day: jan(8) }
-  crew = [ann, holder("bo", [held("B", 1, 6), held("B", 12)])]
-  expect is_nobody_misplaced(depot(crew, [round(5), bump(7, ["ann B"]), round(12)], 5))
+  ann = Worker { ..worker("ann", holdings: [held("X", 1), held("B", 7)]), last_day: jan(8) }
+  crew = [ann, worker("bo", holdings: [held("B", 1, 6), held("B", 12)])]
+  expect is_nobody_misplaced(abolishing(crew, [round(5), bump(7, ["ann B"]), round(12)], 5))
 }
 
 test "a bid that's filed on extended leave doesn't use up the right, even in a marked round" {
@@ -108,6 +107,6 @@ test "a bid that's filed on extended leave doesn't use up the right, even in a m
 }
 
 test "a marked round gives no right to someone who was simply spare" {
-  crew = [worker("ann"), holder("bo", [held("B", 1)])]
-  expect is_nobody_misplaced(depot(crew, [bump(5), round(12, ["ann B"])], 5))
+  crew = [worker("ann"), worker("bo", holdings: [held("B", 1)])]
+  expect is_nobody_misplaced(abolishing(crew, [bump(5), round(12, ["ann B"])], 5))
 }

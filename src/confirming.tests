@@ -46,7 +46,7 @@ test "a bid is listed even if a senior takes the job in that round, but one fall
 }
 
 test "bids are listed by date, and then by seniority" {
-  ann = records.Worker { ..worker("ann"), seniority_date: jan(-2000) }
+  ann = worker("ann", hired: -2000)
   given = sample(
     [worker("bo"), ann],
     [round(20, ["ann B"]), round(10, ["bo A", "ann C"]), round(1, ["ann A", "bo B"])],

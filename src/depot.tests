@@ -9,7 +9,7 @@ fn refusal(change: fn(edit Records)) -> Text {
 }
 
 test "workers are put in seniority order, and a tie keeps the list's order" {
-  early = records.Worker { ..worker("cy"), seniority_date: jan(-2000) }
+  early = worker("cy", hired: -2000)
   depot = Depot(sample([worker("bo"), worker("ann"), early], [round(1)]))
   expect depot.crew.map(member => member.id) == ["cy", "bo", "ann"]
 }

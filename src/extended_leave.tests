@@ -2,18 +2,14 @@
 
 import ../rebid
 import ./outcomes { awards, is_nobody_misplaced, stretch }
-import ./records { Assignment, Records, Worker }
+import ./records { Records, Worker }
 import ./report { Move, Stretch }
-import ./samples { extended_leave, held, jan, leave, round, sample, worker }
+import ./samples { extended_leave, held, jan, jobs, leave, round, sample, worker }
 
 // Jobs A and B have rounds on the 5th, the 19th and the 33rd, which is today.
-fn depot(take crew: List<Worker>, first_bids: [Str] = [], last_bids: [Str] = []) -> Records {
-  Records {
-    ..sample(crew, [round(5, first_bids), round(19), round(33, last_bids)]),
-    today: jan(33),
-    paid_through: jan(4),
-    assignments: ["A", "B"].map(id => Assignment { id, routes: [] }),
-  }
+fn three_rounds(take crew: List<Worker>, first_bids: [Str] = [], last_bids: [Str] = []) -> Records {
+  rounds = [round(5, first_bids), round(19), round(33, last_bids)]
+  sample(crew, rounds, jobs(["A", "B"]), today: 33, paid_through: 4)
 }
 
 fn on_leave(first: Int, last: Int) -> Stretch {
@@ -22,15 +18,15 @@ fn on_leave(first: Int, last: Int) -> Stretch {
 
 // Ann gives up A on the 5th, and everyone really held what they should have.
 fn ann_away() -> Records {
-  depot(
+  three_rounds(
     [
       Worker {
         ..worker("ann"),
         held: [held("A", 1, 4), held("A", 33)],
         leave: [extended_leave(5, 25)],
       },
-      Worker { ..worker("bo"), held: [held("B", 1, 4), held("A", 5, 32), held("B", 33)] },
-      Worker { ..worker("cy"), held: [held("B", 5, 32)] },
+      worker("bo", holdings: [held("B", 1, 4), held("A", 5, 32), held("B", 33)]),
+      worker("cy", holdings: [held("B", 5, 32)]),
     ],
     ["ann B A", "bo A B", "cy B"],
   )
@@ -74,7 +70,7 @@ test "someone who can't take their job back falls back on a bid that they filed 
 // Sam is spare, and bids for Di's job on coming back. B is abolished just before the leave.
 fn sam_away() -> Records {
   sam = Worker { ..worker("sam"), leave: [extended_leave(12, 25)] }
-  var given = depot([sam, worker("di", "A")], last_bids: ["sam A"])
+  var given = three_rounds([sam, worker("di", "A")], last_bids: ["sam A"])
   given.assignments[1].last_day = jan(9)
   given
 }
@@ -111,7 +107,7 @@ test "the right and the job that was lost outlast a return that had no round" {
 
 test "leave between two rounds costs the job until the next, unless it's ordinary" {
   ann = Worker { ..worker("ann"), held: [held("A", 1, 4)], leave: [extended_leave(8, 9)] }
-  var given = depot([ann])
+  var given = three_rounds([ann])
   expect [7, 8, 18, 19].map(day => awards(given, day)) == ["ann A", "ann -", "ann -", "ann A"]
   given.workers[0].leave = [leave(8, 9)]
   expect awards(given, each(8, 18)) == "ann A"

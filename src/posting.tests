@@ -1,24 +1,20 @@
 // A job in `posted` is up for bid only if its real holder could have stayed on it.
 
 import ../rebid
-import ./records { Assignment, Records, Round, Worker }
+import ./records { Assignment, Records, Round }
 import ./report { Move }
 import ./samples { extended_leave, held, jan, leave, qualified, round, sample, worker }
 
 // Ann should have won A on the 5th, but bo did. It's posted on the 12th, and zed has had it since.
 fn reposted() -> Records {
   crew = [
-    Worker { ..worker("zed"), held: [held("A", 12)] },
+    worker("zed", holdings: [held("A", 12)]),
     worker("ann"),
-    Worker { ..worker("bo"), held: [held("A", 5, 11)] },
+    worker("bo", holdings: [held("A", 5, 11)]),
   ]
 
-  Records {
-    ..sample(crew, [round(5, ["ann A", "bo A"]), Round { ..round(12, ["zed A"]), posted: ["A"] }]),
-    today: jan(14),
-    paid_through: jan(4),
-    assignments: [Assignment { id: "A", routes: ["main"] }],
-  }
+  rounds = [round(5, ["ann A", "bo A"]), Round { ..round(12, ["zed A"]), posted: ["A"] }]
+  sample(crew, rounds, [Assignment { id: "A", routes: ["main"] }], today: 14, paid_through: 4)
 }
 
 const bo = 2  // This is a position in `workers`.

@@ -11,14 +11,26 @@ pub fn jan(day: Int) -> Date {
   eve.plus_days(day) else panic("tests use nearby days")
 }
 
-// A worker who has always been qualified on the main line, and who began by holding `holds`.
-pub fn worker(id: Str, holds: Str? = none) -> Worker {
+// A worker who has always been qualified on the main line. They have really held `holds` since
+// before January, or else they have the `holdings`. Workers who are `hired` on one day rank as
+// they're listed.
+pub fn worker(
+  id: Str,
+  holds: Str? = none,
+  take holdings: List<Holding> = [],
+  hired: Int = -1000,
+) -> Worker {
   Worker {
     id,
-    seniority_date: jan(-1000),
+    seniority_date: jan(hired),
     qualifications: [qualified("main", -1000)],
-    held: if holds is some(assignment) { [held(assignment, -10)] } else { [] },
+    held: if holds is some(assignment) { [held(assignment, -10)] } else { holdings },
   }
+}
+
+// Assignments that need no route, and that are abolished after `last` if there is one.
+pub fn jobs(ids: [Str], last: Int? = none) -> List<Assignment> {
+  ids.map(id => Assignment { id, routes: [], last_day: last.map(day => jan(day)) })
 }
 
 pub fn qualified(route: Str, first: Int, last: Int? = none) -> Qualification {
@@ -52,13 +64,18 @@ pub fn round(day: Int, bids: [Str] = []) -> Round {
   }
 }
 
-// The workers are in seniority order. Assignments A, B and C are on the main line, today is the
-// 30th, and no pay period has closed since the 1st.
-pub fn sample(take workers: List<Worker>, take rounds: List<Round>) -> Records {
-  assignments = ["A", "B", "C"].map(id => Assignment { id, routes: ["main"] })
+// Unless a test says otherwise, assignments A, B and C are on the main line, today is the 30th, and
+// no pay period has closed since the 1st.
+pub fn sample(
+  take workers: List<Worker>,
+  take rounds: List<Round>,
+  take assignments: List<Assignment> = main_line(),
+  today: Int = 30,
+  paid_through: Int = 0,
+) -> Records {
   Records {
-    today: jan(30),
-    paid_through: jan(0),
+    today: jan(today),
+    paid_through: jan(paid_through),
     routes: ["main", "hill"],
     workers,
     assignments,
@@ -66,10 +83,12 @@ pub fn sample(take workers: List<Worker>, take rounds: List<Round>) -> Records {
   }
 }
 
+fn main_line() -> List<Assignment> {
+  ["A", "B", "C"].map(id => Assignment { id, routes: ["main"] })
+}
+
 // Ann is senior, but was taken for the junior, so bo won A on the 1st and she got B.
 pub fn swapped() -> Records {
-  var given = sample([worker("ann"), worker("bo")], [round(1, ["ann A B", "bo A B"])])
-  given.workers[0].held = [held("B", 1)]
-  given.workers[1].held = [held("A", 1)]
-  given
+  crew = [worker("ann", holdings: [held("B", 1)]), worker("bo", holdings: [held("A", 1)])]
+  sample(crew, [round(1, ["ann A B", "bo A B"])])
 }

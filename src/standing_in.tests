@@ -1,56 +1,44 @@
 import random { Rng }
-import time
 import ./example_depot { ada, example }
 import ./model
 import ../rebid
 import ./records { Assignment, Records }
 import ./report { Move }
-import ./samples { extended_leave, held, jan, leave, qualified, round, sample, worker }
-
-fn job(id: Str, take routes: List<Text> = []) -> Assignment { Assignment { id, routes } }
-
-fn hired(id: Str, seniority_date: Str, take holdings: List<records.Holding>) -> records.Worker {
-  records.Worker { ..worker(id), seniority_date: date(seniority_date), held: holdings }
-}
-
-fn date(text: Str) -> time.Date { time.Date.read(text) else panic("that's a date") }
+import ./samples { extended_leave, held, jan, jobs, leave, qualified, round, sample, worker }
 
 // Today is the 7th. Ann moves from B to A, bo from A to C and cy from C to the spare board, where
 // di is already.
 fn b_left_empty() -> Records {
   crew = [
-    hired("ann", "2010-01-01", [held("B", 1)]),
-    hired("bo", "2011-01-01", [held("C", 1, 4), held("A", 5)]),
-    hired("cy", "2012-01-01", [held("C", 5)]),
-    hired("di", "2013-01-01", []),
+    worker("ann", holdings: [held("B", 1)], hired: -500),
+    worker("bo", holdings: [held("C", 1, 4), held("A", 5)], hired: -400),
+    worker("cy", holdings: [held("C", 5)], hired: -300),
+    worker("di", hired: -200),
   ]
 
-  Records {
-    ..sample(crew, [round(5, ["ann A", "bo A", "cy C"])]),
-    today: jan(7),
-    paid_through: jan(4),
-    assignments: [job("A"), job("B"), job("C")],
-  }
+  rounds = [round(5, ["ann A", "bo A", "cy C"])]
+  sample(crew, rounds, jobs(["A", "B", "C"]), today: 7, paid_through: 4)
 }
 
 // Ed is the most junior, and moves from D to the spare board.
 fn b_and_d_left_empty() -> Records {
   var given = b_left_empty()
-  given.assignments.push(job("D"))
-  given.workers.push(hired("ed", "2014-01-01", [held("D", 5)]))
+  given.assignments += jobs(["D"])
+  given.workers.push(worker("ed", holdings: [held("D", 5)], hired: -100))
   given
 }
 
 // Eve is the most senior, and moves from E to F. Nobody has ever held G.
 fn e_and_b_left_empty() -> Records {
   var given = b_left_empty()
-  given.assignments = ["E", "A", "B", "C", "F", "G"].map(id => job(id))
-  given.workers.push(hired("eve", "2009-01-01", [held("F", 1, 4), held("E", 5)]))
+  given.assignments = jobs(["E", "A", "B", "C", "F", "G"])
+  given.workers.push(worker("eve", holdings: [held("F", 1, 4), held("E", 5)], hired: -600))
   given
 }
 
 // These are positions in `workers`.
 const ann = 0
+const bo = 1
 const cy = 2
 const di = 3
 const ed = 4
@@ -74,7 +62,7 @@ test "a job that the moves leave empty gets the most junior on the spare board" 
 
 test "the corrected dates say who is junior, and then the order of the list" {
   var given = b_left_empty()
-  given.workers[di].seniority_date = date("2011-06-01")
+  given.workers[di].seniority_date = jan(-350)
   expect stand_ins(given) == "B cy"
   given.workers[di].seniority_date = given.workers[cy].seniority_date
   expect stand_ins(given) == "B di"
@@ -187,30 +175,23 @@ test "a present holder stays on if moving them would cover no more" {
   expect stand_ins(given) == "B -, D ed"
 }
 
+// Each of these jobs needs just the route of the same name.
+fn with_own_routes(ids: [Text]) -> List<Assignment> {
+  ids.map(id => Assignment { id, routes: [id] })
+}
+
 test "every present holder is passed over if that's the only way to cover every job" {
   crew = [
-    records.Worker {
-      ..hired("ann", "2010-01-01", [held("P", 5)]),
-      qualifications: [qualified("p", 1), qualified("q", 1)],
-    },
-    records.Worker {
-      ..hired("bo", "2011-01-01", [held("Q", 5)]),
-      qualifications: [qualified("q", 1), qualified("r", 1)],
-    },
-    records.Worker {
-      ..hired("cy", "2012-01-01", [held("R", 5)]),
-      qualifications: [qualified("p", 1), qualified("r", 1, 6)],
-    },
+    worker("ann", holdings: [held("P", 5)]),
+    worker("bo", holdings: [held("Q", 5)]),
+    worker("cy", holdings: [held("R", 5)]),
   ]
 
-  var given = Records {
-    ..sample(crew, [round(5)]),
-    today: jan(14),
-    paid_through: jan(4),
-    routes: ["p", "q", "r"],
-    assignments: [job("P", ["p"]), job("Q", ["q"]), job("R", ["r"])],
-  }
-
+  var given = sample(crew, [round(5)], with_own_routes(["P", "Q", "R"]), today: 14, paid_through: 4)
+  given.routes = ["P", "Q", "R"]
+  given.workers[ann].qualifications = [qualified("P", 1), qualified("Q", 1)]
+  given.workers[bo].qualifications = [qualified("Q", 1), qualified("R", 1)]
+  given.workers[cy].qualifications = [qualified("P", 1), qualified("R", 1, 6)]
   expect stand_ins(given) == "P cy, Q ann, R bo"
   given.workers[cy].leave = [leave(14, 14)]
   expect stand_ins(given) == "P ann, Q bo, R -"
@@ -245,12 +226,7 @@ fn short_of_routes(edit rng: Rng) -> Records {
   }
 
   rng.shuffle(edit crew)
-  Records {
-    ..sample(crew, [round(5)]),
-    today: jan(7),
-    routes: ids + ["main"],
-    assignments: ids.map(id => job(id, [id])),
-  }
+  Records { ..sample(crew, [round(5)], with_own_routes(ids), today: 7), routes: ids + ["main"] }
 }
 
 test "when routes are scarce, the stand-ins agree with a model that tries every choice" (

@@ -1,7 +1,7 @@
 import rebid { Report }
 import server/scenarios { CommandResult, run_command }
 import ../example_depot { ada, cruz, dee }
-import ../samples { held, jan, qualified, round, sample, worker }
+import ../samples { held, jobs, qualified, round, sample, worker }
 
 const example: Str = embed "../../examples/depot.json"
 const example_report: Str = embed "../../examples/depot.txt"
@@ -377,12 +377,10 @@ fn with_field(given: Records, path: Str, written: Str) -> Text {
 }
 
 test "a round can be both general and a bump" with scenarios {
-  crew = [("ann", "A"), ("bo", "B"), ("cy", "C")].map(((id, job)) => rebid.Worker {
-    ..worker(id),
-    held: [held(job, 1)],
-  })
-
-  given = Records { ..sample(crew, []), today: jan(14), paid_through: jan(4) }
+  crew = [("ann", "A"), ("bo", "B"), ("cy", "C")].map(((id, job)) => worker(id, holdings: [
+    held(job, 1),
+  ]))
+  given = sample(crew, [], jobs(["A", "B", "C"]), today: 14, paid_through: 4)
   input = with_field(
     given,
     "rounds",
@@ -416,14 +414,9 @@ test "a round can be both general and a bump" with scenarios {
 }
 
 test "bids to confirm follow the moves if there are no stand-ins" with scenarios {
-  ann = rebid.Worker { ..worker("Ann"), held: [held("B", 12)] }
-  input = json.encode(Records {
-    ..sample([ann], [round(5, ["Ann A"]), round(12, ["Ann B"])]),
-    today: jan(14),
-    paid_through: jan(4),
-    assignments: ["A", "B"].map(id => rebid.Assignment { id, routes: [] }),
-  })
-
+  ann = worker("Ann", holdings: [held("B", 12)])
+  rounds = [round(5, ["Ann A"]), round(12, ["Ann B"])]
+  input = json.encode(sample([ann], rounds, jobs(["A", "B"]), today: 14, paid_through: 4))
   with_tool(() => {
     printed = run_command("", input: input).stdout
     expect not printed.contains("Stand-ins") and printed.ends_with("""
