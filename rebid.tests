@@ -1,3 +1,4 @@
+import ./src/example_depot { ada, example }
 import ./src/outcomes { stretch }
 import ./src/samples { held, jan, round, sample, swapped }
 
@@ -43,6 +44,14 @@ test "a move can be to or from the spare board" {
   given.workers[0].held = []
   expect correct(given).moves
     == [Move { worker: "ann", from: none, to: "A" }, Move { worker: "bo", from: "A", to: none }]
+}
+
+test "a holder whose qualification begins after today is accepted, and moved off the job" {
+  var given = example()
+  given.workers[ada].qualifications[0].first_day = jan(60)
+  found = correct(given)
+  expect found.workers[ada].back_pay == 0
+  expect found.moves[0] == Move { worker: "Ada", from: "Yard", to: none }
 }
 
 test "a depot with nobody in it has an empty report" {

@@ -13,3 +13,8 @@ pub fn example() -> Records {
 pub const ada = 0
 pub const cruz = 2
 pub const dee = 3
+
+// These are positions in its `assignments`.
+pub const express = 0
+pub const freight = 1
+pub const yard = 3

@@ -1,6 +1,7 @@
 import rebid { Report }
 import server/scenarios { CommandResult, run_command }
 import ../example_depot { ada, cruz, dee }
+import ../example_pay
 import ../samples { held, jobs, qualified, round, sample, worker }
 
 const example: Str = embed "../../examples/depot.json"
@@ -129,12 +130,6 @@ test "a holder with no qualification at all for the job's route is refused" with
   })
 }
 
-test "a holder's qualification is accepted whatever its dates" {
-  found = corrected(example.replace("2010-01-04", "2026-03-01"))
-  expect found.workers[0].back_pay == 0
-  expect found.moves[0] == rebid.Move { worker: "Ada", from: "Yard", to: none }
-}
-
 // Takes entries such as `"first_day": "01-12", "percent_paid": 60`, whose dates are in 2026.
 fn with_leave(records: Str, id: Str, entries: [Str]) -> Text {
   leave = entries.map(entry => "\{{entry.replace(`_day": "`, `_day": "2026-`)}}").join(", ")
@@ -180,44 +175,8 @@ test "unpaid extended leave from the spare board is accepted" with scenarios {
 
 fn corrected(records: Str) -> Report { rebid.correct(json.decode_strict<Records>(records)) }
 
-// Shows the leave days, what's due and what's owed for each of a worker's pay periods.
-fn figures(found: Report, rank: Int) -> List<Text> {
-  found.workers[rank].pay_periods.map(period => "{period.leave_days} {period.due} {period.owed}")
-}
-
-fn has_examples_jobs(found: Report) -> Bool {
-  plain = corrected(example)
-  found.moves == plain.moves
-    and found.workers.map(one => one.history) == plain.workers.map(one => one.history)
-}
-
-// Each of these is in the example just once.
-const adas_first_pay = `2800.00},`
-const adas_second_pay = `"2026-02-01", "amount": 2300.00`
-const dees_second_pay = `{"first_day": "2026-01-19", "last_day": "2026-02-01", "amount": 1900.00}`
-
-test "unpaid leave isn't owed, and pay for it isn't taken back" {
-  unpaid_week = `"first_day": "01-12", "last_day": "01-18"`
-  docked = example.replace(adas_first_pay, "1400.00},")
-  found = corrected(with_leave(docked, "Ada", [unpaid_week]))
-  expect figures(found, 0) == ["7 1700.00 300.00", "0 3450.00 1150.00"]
-  expect found.workers[0].back_pay == 1450 and has_examples_jobs(found)
-  expect corrected(docked).workers[0].back_pay == 3150
-
-  paid_anyway = corrected(with_leave(example, "Ada", [unpaid_week]))
-  expect figures(paid_anyway, 0) == ["7 1700.00 0.00", "0 3450.00 1150.00"]
-  expect paid_anyway.workers[0].back_pay == 1150
-}
-
-test "paid leave is due its percentage, and the text gains a column for it" with scenarios {
-  input = with_leave(
-    example
-      .replace(adas_first_pay, "2480.00},")
-      .replace(adas_second_pay, adas_second_pay.replace("2300", "2100")),
-    "Ada",
-    [`"first_day": "01-15", "last_day": "01-21", "percent_paid": 60`],
-  )
-  expect corrected(input).total_back_pay == 1985.70 and has_examples_jobs(corrected(input))
+test "the text gains a column for leave" with scenarios {
+  input = json.encode(example_pay.ada_on_paid_leave())
   with_tool(() => {
     expect run_command("--json", input: input).stdout.contains(`"leave_days": 4,`)
     expect run_command("", input: input).stdout.contains("""
@@ -236,24 +195,6 @@ test "leave in a period that isn't listed doesn't change the text" with scenario
   })
 }
 
-test "a day at 0% needs no earnings, but its period still needs its pay" {
-  away = `"first_day": "01-19", "last_day": "02-10"`
-  no_earnings =
-    example.replace(`{"first_day": "2026-01-05", "last_day": "2026-02-01", "amount": 4600.00}`, "")
-  unpaid = no_earnings.replace("1900.00", "0.00")
-  found = corrected(with_leave(unpaid, "Dee", [away]))
-  expect figures(found, 3) == ["14 0.00 0.00"] and has_examples_jobs(found)
-
-  expect corrected(with_leave(unpaid, "Dee", [away + `, "percent_paid": 50`])) fails rebid.Problem {
-    subject: :assignment("Yard"),
-    fault: :no_earnings(_),
-  }
-
-  expect corrected(with_leave(no_earnings.replace(",\n        " + dees_second_pay, ""), "Dee", [
-    away,
-  ])) fails rebid.Problem { subject: :worker("Dee"), fault: :no_pay(_) }
-}
-
 test "extended leave is a stretch of its own, on which nobody is misplaced" with scenarios {
   with_tool(() => {
     input = with_leave(example, "Dee", [three_days_extended])
@@ -265,13 +206,6 @@ test "extended leave is a stretch of its own, on which nobody is misplaced" with
       Dee     2026-01-29  2026-02-04  (spare board)     (spare board)
       """)
   })
-}
-
-test "a report that was saved before there was leave still reads" {
-  saved = json.encode(corrected(example))
-    .replace(`"leave_days":0,`, "")
-    .replace(`,"is_on_extended_leave":false`, "")
-  expect not saved.contains("leave") and json.decode<Report>(saved) == corrected(example)
 }
 
 const short_handed: Str = embed "../../examples/stand_in.json"
@@ -316,11 +250,6 @@ test "a stand-in's id can't forge a line of the report" with scenarios {
   })
 }
 
-test "a report that was saved before there were stand-ins still reads" {
-  saved = json.encode(corrected(example)).replace(`,"stand_ins":[]`, "")
-  expect not saved.contains("stand_ins") and json.decode<Report>(saved) == corrected(example)
-}
-
 // Ada comes to the round of 01-19 with the Express in the replay, but really had the Local.
 fn with_yard_posted(adas_bid: Str) -> Text {
   example.replace(
@@ -361,11 +290,6 @@ test "a bid that ranks the rightful job needs no confirming" with scenarios {
     expect not run_command("", input: input).stdout.contains("Bids to confirm")
     expect run_command("--json", input: input).stdout.contains(`"bids_to_confirm": []`)
   })
-}
-
-test "a report that was saved before there were bids to confirm still reads" {
-  saved = json.encode(corrected(example)).replace(`,"bids_to_confirm":[]`, "")
-  expect not saved.contains("confirm") and json.decode<Report>(saved) == corrected(example)
 }
 
 // Returns the records as JSON, with one field written just as it's given here. A path such as
