@@ -1,13 +1,12 @@
 import rebid { Report }
 import server/scenarios { CommandResult, run_command }
-import ../example_depot { ada, cruz, dee }
 import ../example_pay
-import ../samples { held, jobs, qualified, round, sample, worker }
+import ../samples { held, jobs, round, sample, worker }
 
 const example: Str = embed "../../examples/depot.json"
-const example_report: Str = embed "../../examples/depot.txt"
+pub const example_report: Str = embed "../../examples/depot.txt"
 
-fn with_tool(scene: fn()) {
+pub fn with_tool(scene: fn()) {
   scenarios.run(main, autostart: false, files: [("depot.json", example)], scene)
 }
 
@@ -61,75 +60,6 @@ test "an id can't forge a line of the report" with scenarios {
   })
 }
 
-test "refused records exit with 1, say why and print no report" with scenarios {
-  (from, to, message) = each(
-    (`"Ben": [`, `"Bem": [`, "the round of 2026-01-05: there's no worker Bem"),
-    (`"Ben": [`, `"Ada": [`, "appears twice"),
-    (`"posted"`, `"post"`, "Did you mean posted?"),
-    ("2800.00", "-1", "can't be negative"),
-    ("2800.00", "1.005", "at most 2 digits"),
-    ("2026-02-04", "2026-02-30", "must be a date"),
-  )
-
-  with_tool(() => {
-    ran = run_command("", input: example.replace(from, to))
-    expect ran.exit_code == 1 and ran.stdout == "" and ran.stderr.contains(message)
-  })
-}
-
-const qualified_on_coast = `"route": "coast", "first_day": "2010-01-04"`  // This is Ada's.
-const express_on_coast = `"Express", "routes": ["coast"]`
-
-fn misspell(records: Str, part: Str) -> Text {
-  records.replace(part, part.replace("coast", "Coast"))
-}
-
-fn with_routes(records: Str, routes: Str) -> Text {
-  records.replace(`"workers":`, "\"routes\": {routes}, \"workers\":")
-}
-
-fn with_dee_on_the_hill() -> Text {
-  qualification = `"qualifications": [{"route": "hill", "first_day": "2023-01-02"}]`
-  example.replace(`"id": "Dee",`, "\"id\": \"Dee\", {qualification},")
-}
-
-test "an unknown route is refused, with someone or something that names it" with scenarios {
-  both_misspelled = misspell(misspell(example, qualified_on_coast), express_on_coast)
-  (input, subject, route) = each(
-    (misspell(example, qualified_on_coast), "worker Ada", "Coast"),
-    (misspell(example, express_on_coast), "assignment Express", "Coast"),
-    (with_routes(both_misspelled, `["coast"]`), "worker Ada", "Coast"),
-    (with_dee_on_the_hill(), "worker Dee", "hill"),
-    (with_routes(with_dee_on_the_hill(), "[]"), "worker Dee", "hill"),
-    (with_routes(with_dee_on_the_hill(), `["hill"]`), "worker Ada", "coast"),
-  )
-
-  with_tool(() => {
-    advice = "If it's real, list it and every other route in `routes`"
-    stderr = "rebid: {subject}: the route \"{route}\" is unknown. {advice}\n"
-    expect run_command("", input: input) == CommandResult { exit_code: 1, stderr }
-  })
-}
-
-test "a route that's listed needn't be used" with scenarios {
-  with_tool(() => {
-    input = with_routes(with_dee_on_the_hill(), `["coast", "hill", "valley"]`)
-    expect run_command("", input: input) == CommandResult { stdout: example_report }
-  })
-}
-
-test "a holder with no qualification at all for the job's route is refused" with scenarios {
-  input = each(
-    with_routes(example.replace("\{{qualified_on_coast}}", ""), `["coast"]`),
-    misspell(misspell(example, qualified_on_coast), `"Freight", "routes": ["coast"]`),
-  )
-
-  with_tool(() => {
-    stderr = "rebid: worker Ada: held Local, but has no qualification for its route \"coast\"\n"
-    expect run_command("", input: input) == CommandResult { exit_code: 1, stderr }
-  })
-}
-
 // Takes entries such as `"first_day": "01-12", "percent_paid": 60`, whose dates are in 2026.
 fn with_leave(records: Str, id: Str, entries: [Str]) -> Text {
   leave = entries.map(entry => "\{{entry.replace(`_day": "`, `_day": "2026-`)}}").join(", ")
@@ -137,41 +67,6 @@ fn with_leave(records: Str, id: Str, entries: [Str]) -> Text {
 }
 
 const three_days_extended = `"first_day": "01-26", "last_day": "01-28", "is_extended": true`
-
-test "leave that can't be right is refused" with scenarios {
-  (id, entries, message): (Str, List<Text>, Str) = each(
-    (
-      "Ada",
-      [`"first_day": "01-12", "last_day": "01-14"`, `"first_day": "01-14", "last_day": "01-16"`],
-      "worker Ada: two entries of leave include 2026-01-14",
-    ),
-    ("Ada", [`"first_day": "01-14", "last_day": "01-12"`], "worker Ada: the dates 2026-01-14 to"),
-    ("Ada", [`"first_day": "01-12", "percent_paid": 101`], `percent_paid": must be 0 to 100`),
-    ("Ada", [`"first_day": "01-12", "percent_paid": -1`], `percent_paid": must be 0 to 100`),
-    (
-      "Ada",
-      [`"first_day": "01-12", "percent_paid": 12.5`],
-      `percent_paid": must be a whole number`,
-    ),
-    ("Ada", [three_days_extended], "worker Ada: held an assignment on 2026-01-26"),
-    (
-      "Dee",
-      [three_days_extended + `, "percent_paid": 50`],
-      "worker Dee: the leave from 2026-01-26",
-    ),
-  )
-
-  with_tool(() => {
-    ran = run_command("", input: with_leave(example, id, entries.map(entry => entry[..])))
-    expect ran.exit_code == 1 and ran.stdout == "" and ran.stderr.contains(message)
-  })
-}
-
-test "unpaid extended leave from the spare board is accepted" with scenarios {
-  with_tool(() => {
-    expect run_command("", input: with_leave(example, "Dee", [three_days_extended])).exit_code == 0
-  })
-}
 
 fn corrected(records: Str) -> Report { rebid.correct(json.decode_strict<Records>(records)) }
 
@@ -292,12 +187,19 @@ test "a bid that ranks the rightful job needs no confirming" with scenarios {
   })
 }
 
-// Returns the records as JSON, with one field written just as it's given here. A path such as
-// "workers.0.leave" names the field.
-fn with_field(given: Records, path: Str, written: Str) -> Text {
+// Returns the records as JSON, with one field written just as it's given here, or left out if
+// that's none. A path such as "workers.0.leave" names the field.
+pub fn with_field(given: Records, path: Str, written: Str?) -> Text {
   var tree = json.Tree.read_json(json.encode(given)) else panic("records are written as JSON")
-  if not tree.put_at(path.split('.').list(), :text("(field)")) { panic("the path leads nowhere") }
-  tree.json().replace(`"(field)"`, written)
+  steps = path.split('.').list()
+  value = written else {
+    _ = tree.remove_at(steps) else panic("there's no such field")
+    return tree.json()
+  }
+
+  // A Tree can't hold every mistake, such as a repeated name, so the value goes in as text.
+  if not tree.put_at(steps, :text("(field)")) { panic("the path leads nowhere") }
+  tree.json().replace(`"(field)"`, value)
 }
 
 test "a round can be both general and a bump" with scenarios {
@@ -354,33 +256,6 @@ test "bids to confirm follow the moves if there are no stand-ins" with scenarios
       """)
     as_json = run_command("--json", input: input)
     expect as_json.exit_code == 0 and run_command("--json --all", input: input) == as_json
-  })
-}
-
-test "a percentage is refused if it has a decimal point" with scenarios {
-  var given = example_depot.example()
-  given.workers[ada].leave = [samples.leave(12, 25)]
-  (percent, exit_code) = each(("100", 0), ("100.0", 1))
-  with_tool(() => {
-    input = with_field(given, "workers.{ada}.leave.0.percent_paid", percent)
-    expect run_command("", input: input).exit_code == exit_code
-  })
-}
-
-test "the first missing qualification in the list is named, unless a route is unknown"
-    with scenarios {
-  var given = example_depot.example()
-  given.routes = ["coast"]
-  for one in [ada, cruz] { given.workers[one].qualifications.clear() }
-  given.workers.insert(0, given.workers.remove(cruz))
-  with_tool(() => {
-    stderr = "rebid: worker Cruz: held Freight, but has no qualification for its route \"coast\"\n"
-    expect run_command("", input: json.encode(given)) == CommandResult { exit_code: 1, stderr }
-
-    given.workers[dee].qualifications = [qualified("hill", 1)]
-    ran = run_command("", input: json.encode(given))
-    expect ran.exit_code == 1
-    expect ran.stderr.starts_with(`rebid: worker Dee: the route "hill" is unknown`)
   })
 }
 
