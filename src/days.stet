@@ -1,6 +1,8 @@
 // Runs of days, and what was true on each. Nothing here visits days one at a time, so a date far in
 // the future costs no more than any other.
 
+part specs/days, proofs/days
+
 import time
 
 pub type Day = time.DayNumber
@@ -38,10 +40,6 @@ pub fn Coverage.new(spans: [Span]) -> Coverage {
   claim is_permutation(result.spans, spans)
 
   Coverage { spans: spans.sorted_by(span => span.first) }
-}
-
-pub spec fn Coverage.has(self, day: Int) -> Bool {
-  any span in @spans { span.first <= day <= span.last }
 }
 
 // Returns the last day of the unbroken run that includes `day`, or none if that day isn't covered.
@@ -94,16 +92,6 @@ pub fn Timeline.ends_before(self, day: Int) -> Bool {
 
   previous = @entries.last() else return true
   previous.span.last < day
-}
-
-pub spec fn Timeline.has<T: Plain + Equal>(self, day: Int, value: T) -> Bool {
-  any entry in @entries {
-    entry.span.first <= day <= entry.span.last and entry.value == value
-  }
-}
-
-pub spec fn Timeline.covers(self, day: Int) -> Bool {
-  any entry in @entries { entry.span.first <= day <= entry.span.last }
 }
 
 // Adds days at the end. They join the last entry if they carry straight on from it.
@@ -179,42 +167,6 @@ pub fn Timeline.days_in(self, span: Span) -> Int {
   proof entries_add_up(self, @during(span), span.first, span.last)
   @during(span)
     .sum(entry => min(entry.span.last, span.last) - max(entry.span.first, span.first) + 1)
-}
-
-// If some entries have all the days from `first` to `last` that have a value, their sizes add up.
-proof fn entries_add_up<T: Plain>(
-  timeline: Timeline<T>,
-  entries: [Entry<T>],
-  first: Int,
-  last: Int,
-) {
-  require every a in 0..entries.size, b in a + 1..entries.size {
-    entries[a].span.last < entries[b].span.first
-  }
-
-  require every entry in entries { max(entry.span.first, first) <= min(entry.span.last, last) }
-  require every day in first..=last {
-    timeline.covers(day) == any entry in entries { entry.span.first <= day <= entry.span.last }
-  }
-
-  claim entries.sum(entry => min(entry.span.last, last) - max(entry.span.first, first) + 1)
-    == range_list(first, last + 1).count(day => timeline.covers(day))
-
-  if entries.last() is some(entry) {
-    from = max(entry.span.first, first)
-    end = min(entry.span.last, last) + 1
-    entries_add_up(timeline, entries[..entries.size - 1], first, from - 1)
-    prove range_list(from, end).count(day => timeline.covers(day)) == end - from
-    prove range_list(end, last + 1).count(day => timeline.covers(day)) == 0
-  }
-}
-
-// The pieces are in order, and have each day from `first` up to but not including `end` just once.
-pub spec fn are_tiles<T: Plain>(pieces: [Entry<T>], first: Int, end: Int) -> Bool {
-  if pieces.size == 0 { return first == end }
-  pieces[0].span.first == first
-    and pieces[pieces.size - 1].span.last + 1 == end
-    and every at in 1..pieces.size { pieces[at].span.first == pieces[at - 1].span.last + 1 }
 }
 
 // Cuts the whole span into pieces, in order: one for each entry, and one with none for each gap.

@@ -1,5 +1,7 @@
 // Sets what people should have held beside what they really held.
 
+part specs/placement
+
 import ./bidding { Job, Worker }
 import ./days { Span, Timeline }
 import ./depot { Depot, Member }
@@ -8,25 +10,6 @@ import ./depot { Depot, Member }
 pub data Placement { rightful: Job?, actual: Job?, is_on_extended_leave: Bool }
 
 pub fn Placement.is_wrong(self) -> Bool { @rightful != @actual }
-
-// The placements cover just the days from `first` up to but not including `end` on which the worker
-// was at the depot, and say what the career, the real holdings and the leave have on each.
-pub spec fn are_compared(
-  placements: Timeline<Placement>,
-  member: Member,
-  career: Timeline<Job>,
-  first: Int,
-  end: Int,
-) -> Bool {
-  every day: Int, placed: Placement {
-    placements.has(day, placed)
-      == (first <= day < end
-        and member.employed.has(day)
-        and placed.rightful == career.at(day)
-        and placed.actual == member.held.at(day)
-        and placed.is_on_extended_leave == member.extended_leave.covers(day))
-  }
-}
 
 // Covers each day of the replay on which the worker was at the depot.
 pub fn compare(member: Member, career: Timeline<Job>, replayed: Span) -> Timeline<Placement> {
@@ -66,24 +49,6 @@ pub fn compare(member: Member, career: Timeline<Job>, replayed: Span) -> Timelin
 }
 
 pub data Move { worker: Worker, from: Job?, to: Job? }
-
-// Each move takes someone from where they are to where they should be, and nobody moves twice.
-// Anyone who doesn't move is in the right place already.
-pub spec fn are_todays_moves(moves: [Move], depot: Depot, careers: [Timeline<Job>]) -> Bool {
-  today = depot.replayed.last
-  careers.size == depot.crew.size
-    and (every move in moves {
-      move.worker < careers.size
-        and move.from == depot.crew[move.worker].held.at(today)
-        and move.to == careers[move.worker].at(today)
-        and move.from != move.to
-    })
-    and (every a in 0..moves.size, b in a + 1..moves.size { moves[a].worker < moves[b].worker })
-    and every worker in 0..careers.size {
-      moves.any(move => move.worker == worker)
-        or depot.crew[worker].held.at(today) == careers[worker].at(today)
-    }
-}
 
 // Returns the moves that put everyone in their rightful place today, in seniority order. They have
 // to be made together, since two people may need to swap.

@@ -200,16 +200,6 @@ fn enter_round(depot: Depot, round: Round, worker: Worker, seat: Seat) -> Standi
   Standing { choices, place, is_displaced }
 }
 
-// The job at this rank of the bid is among the choices, behind only jobs that the bid ranks above
-// it.
-spec fn keeps_rank(choices: [Job], bid: [Job], rank: Int) -> Bool {
-  0 <= rank < bid.size and any place in 0..choices.size {
-    choices[place] == bid[rank] and every ahead in 0..place {
-      any better in 0..rank { choices[ahead] == bid[better] }
-    }
-  }
-}
-
 // Records a round's awards for the days until the next round, and sets what each worker brings to
 // that one. A job ends early if it's abolished, or its holder leaves, loses a qualification or
 // begins extended leave.

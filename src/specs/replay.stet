@@ -285,6 +285,16 @@ pub spec fn is_entered(
     }
 }
 
+// The job at this rank of the bid is among the choices, behind only jobs that the bid ranks above
+// it.
+spec fn keeps_rank(choices: [Job], bid: [Job], rank: Int) -> Bool {
+  0 <= rank < bid.size and any place in 0..choices.size {
+    choices[place] == bid[rank] and every ahead in 0..place {
+      any better in 0..rank { choices[ahead] == bid[better] }
+    }
+  }
+}
+
 // A round's term runs until the next round, or through today.
 pub spec fn is_in_term(depot: Depot, at: Int, day: Int) -> Bool {
   round = depot.rounds.get(at) else return false
