@@ -2,16 +2,6 @@
 
 part of rebid
 
-// The entry says by date and id what the listed bid says by position.
-spec fn is_entry_for(entry: BidToConfirm, listed: confirming.BidToConfirm, checked: Depot) -> Bool {
-  round = checked.rounds.get(listed.round) else return false
-  member = checked.crew.get(listed.worker) else return false
-  entry.date.day_number() == round.day
-    and entry.worker == member.id
-    and is_name(entry.from, checked, listed.from)
-    and is_name(entry.to, checked, listed.to)
-}
-
 proof fn same_bids_need_confirming(
   findings: [Finding],
   given: Records,
@@ -60,8 +50,7 @@ proof fn bids_to_confirm_are_listed(
   require are_findings(findings, checked, careers), replay.are_qualified(checked, careers)
   require replay.follows_the_rules(checked, careers)
   require confirming.lists_bids_to_confirm(checked, careers, bids, checked.rounds.size, 0)
-  require entries.size == bids.size,
-    every at, listed in bids { is_entry_for(entries[at], listed, checked) }
+  require names_bids(entries, bids, checked)
   claim are_bids_to_confirm_listed(entries, findings, given)
 
   prove every round in given.rounds, at in 0..checked.rounds.size, worker, found in findings, from: Text, to: Text {

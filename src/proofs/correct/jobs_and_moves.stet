@@ -462,13 +462,7 @@ proof fn moves_match_findings(
   require has_unique_ids(checked),
     are_findings(findings, checked, careers),
     are_absentees_idle(checked, careers)
-  require placement.are_todays_moves(needed, checked, careers), moves.size == needed.size
-  require every at, move in needed {
-    moves[at].worker == checked.crew[move.worker].id
-      and is_name(moves[at].from, checked, move.from)
-      and is_name(moves[at].to, checked, move.to)
-  }
-
+  require placement.are_todays_moves(needed, checked, careers), names_moves(moves, needed, checked)
   claim do_moves_put_all_right(moves, findings, checked.replayed.last)
 
   today = checked.replayed.last

@@ -2,19 +2,7 @@
 
 part of rebid
 
-// The report's entries say by id what the chosen ones say by position.
-spec fn are_named(entries: [StandIn], chosen: [standing_in.StandIn], checked: Depot) -> Bool {
-  entries.size == chosen.size and every at, choice in chosen {
-    is_name(entries[at].assignment, checked, choice.job)
-      and if choice.worker is some(worker) {
-        worker < checked.crew.size and entries[at].worker == checked.crew[worker].id
-      } else {
-        entries[at].worker is none
-      }
-  }
-}
-
-// So do the terms that describe today.
+// For today, the report and the records say by id what the replay says by position.
 spec fn is_same_today(
   findings: [Finding],
   given: Records,
@@ -150,7 +138,7 @@ proof fn stand_ins_list_empty_jobs(
 ) {
   require checked.is_read_from(given), has_unique_ids(checked)
   require are_findings(findings, checked, careers), replay.are_qualified(checked, careers)
-  require are_named(entries, chosen, checked)
+  require names_stand_ins(entries, chosen, checked)
   require standing_in.lists_empty_jobs(checked, careers, chosen, checked.assignments.size)
   claim are_empty_jobs_listed(entries, findings, given)
 
@@ -197,7 +185,7 @@ proof fn choices_correspond(
   holders: [Size?],
 ) {
   require has_unique_ids(checked), is_same_today(findings, given, checked, careers)
-  require are_named(entries, chosen, checked), depot.have_single_holders(checked.crew)
+  require names_stand_ins(entries, chosen, checked), depot.have_single_holders(checked.crew)
   require standing_in.are_candidates(
     checked,
     careers,
@@ -297,7 +285,7 @@ proof fn stand_ins_follow_the_rules(
   given: Records,
 ) {
   require has_unique_ids(checked), is_same_today(findings, given, checked, careers)
-  require are_named(entries, chosen, checked)
+  require names_stand_ins(entries, chosen, checked)
   require standing_in.are_rightly_filled(checked, careers, chosen)
   require depot.have_single_holders(checked.crew)
   claim are_stand_ins_harmless(entries, findings, given)

@@ -112,3 +112,72 @@ spec fn are_pay_periods(
         and back_pay.is_due(period.due.units, checked, member, career, first, last)
     }
 }
+
+// The report's moves are today's moves, by id.
+spec fn are_moves(moves: [Move], checked: Depot, careers: [Timeline<Job>]) -> Bool {
+  opaque
+  any needed: List<placement.Move> {
+    placement.are_todays_moves(needed, checked, careers) and names_moves(moves, needed, checked)
+  }
+}
+
+spec fn names_moves(moves: [Move], needed: [placement.Move], checked: Depot) -> Bool {
+  moves.size == needed.size and every at, move in needed {
+    move.worker < checked.crew.size
+      and moves[at].worker == checked.crew[move.worker].id
+      and is_name(moves[at].from, checked, move.from)
+      and is_name(moves[at].to, checked, move.to)
+  }
+}
+
+// The report's stand-ins are ones that were chosen by the rules, by id.
+spec fn are_stand_ins(entries: [StandIn], checked: Depot, careers: [Timeline<Job>]) -> Bool {
+  opaque
+  any chosen: List<standing_in.StandIn> {
+    standing_in.lists_empty_jobs(checked, careers, chosen, checked.assignments.size)
+      and standing_in.are_rightly_filled(checked, careers, chosen)
+      and names_stand_ins(entries, chosen, checked)
+  }
+}
+
+spec fn names_stand_ins(entries: [StandIn], chosen: [standing_in.StandIn], checked: Depot) -> Bool {
+  entries.size == chosen.size and every at, choice in chosen {
+    is_name(entries[at].assignment, checked, choice.job)
+      and if choice.worker is some(worker) {
+        worker < checked.crew.size and entries[at].worker == checked.crew[worker].id
+      } else {
+        entries[at].worker is none
+      }
+  }
+}
+
+// The report's bids to confirm are those of the replay, by date and id.
+spec fn are_bids_to_confirm(
+  entries: [BidToConfirm],
+  checked: Depot,
+  careers: [Timeline<Job>],
+) -> Bool {
+  opaque
+  any bids: List<confirming.BidToConfirm> {
+    confirming.lists_bids_to_confirm(checked, careers, bids, checked.rounds.size, 0)
+      and names_bids(entries, bids, checked)
+  }
+}
+
+spec fn names_bids(
+  entries: [BidToConfirm],
+  bids: [confirming.BidToConfirm],
+  checked: Depot,
+) -> Bool {
+  entries.size == bids.size
+    and every at, listed in bids { is_entry_for(entries[at], listed, checked) }
+}
+
+spec fn is_entry_for(entry: BidToConfirm, listed: confirming.BidToConfirm, checked: Depot) -> Bool {
+  round = checked.rounds.get(listed.round) else return false
+  member = checked.crew.get(listed.worker) else return false
+  entry.date.day_number() == round.day
+    and entry.worker == member.id
+    and is_name(entry.from, checked, listed.from)
+    and is_name(entry.to, checked, listed.to)
+}
