@@ -43,9 +43,12 @@ pub data Member {
   pay: Timeline<Amount>,
   // Both kinds, on just their days at the depot, with the part that's paid.
   leave: Timeline<Percent>,
-  // Just those entries, so that a round needn't search the rest.
-  extended_leave: Timeline<Percent>,
+  // Just the days of extended leave, so that a round needn't search the rest.
+  extended_leave: Timeline<Away>,
 }
+
+// Marks a day of extended leave. That's always unpaid, so there's nothing more to say about it.
+pub data Away {}
 
 pub fn Member.is_on_extended_leave(self, day: Int) -> Bool {
   claim result == @extended_leave.covers(day)
@@ -207,15 +210,10 @@ fn read_leave(given: [records.Leave], employed: Span, subject: Subject) -> Timel
     value: leave.percent_paid,
   })
 
-  all = Timeline<Percent>.of(entries) catch clash { refuse(subject, :two_leaves(clash.date)) }
-  all.within(employed)
+  leave_at_the_depot(entries, employed, subject)
 }
 
-fn read_extended_leave(
-  given: [records.Leave],
-  employed: Span,
-  subject: Subject,
-) -> Timeline<Percent> {
+fn read_extended_leave(given: [records.Leave], employed: Span, subject: Subject) -> Timeline<Away> {
   claim if succeeds {
     is_extended_leave_unpaid(given) and has_extended_leave(result, given, employed)
   }
@@ -225,7 +223,22 @@ fn read_extended_leave(
     refuse(subject, :paid_extended_leave(leave.first_day))
   }
 
-  read_leave(extended, employed, subject)
+  entries = extended.map(leave => Entry {
+    span: read_span(leave.first_day, leave.last_day, subject),
+    value: Away {},
+  })
+
+  leave_at_the_depot(entries, employed, subject)
+}
+
+// Entries that share a day are refused wherever it falls, but only days at the depot are kept.
+fn leave_at_the_depot<T: Plain>(
+  entries: [Entry<T>],
+  employed: Span,
+  subject: Subject,
+) -> Timeline<T> {
+  all = Timeline<T>.of(entries) catch clash { refuse(subject, :two_leaves(clash.date)) }
+  all.within(employed)
 }
 
 fn check_jobs_are_given_up(member: Member) fails Problem {

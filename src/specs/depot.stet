@@ -160,7 +160,7 @@ pub spec fn has_leave(taken: Timeline<Percent>, given: [records.Leave], employed
 }
 
 pub spec fn has_extended_leave(
-  taken: Timeline<Percent>,
+  taken: Timeline<Away>,
   given: [records.Leave],
   employed: Span,
 ) -> Bool {
