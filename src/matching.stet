@@ -29,8 +29,8 @@ pub fn choose(able: [BitSet], holders: [Worker?]) -> List<Worker?> {
     invariant are_holders_tried(able, holders, named, most, slot)
 
     spec before = named
-    if holder is some(worker) {
-      name_one(able, slot, worker, worker + 1, edit named, edit plan)
+    if holder is some(worker) and able[worker].has(slot) and not named.has(holder) {
+      _ = try_to_name(able, slot, worker, edit named, edit plan)
     }
 
     proof next_holder_is_tried(able, holders, before, named, most, slot)
@@ -42,7 +42,7 @@ pub fn choose(able: [BitSet], holders: [Worker?]) -> List<Worker?> {
     invariant are_juniors_tried(able, staying, named, most, slot)
 
     spec before = named
-    if named[slot] is none { name_one(able, slot, 0, able.size, edit named, edit plan) }
+    if named[slot] is none { name_most_junior(able, slot, edit named, edit plan) }
     proof next_junior_is_tried(able, staying, before, named, most, slot)
   }
 
@@ -51,49 +51,84 @@ pub fn choose(able: [BitSet], holders: [Worker?]) -> List<Worker?> {
   named
 }
 
-// Gives the slot to the most junior, from `first` up to but not including `end`, with whom as many
-// slots can still be covered.
-fn name_one(
+// Gives the slot to the most junior with whom as many slots can still be covered.
+fn name_most_junior(
   able: [BitSet],
   slot: Slot,
-  first: Worker,
-  end: Worker,
   edit named: List<Worker?>,
   edit plan: List<Worker?>,
 ) {
-  require end <= able.size and slot < named.size and named[slot] is none
+  require slot < named.size and named[slot] is none
   proved require is_plan(able, named, covered(plan), plan)
     and covers_most(able, named.size, covered(plan))
   claim is_plan(able, named, covered(plan), plan) and covered(plan) == covered(old plan)
   claim differs_only_at(named, old named, slot)
-    and if named[slot] is some(worker) { first <= worker < end }
-  claim is_most_junior(able, old named, covered(plan), slot, named[slot], first, end)
+    and if named[slot] is some(worker) { worker < able.size }
+  claim is_most_junior(able, old named, covered(plan), slot, named[slot])
 
   spec most = covered(plan)
   var candidates = idle(able.size, named)
-  for worker in reverse first..end {
+  for worker in reverse 0..able.size {
     invariant named == old named and plan == old plan
     invariant every one in named { not is_among(one, candidates) }
-    invariant every other in first..end {
+    invariant every other in 0..able.size {
       (other < worker and candidates.has(other)) or is_ruled_out(able, old named, most, slot, other)
     }
 
     if not candidates.has(worker) or not able[worker].has(slot) { continue }
-    var trial = copy plan
-    if trial.find(worker) is some(other_slot) { trial[other_slot] = none }
-    trial[slot] = worker
-    named[slot] = worker
 
-    // If this trial fails, the next is with someone who can be released, so there's no third.
-    candidates = fill_up(able, named, edit trial)
-    if trial.count(one => one is not none) >= plan.count(one => one is not none) {
-      plan = trial
-      return
+    // A trial is a whole search, so it would be slow to try everyone in turn. But one that fails
+    // says who could succeed, and skipping the rest means that a slot needs at most two.
+    match try_to_name(able, slot, worker, edit named, edit plan) {
+      :named => return
+      :passed_over(others) => candidates = others
     }
-
-    proof failure_rules_out(able, old named, most, slot, named, trial, candidates)
-    named[slot] = none
   }
+}
+
+// If a worker is passed over, only the `others` could have the slot without another going short.
+type Outcome = named | passed_over(others: BitSet)
+
+// Gives the slot to the worker if as many slots can still be covered, and otherwise changes
+// nothing.
+fn try_to_name(
+  able: [BitSet],
+  slot: Slot,
+  worker: Worker,
+  edit named: List<Worker?>,
+  edit plan: List<Worker?>,
+) -> Outcome {
+  require worker < able.size and slot < named.size and named[slot] is none
+  proved require able[worker].has(slot) and every one in named { one != worker }
+  proved require is_plan(able, named, covered(plan), plan)
+    and covers_most(able, named.size, covered(plan))
+  claim is_plan(able, named, covered(plan), plan) and covered(plan) == covered(old plan)
+  claim if result is :passed_over(others) {
+    named == old named
+      and plan == old plan
+      and not others.has(worker)
+      and (every one in named { not is_among(one, others) })
+      and every other in 0..able.size {
+        others.has(other) or is_ruled_out(able, old named, covered(old plan), slot, other)
+      }
+  } else {
+    differs_only_at(named, old named, slot) and named[slot] == worker
+  }
+
+  spec most = covered(plan)
+  var trial = copy plan
+  if trial.find(worker) is some(other_slot) { trial[other_slot] = none }
+  trial[slot] = worker
+  named[slot] = worker
+  releasable = fill_up(able, named, edit trial)
+  if trial.count(one => one is not none) >= plan.count(one => one is not none) {
+    plan = trial
+    return :named
+  }
+
+  proof failure_rules_out(able, old named, most, slot, named, trial, releasable)
+  named[slot] = none
+  :passed_over(releasable)
 }
 
 // Returns the workers who have none of the slots.

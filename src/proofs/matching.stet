@@ -263,18 +263,15 @@ spec fn differs_only_at(after: [Worker?], before: [Worker?], slot: Int) -> Bool 
     and every other in 0..after.size { other == slot or after[other] == before[other] }
 }
 
-// Everyone in the range who is junior to the slot's worker is ruled out, or all of them if it has
-// none.
+// Everyone who is junior to the slot's worker is ruled out, or everyone if it has none.
 spec fn is_most_junior(
   able: [BitSet],
   before: [Worker?],
   most: Int,
   slot: Slot,
   one: Worker?,
-  first: Int,
-  end: Int,
 ) -> Bool {
-  every worker in first..end {
+  every worker in 0..able.size {
     (one is some(junior) and worker <= junior) or is_ruled_out(able, before, most, slot, worker)
   }
 }
@@ -313,7 +310,7 @@ proof fn next_junior_is_tried(
   require differs_only_at(after, before, slot),
     every later in slot..before.size { before[later] == staying[later] }
   require if before[slot] is none {
-    is_most_junior(able, before, most, slot, after[slot], 0, able.size)
+    is_most_junior(able, before, most, slot, after[slot])
   } else {
     after[slot] == before[slot]
   }
