@@ -14,7 +14,7 @@ pub data StandIn { job: Job, worker: Worker? }
 // Returns an entry for each job that the moves leave empty, in the order of the assignments.
 pub fn choose(depot: Depot, careers: [Timeline<Job>]) -> List<StandIn> {
   require careers.size == depot.crew.size
-  claim lists_empty_jobs(depot, careers, result, depot.assignments.size)
+  claim lists_empty_jobs(depot, careers, result)
   claim are_rightly_filled(depot, careers, result)
 
   is_empty = left_empty(depot, careers)

@@ -61,16 +61,13 @@ pub spec fn are_rightly_filled(depot: Depot, careers: [Timeline<Job>], entries: 
   }
 }
 
-// The entries are for just the jobs before `end` that are left empty, once each and in order.
-pub spec fn lists_empty_jobs(
-  depot: Depot,
-  careers: [Timeline<Job>],
-  entries: [StandIn],
-  end: Int,
-) -> Bool {
-  (every entry in entries { entry.job < end and is_left_empty(depot, careers, entry.job) })
+// The entries are for just the jobs that are left empty, once each and in order.
+pub spec fn lists_empty_jobs(depot: Depot, careers: [Timeline<Job>], entries: [StandIn]) -> Bool {
+  (every entry in entries {
+    entry.job < depot.assignments.size and is_left_empty(depot, careers, entry.job)
+  })
     and (every a in 0..entries.size, b in a + 1..entries.size { entries[a].job < entries[b].job })
-    and every job in 0..end {
+    and every job in 0..depot.assignments.size {
       if is_left_empty(depot, careers, job) {
         any entry in entries { entry.job == job }
       }

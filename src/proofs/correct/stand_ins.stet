@@ -139,7 +139,7 @@ proof fn stand_ins_list_empty_jobs(
   require checked.is_read_from(given), has_unique_ids(checked)
   require are_findings(findings, checked, careers), replay.are_qualified(checked, careers)
   require names_stand_ins(entries, chosen, checked)
-  require standing_in.lists_empty_jobs(checked, careers, chosen, checked.assignments.size)
+  require standing_in.lists_empty_jobs(checked, careers, chosen)
   claim are_empty_jobs_listed(entries, findings, given)
 
   prove every job, assignment in checked.assignments {

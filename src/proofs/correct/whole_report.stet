@@ -51,7 +51,7 @@ proof fn report_keeps_the_rules(
 
   todays_correspond(findings, given, checked, careers)
   prove every chosen: List<standing_in.StandIn> {
-    if standing_in.lists_empty_jobs(checked, careers, chosen, checked.assignments.size)
+    if standing_in.lists_empty_jobs(checked, careers, chosen)
         and standing_in.are_rightly_filled(checked, careers, chosen)
         and names_stand_ins(stand_ins, chosen, checked) {
       are_empty_jobs_listed(stand_ins, findings, given)

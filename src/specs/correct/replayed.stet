@@ -134,7 +134,7 @@ spec fn names_moves(moves: [Move], needed: [placement.Move], checked: Depot) -> 
 spec fn are_stand_ins(entries: [StandIn], checked: Depot, careers: [Timeline<Job>]) -> Bool {
   opaque
   any chosen: List<standing_in.StandIn> {
-    standing_in.lists_empty_jobs(checked, careers, chosen, checked.assignments.size)
+    standing_in.lists_empty_jobs(checked, careers, chosen)
       and standing_in.are_rightly_filled(checked, careers, chosen)
       and names_stand_ins(entries, chosen, checked)
   }
