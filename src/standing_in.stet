@@ -33,7 +33,7 @@ fn candidates(
   careers: [Timeline<Job>],
   jobs: [Job],
 ) -> (List<BitSet>, List<Worker?>) {
-  claim are_candidates(depot, careers, jobs, result.0, result.1, depot.crew.size)
+  claim are_candidates(depot, careers, jobs, result.0, result.1)
 
   var able = List<BitSet>(), holders = List<Worker?>.filled(jobs.size, none)
   for worker, member in depot.crew {

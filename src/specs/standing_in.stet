@@ -28,17 +28,16 @@ pub spec fn could_stay_on(depot: Depot, careers: [Timeline<Job>], worker: Int, j
   member.held.at(depot.replayed.last) == job and could_cover(depot, careers, worker, job)
 }
 
-// Of the workers before `end`, `able` says who could cover each of the jobs, by its position, and
-// `holders` who could stay on it.
+// `able` says who could cover each of the jobs, by its position, and `holders` who could stay on
+// it.
 pub spec fn are_candidates(
   depot: Depot,
   careers: [Timeline<Job>],
   jobs: [Job],
   able: [BitSet],
   holders: [Worker?],
-  end: Int,
 ) -> Bool {
-  able.size == end
+  able.size == depot.crew.size
     and holders.size == jobs.size
     and (every worker in 0..able.size, at, job in jobs {
       able[worker].has(at) == could_cover(depot, careers, worker, job)
@@ -47,7 +46,7 @@ pub spec fn are_candidates(
       if holders[at] is some(worker) {
         could_stay_on(depot, careers, worker, job)
       } else {
-        every worker in 0..end { not could_stay_on(depot, careers, worker, job) }
+        every worker in 0..able.size { not could_stay_on(depot, careers, worker, job) }
       }
     }
 }
@@ -56,7 +55,7 @@ pub spec fn are_candidates(
 pub spec fn are_rightly_filled(depot: Depot, careers: [Timeline<Job>], entries: [StandIn]) -> Bool {
   opaque
   any able: List<BitSet>, holders: List<Worker?> {
-    are_candidates(depot, careers, entries.map(entry => entry.job), able, holders, depot.crew.size)
+    are_candidates(depot, careers, entries.map(entry => entry.job), able, holders)
       and matching.is_best(able, holders, entries.map(entry => entry.worker))
   }
 }

@@ -192,7 +192,6 @@ proof fn choices_correspond(
     chosen.map(entry => entry.job),
     able,
     holders,
-    checked.crew.size,
   )
   claim is_same_choice(entries, findings, given, able, holders, chosen.map(entry => entry.worker))
 
@@ -295,7 +294,7 @@ proof fn stand_ins_follow_the_rules(
   jobs = chosen.map(entry => entry.job)
   choice = chosen.map(entry => entry.worker)
   prove every able: List<BitSet>, holders: List<Size?> {
-    if standing_in.are_candidates(checked, careers, jobs, able, holders, checked.crew.size)
+    if standing_in.are_candidates(checked, careers, jobs, able, holders)
         and matching.is_best(able, holders, choice) {
       are_stand_ins_harmless(entries, findings, given)
         and are_stand_ins_in_turn(entries, findings, given)
