@@ -163,7 +163,6 @@ fn enter_round(depot: Depot, round: Round, worker: Worker, seat: Seat) -> Standi
   }
 
   filed = round.bids.get(worker)
-  is_displaced = seat is :displaced(_)
 
   // This block only saves time, for the many who file no bid. Any job that they hold has been
   // looked up already.
@@ -173,7 +172,7 @@ fn enter_round(depot: Depot, round: Round, worker: Worker, seat: Seat) -> Standi
     }
 
     if own_choice(round, seat, has_bid: false) is none {
-      return Standing { choices: [], place: 0, is_displaced }
+      return Standing { choices: [], place: 0, is_displaced: seat is :displaced(_) }
     }
   }
 
@@ -197,7 +196,7 @@ fn enter_round(depot: Depot, round: Round, worker: Worker, seat: Seat) -> Standi
     :spare | :displaced(_) => choices.size
   }
 
-  Standing { choices, place, is_displaced }
+  Standing { choices, place, is_displaced: seat is :displaced(_) }
 }
 
 // Records a round's awards for the days until the next round, and sets what each worker brings to

@@ -31,13 +31,10 @@ fn seat_after_job(job: Job, last: Day, term_end: Day) -> Seat {
 // Returns what a worker brings to the next round, if this one left them with no job. The right to
 // bump lasts for one round, which is the first that they don't sit out.
 fn seat_after_no_job(depot: Depot, round: Round, worker: Worker, brought: Seat) -> Seat {
-  lost: Job? = match brought {
-    :spare => return :spare
-    :holding(job) => job  // They were bumped in this round.
-    :displaced(earlier) => earlier
-  }
+  if brought is :spare or not is_sitting_out(depot, round, worker) { return :spare }
 
-  if is_sitting_out(depot, round, worker) { :displaced(lost) } else { :spare }
+  // They keep the right that they brought, or gain it if they were bumped in this round.
+  if brought is :holding(lost) { :displaced(lost) } else { brought }
 }
 
 // The worker files no bid in a round that's marked as a bump, or is on extended leave.
