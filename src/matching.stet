@@ -21,6 +21,7 @@ pub fn choose(able: [BitSet], holders: [Worker?]) -> List<Worker?> {
   spec most = covered(plan)
   proof first_plan_covers_most(able, named, plan, releasable)
   for slot, holder in holders {
+    // Naming someone never makes the plan cover fewer slots.
     invariant named.size == holders.size
       and is_plan(able, named, most, plan)
       and covered(plan) == most

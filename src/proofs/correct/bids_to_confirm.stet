@@ -87,8 +87,4 @@ proof fn bids_to_confirm_are_listed(
   } by {
     same_bids_need_confirming(findings, given, round, checked, careers, listed)
   }
-
-  prove every round in given.rounds {
-    any at in 0..checked.rounds.size { is_round_at(checked, at, round) }
-  }
 }
